@@ -1,0 +1,103 @@
+// A world is a chart with no loose edges, so that it can be walked in for ever.
+import ./chart { Chart, Edge, Field, FieldCount, Link }
+import ./facing { Facing, Side }
+
+// Which field the walker is in, and how it lies in front of them. They never see themselves turn.
+pub data Pose { field: Field = 0, facing: Facing = Facing {} }
+
+// The edge that lies in this direction from the walker.
+pub fn Pose.edge_at(self, direction: Side) -> Edge {
+  Edge { field: @field, side: @facing.side_at(direction) }
+}
+
+pub type World { pub readonly chart: Chart }
+  claim @chart.is_complete()
+
+pub fn World.of(chart: Chart) -> World? {
+  claim if chart.is_complete() { result?.chart == chart } else { result is none }
+
+  if chart.is_complete() { World { chart } } else { none }
+}
+
+pub fn World.field_count(self) -> FieldCount { @chart.field_count }
+
+pub fn World.link(self, edge: Edge) -> Link {
+  require edge.field < @field_count()
+
+  // Every edge joins exactly one other, which joins it back.
+  claim result.to != edge and result.to.field < @field_count()
+  claim @chart.link(edge) == result
+  claim @chart.link(result.to) == Link { to: edge, is_twisted: result.is_twisted }
+
+  @chart.link(edge) else panic("a world has no loose edges")
+}
+
+// The next field swings round so that the edge that the walker came in by is behind them.
+pub fn World.cross(self, from: Pose, direction: Side) -> Pose {
+  require from.field < @field_count()
+  spec taken = @link(from.edge_at(direction))
+  claim result.edge_at(direction.opposite()) == taken.to
+  claim (result.facing.is_mirrored != from.facing.is_mirrored) == taken.is_twisted
+
+  link = @link(from.edge_at(direction))
+  is_mirrored = from.facing.is_mirrored != link.is_twisted
+  Pose {
+    field: link.to.field,
+    facing: Facing.showing(link.to.side, direction.opposite(), is_mirrored),
+  }
+}
+
+pub fn World.walk(self, from: Pose, steps: [Side]) -> Pose {
+  require from.field < @field_count()
+  claim result.field < @field_count()
+
+  last = steps.last() else return from
+  @cross(@walk(from, steps[..steps.size - 1]), last)
+}
+
+pub proof fn stepping_back_restores(world: World, from: Pose, direction: Side) {
+  require from.field < world.field_count()
+  claim world.cross(world.cross(from, direction), direction.opposite()) == from
+}
+
+// `back` is `out` in reverse, with each step the other way.
+pub proof fn retracing_restores(world: World, from: Pose, out: [Side], back: [Side]) {
+  require from.field < world.field_count() and back.size == out.size
+  require every i in 0..out.size { back[i] == out[out.size - 1 - i].opposite() }
+  claim world.walk(world.walk(from, out), back) == from
+
+  if out.size > 0 {
+    retracing_restores(world, world.cross(from, out[0]), out[1..], back[..back.size - 1])
+    first_step_first(world, from, out)
+    stepping_back_restores(world, from, out[0])
+  }
+}
+
+proof fn first_step_first(world: World, from: Pose, steps: [Side]) {
+  require from.field < world.field_count() and steps.size > 0
+  claim world.walk(from, steps) == world.walk(world.cross(from, steps[0]), steps[1..])
+
+  if steps.size > 1 { first_step_first(world, from, steps[..steps.size - 1]) }
+}
+
+// The shortest walk from the village to each pose that can be reached, nearest first.
+pub fn World.routes(self) -> Map<Pose, List<Side>> {
+  var routes = Map<Pose, List<Side>>(), waiting = Deque<Pose>()
+  routes[Pose {}] = []
+  waiting.push_back(Pose {})
+  while waiting.pop_front() is some(pose) {
+    for direction in Side.all {
+      next = @cross(pose, direction)
+      if routes.has(next) { continue }
+      routes[next] = routes[pose] + [direction]
+      waiting.push_back(next)
+    }
+  }
+
+  routes
+}
+
+// Whether every field can be reached from the village.
+pub fn World.is_connected(self) -> Bool {
+  Set.of(@routes().keys().map(pose => pose.field)).size == @field_count()
+}
