@@ -94,8 +94,5 @@ pub fn Edge.number(self) -> Int { @field * 4 + Int(@side) }
 pub fn edges(field_count: FieldCount) -> List<Edge> {
   claim every edge: Edge { result.has(edge) == (edge.field < field_count) }
 
-  List.filled_by(field_count * 4, number => Edge {
-    field: number / 4,
-    side: Side.top.turned(number),
-  })
+  List.filled_by(field_count * 4, number => Edge { field: number / 4, side: Side.all[number % 4] })
 }

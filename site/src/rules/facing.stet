@@ -3,22 +3,16 @@
 // These go clockwise. A side is also a direction to walk in.
 pub type Side = top | right | bottom | left
 
-// A negative number of quarters turns anticlockwise.
-pub fn Side.turned(self, quarters: Int) -> Side {
-  match (Int(self) + quarters.floor_mod(4)) % 4 {
-    0 => :top
-    1 => :right
-    2 => :bottom
-    else => :left
-  }
+pub table Side.clockwise(self) -> Side {
+  :top    => :right
+  :right  => :bottom
+  :bottom => :left
+  :left   => :top
 }
 
-pub table Side.opposite(self) -> Side {
-  :top    => :bottom
-  :right  => :left
-  :bottom => :top
-  :left   => :right
-}
+pub fn Side.opposite(self) -> Side { @clockwise().clockwise() }
+
+pub fn Side.anticlockwise(self) -> Side { @opposite().clockwise() }
 
 // How a square lies in front of whoever is looking at it. `top` is where its own top has gone.
 pub data Facing { top: Side = :top, is_mirrored: Bool = false }
@@ -38,22 +32,36 @@ pub const facings: List<Facing> = [
 
 // Where one of the square's own sides is seen.
 pub fn Facing.shows(self, side: Side) -> Side {
-  @top.turned(if @is_mirrored { -Int(side) } else { Int(side) })
+  right = if @is_mirrored { @top.anticlockwise() } else { @top.clockwise() }
+  match side {
+    :top => @top
+    :right => right
+    :bottom => @top.opposite()
+    :left => right.opposite()
+  }
 }
 
 // Which of the square's own sides is seen in this direction.
 pub fn Facing.side_at(self, direction: Side) -> Side {
-  claim @shows(result) == direction
+  claim every side: Side { (@shows(side) == direction) == (side == result) }
 
-  quarters = Int(direction) - Int(@top)
-  Side.top.turned(if @is_mirrored { -quarters } else { quarters })
+  if @shows(:top) == direction { return :top }
+  if @shows(:right) == direction { return :right }
+  if @shows(:bottom) == direction { :bottom } else { :left }
 }
 
 // The one facing of this handedness that shows `side` in `direction`.
 pub fn Facing.showing(side: Side, direction: Side, is_mirrored: Bool) -> Facing {
   claim result.shows(side) == direction and result.is_mirrored == is_mirrored
 
-  Facing { top: direction.turned(if is_mirrored { Int(side) } else { -Int(side) }), is_mirrored }
+  top = match side {
+    :top => direction
+    :bottom => direction.opposite()
+    :right => if is_mirrored { direction.clockwise() } else { direction.anticlockwise() }
+    :left => if is_mirrored { direction.anticlockwise() } else { direction.clockwise() }
+  }
+
+  Facing { top, is_mirrored }
 }
 
 // How a drawing looks now, if it was made upright while its square lay as `drawn`.
@@ -62,4 +70,13 @@ pub fn Facing.since(self, drawn: Facing) -> Facing {
   claim (result == upright) == (self == drawn)
 
   Facing { top: @shows(drawn.side_at(:top)), is_mirrored: @is_mirrored != drawn.is_mirrored }
+}
+
+pub proof fn one_side_settles_a_facing(a: Facing, b: Facing, direction: Side) {
+  require a.is_mirrored == b.is_mirrored and a.side_at(direction) == b.side_at(direction)
+  claim a == b
+}
+
+pub proof fn sides_of_a_drawing(now: Facing, drawn: Facing, direction: Side) {
+  claim now.since(drawn).side_at(direction) == drawn.shows(now.side_at(direction))
 }

@@ -10,6 +10,9 @@ pub fn Pose.edge_at(self, direction: Side) -> Edge {
   Edge { field: @field, side: @facing.side_at(direction) }
 }
 
+// Where one of the field's own sides goes, if the field is drawn in this pose.
+pub fn Pose.draws(self, side: Side) -> Edge { Edge { field: @field, side: @facing.shows(side) } }
+
 pub type World { pub readonly chart: Chart }
   claim @chart.is_complete()
 

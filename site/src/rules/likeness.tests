@@ -1,0 +1,46 @@
+import random
+import ./chart { FieldCount, Join }
+import ./facing { Facing }
+import ./villages { laid_out, uncharted }
+
+fn is_same(field_count: FieldCount, world: Str, map: Str) -> Bool {
+  find_placing(laid_out(field_count, world), laid_out(field_count, map).chart) is not none
+}
+
+test "a map may be drawn sideways" { expect is_same(1, "0t-0b 0r~0l", "0t~0b 0r-0l") }
+
+test "a map may swap the names of two fields" {
+  expect is_same(2, "0t-0r 0b-1t 0l-1b 1r-1l", "1t-1r 1b-0t 1l-0b 0r-0l")
+}
+
+test "a field that was first met through a twist may be drawn turned over" {
+  expect is_same(2, "0r~1l 0l~1r 0t-0b 1t-1b", "0r-1l 0l-1r 0t-0b 1t-1b")
+}
+
+test "a missing twist makes a different map" { expect not is_same(1, "0t-0b 0r~0l", "0t-0b 0r-0l") }
+
+test "two doughnuts with different joins aren't the same map" {
+  expect not is_same(2, "0r-1l 0l-1r 0t-0b 1t-1b", "0r-1l 0l-1r 0t-1b 0b-1t")
+}
+
+test "an unfinished map matches nothing" {
+  expect find_placing(laid_out(1, "0t-0b 0r-0l"), Chart(1)) is none
+}
+
+test "a world matches itself with its fields shuffled and turned" (count: FieldCount, seed: Int) {
+  world = uncharted(count, seed)
+  var rng = random.new(seed)
+  var placing = List.filled_by(count, field => Pose { field, facing: facings[rng.below(8)] })
+  rng.shuffle(edit placing)
+  joins = world.chart.joins().map(join => {
+    (here, there) = (placing[join.from.field], placing[join.to.field])
+    flips = [join.is_twisted, here.facing.is_mirrored, there.facing.is_mirrored].count(it => it)
+    Join {
+      from: here.draws(join.from.side),
+      to: there.draws(join.to.side),
+      is_twisted: flips % 2 == 1,
+    }
+  })
+
+  expect find_placing(world, Chart.of(count, joins)) is not none
+}
