@@ -2,7 +2,10 @@
 import ./chart { Chart, Edge, Field, FieldCount, Link }
 import ./facing { Facing, Side }
 
-// Which field the walker is in, and how it lies in front of them. They never see themselves turn.
+// The village is field 0, and a walk begins there with the village upright.
+//
+// A pose says which field the walker is in, and how it lies in front of them. They never see
+// themselves turn.
 pub data Pose { field: Field = 0, facing: Facing = Facing {} }
 
 // The edge that lies in this direction from the walker.
@@ -12,6 +15,8 @@ pub fn Pose.edge_at(self, direction: Side) -> Edge {
 
 // Where one of the field's own sides goes, if the field is drawn in this pose.
 pub fn Pose.draws(self, side: Side) -> Edge { Edge { field: @field, side: @facing.shows(side) } }
+
+pub fn Pose.is_home_mirrored(self) -> Bool { @field == 0 and @facing.is_mirrored }
 
 pub type World { pub readonly chart: Chart }
   claim @chart.is_complete()

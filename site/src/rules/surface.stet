@@ -1,0 +1,124 @@
+// Works out which surface a world is, from nothing but its joins.
+//
+// A closed surface is settled by two facts: whether it has two sides, and its Euler number, which
+// is corners minus edges plus faces.
+import ./chart { Edge, Field, Join, edges }
+import ./facing { Side }
+import ./groups { leaders }
+import ./world { Pose, World }
+
+// Every surface that four squares can make. Each is a sphere with some handles and cross-caps.
+pub table Surface   | title: Str                            | handles: Int | cross_caps: Int {
+  sphere            | "a sphere"                            | 0            | 0
+  doughnut          | "a doughnut"                          | 1            | 0
+  double_doughnut   | "a two-holed doughnut"                | 2            | 0
+  projective_plane  | "a projective plane"                  | 0            | 1
+  klein_bottle      | "a Klein bottle"                      | 0            | 2
+  dyck              | "Dyck's surface"                      | 1            | 1
+  handled_bottle    | "a Klein bottle with a handle"        | 1            | 2
+  two_handled_plane | "a projective plane with two handles" | 2            | 1
+}
+
+pub fn Surface.euler_number(self) -> Int { 2 - 2 * @handles - @cross_caps }
+
+pub fn Surface.is_two_sided(self) -> Bool { @cross_caps == 0 }
+
+// The two facts never leave a choice of names.
+claim every a: Surface {
+  every b: Surface {
+    a == b or a.euler_number() != b.euler_number() or a.is_two_sided() != b.is_two_sided()
+  }
+}
+
+// The world has to be connected, since one that's in pieces isn't a single surface.
+pub fn surface_of(world: World) -> Surface {
+  claim result.euler_number() == euler_number(world)
+    and result.is_two_sided() == is_two_sided(world)
+
+  (euler, two_sided) = (euler_number(world), is_two_sided(world))
+  Surface.all.first_where(it => it.euler_number() == euler and it.is_two_sided() == two_sided)
+    else panic("every connected world is one of the surfaces")
+}
+
+pub fn euler_number(world: World) -> Int {
+  post_count(world) - world.chart.joins().size + world.field_count()
+}
+
+// Several corners of fields meet at each *post*. This gives the post of each corner, counting from
+// 0. A corner has the number of the edge that ends at it, going clockwise.
+pub fn posts(world: World) -> List<Int> {
+  found = leaders(world.field_count() * 4, world.chart.joins().flat_map(touching_corners))
+  distinct = Set.of(found).keys()
+  found.map(leader => distinct.find(leader) else panic("every leader is in the set"))
+}
+
+pub fn post_count(world: World) -> Int { Set.of(posts(world)).size }
+
+// Two squares that lie side by side run opposite ways along the edge between them, so the start of
+// one edge touches the end of the other. A twist swaps that.
+fn touching_corners(join: Join) -> List<(Int, Int)> {
+  (from, to) = (join.from, join.to)
+  if join.is_twisted {
+    [(start_of(from), start_of(to)), (from.number(), to.number())]
+  } else {
+    [(start_of(from), to.number()), (from.number(), start_of(to))]
+  }
+}
+
+fn start_of(edge: Edge) -> Int { Edge { ..edge, side: edge.side.anticlockwise() }.number() }
+
+// Think of each field as a sheet with a front and a back. The world has two sides if the village's
+// front isn't connected to its back.
+pub fn is_two_sided(world: World) -> Bool {
+  sheets = face_leaders(world)
+  sheets[face(0, false)] != sheets[face(0, true)]
+}
+
+fn face(field: Field, is_back: Bool) -> Int {
+  field * 2 + (if is_back { 1 } else { 0 })
+}
+
+fn face_leaders(world: World) -> List<Int> {
+  claim result.size == world.field_count() * 2
+  claim every edge: Edge {
+    if edge.field < world.field_count() {
+      link = world.link(edge)
+      result[face(edge.field, false)] == result[face(link.to.field, link.is_twisted)]
+        and result[face(edge.field, true)] == result[face(link.to.field, not link.is_twisted)]
+    }
+  }
+
+  all = edges(world.field_count())
+  fronts = all.map(edge => faces_across(world, edge, false))
+  backs = all.map(edge => faces_across(world, edge, true))
+  leaders(world.field_count() * 2, fronts + backs)
+}
+
+fn faces_across(world: World, edge: Edge, is_back: Bool) -> (Int, Int) {
+  link = world.link(edge)
+  (face(edge.field, is_back), face(link.to.field, is_back != link.is_twisted))
+}
+
+// If the page calls a world two-sided, no walk can bring anyone home mirrored.
+pub proof fn two_sides_never_mirror(world: World, steps: [Side]) {
+  require is_two_sided(world)
+  claim not world.walk(Pose {}, steps).is_home_mirrored()
+
+  stays_on_one_side(world, steps)
+}
+
+proof fn stays_on_one_side(world: World, steps: [Side]) {
+  spec end = world.walk(Pose {}, steps)
+  claim face_leaders(world)[face(end.field, end.facing.is_mirrored)] == face_leaders(world)[0]
+
+  if steps.size > 0 { stays_on_one_side(world, steps[..steps.size - 1]) }
+}
+
+// A shortest walk that brings you home mirrored, if there is one.
+pub fn mirroring_walk(world: World) -> List<Side>? {
+  for pose, route in world.routes() {
+    if pose.is_home_mirrored() { return route }
+  }
+
+  none
+}
