@@ -1,7 +1,9 @@
 // The four sides of a square, and the eight ways that a square can lie.
+import json { Json }
 
 // These go clockwise. A side is also a direction to walk in.
 pub type Side = top | right | bottom | left
+Side is Json
 
 pub table Side.clockwise(self) -> Side {
   :top    => :right

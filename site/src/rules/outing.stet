@@ -1,0 +1,115 @@
+// An outing is the walker's time in one world: where they are, the daylight that's left, the signs
+// that they've planted and what they've seen.
+import json { Json }
+import ./chart { Field, FieldCount }
+import ./facing { Side }
+import ./world { Pose, World }
+
+// None of these letters looks the same after any turn or reflection. The first is the village's.
+pub const letters: List<Text> = ["R", "F", "G", "J"]
+
+// Every join can be crossed in two steps for each field, so this leaves some room for mistakes.
+pub fn full_daylight(field_count: FieldCount) -> Int { 3 * field_count + 3 }
+
+pub type Deed = cross(Side) | plant | sleep
+Deed is Json
+
+// A line of the notebook. `direction` is none for waking up in the village, and `seen` is what
+// `Outing.sign_at` gave there.
+pub data Entry { day: Int, direction: Side?, seen: Pose? }
+
+pub type Outing {
+  pub readonly world: World,
+  pub readonly pose: Pose,
+  pub readonly day: Int,
+  pub readonly daylight: Int,
+  // The walker's pose as they planted each sign, in the order of `letters`.
+  pub readonly signs: List<Pose>,
+  pub readonly notebook: List<Entry>,
+}
+  claim @pose.field < @world.field_count() and @notebook.size > 0
+  claim 0 <= @daylight <= full_daylight(@world.field_count())
+  // No field has two signs.
+  claim every i in 0..@signs.size {
+    every j in 0..i { @signs[i].field != @signs[j].field }
+  }
+
+pub fn Outing.new(world: World) -> Outing {
+  Outing {
+    world,
+    pose: Pose {},
+    day: 1,
+    daylight: full_daylight(world.field_count()),
+    signs: [Pose {}],
+    notebook: [Entry { day: 1, direction: none, seen: Pose {} }],
+  }
+}
+
+pub fn Outing.after(world: World, deeds: [Deed]) -> Outing {
+  var outing = Outing(world)
+  for deed in deeds { outing.do(deed) }
+  outing
+}
+
+// How the sign looks to someone in this pose, if their field has one. The answer is also their
+// pose on the paper map, which has a square for each letter.
+pub fn Outing.sign_at(self, pose: Pose) -> Pose? {
+  letter = try @signs.find_where(sign => sign.field == pose.field)
+  Pose { field: Field(letter), facing: pose.facing.since(@signs[letter].facing) }
+}
+
+pub fn Outing.seen(self) -> Pose? { @sign_at(@pose) }
+
+pub fn Outing.is_dark(self) -> Bool { @daylight == 0 }
+
+pub fn Outing.crossings(self) -> Int { @notebook.count(entry => entry.direction is not none) }
+
+pub fn Outing.can(self, deed: Deed) -> Bool {
+  match deed {
+    :cross(_) => not @is_dark()
+    :plant => not @signs.any(sign => sign.field == @pose.field)
+    :sleep => @is_dark()
+  }
+}
+
+// A deed that can't be done changes nothing.
+pub fn Outing.do(edit self, deed: Deed) {
+  claim @world == old @world
+  claim if not (old self).can(deed) { identical(self, old self) }
+
+  // A sign never moves once it's planted.
+  claim @signs.size >= old @signs.size and @signs[..old @signs.size] == old @signs
+
+  // Each crossing spends one measure of daylight, and there's no crossing without it.
+  claim if deed is :cross(direction) {
+    if old @daylight > 0 {
+      @daylight == old @daylight - 1 and @pose == @world.cross(old @pose, direction)
+    } else {
+      @daylight == 0 and @pose == old @pose
+    }
+  }
+
+  claim if deed == :plant { @daylight == old @daylight and @pose == old @pose }
+
+  // Nobody is stranded in the dark.
+  claim if deed == :sleep and old @daylight == 0 { @daylight > 0 and @pose == Pose {} }
+
+  if not @can(deed) { return }
+  match deed {
+    :cross(direction) => {
+      @pose = @world.cross(@pose, direction)
+      @daylight -= 1
+      @notebook.push(Entry { day: @day, direction, seen: @seen() })
+    }
+    :plant => {
+      @signs.push(@pose)
+      @notebook[@notebook.size - 1].seen = @seen()
+    }
+    :sleep => {
+      @pose = Pose {}
+      @day += 1
+      @daylight = full_daylight(@world.field_count())
+      @notebook.push(Entry { day: @day, direction: none, seen: @seen() })
+    }
+  }
+}
