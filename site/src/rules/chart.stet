@@ -1,5 +1,6 @@
 // A chart says which edges of some square fields are joined. The player's paper map is one, and so
 // is the hidden truth.
+import json { Json }
 import ./facing { Side }
 
 pub const max_fields = 4
@@ -8,12 +9,14 @@ pub type FieldCount = Int where 1 <= it <= max_fields
 pub type Field = Int where 0 <= it < max_fields
 
 pub data Edge { field: Field, side: Side }
+Edge is Json
 
 // Where an edge leads. Whoever crosses a twisted link is mirrored.
 pub data Link { to: Edge, is_twisted: Bool }
 
 // A pair of edges, written down once.
 pub data Join { from: Edge, to: Edge, is_twisted: Bool = false }
+Join is Json
 
 pub type Chart { pub readonly field_count: FieldCount, links: Map<Edge, Link> }
   // An edge is joined to at most one other, which is joined back to it with the same twist.

@@ -1,0 +1,88 @@
+// What the player has done in one world, in the form that's saved. The outing and the map are
+// rebuilt from it by their own rules, so whatever was saved, those rules hold.
+import json { Json }
+import ./chart { Chart, Edge, Join }
+import ./likeness { find_placing, is_drawn_as }
+import ./outing { Deed, Outing }
+import ./world { Pose, World }
+
+pub data Score { days: Int, crossings: Int, wrong_maps: Int }
+Score is Json
+
+// One star is for the map, one for needing no second day, and one for being right the first time.
+pub fn Score.stars(self) -> Int { [true, @days == 1, @wrong_maps == 0].count(is_won => is_won) }
+
+pub data Progress {
+  deeds: List<Deed> = [],
+  // A join keeps its place here, and so its number and its color, when others are rubbed out.
+  threads: List<Join?> = [],
+  wrong_maps: List<List<Join>> = [],
+  // This is none until the map has been accepted.
+  score: Score? = none,
+  best_stars: Int = 0,
+}
+
+Progress is Json
+
+pub fn Progress.outing(self, world: World) -> Outing { Outing.after(world, @deeds) }
+
+pub fn Progress.map(self, world: World) -> Chart {
+  Chart.of(world.field_count(), @threads.filter_map(thread => thread))
+}
+
+pub fn Progress.do(edit self, world: World, deed: Deed) {
+  if @outing(world).can(deed) { @deeds.push(deed) }
+}
+
+pub fn Progress.join(edit self, world: World, join: Join) {
+  var map = @map(world)
+  map.join(join)
+  @redraw(map)
+}
+
+pub fn Progress.erase(edit self, world: World, edge: Edge) {
+  var map = @map(world)
+  map.erase(edge)
+  @redraw(map)
+}
+
+// A map that has been accepted is in ink, and can't be changed.
+fn Progress.redraw(edit self, map: Chart) {
+  if @score is not none { return }
+  joins = map.joins()
+  @threads = @threads.map(thread => {
+    drawn = try thread
+    joins.first_where(join => join.from == drawn.from and join.to == drawn.to)
+  })
+
+  for join in joins {
+    if @threads.has(join) { continue }
+    if @threads.find(none) is some(gap) { @threads[gap] = join } else { @threads.push(join) }
+  }
+}
+
+// Checking an unfinished map, or the same wrong one again, costs nothing.
+pub fn Progress.check(edit self, world: World) {
+  spec is_right = any placing: List<Pose> { is_drawn_as(world, (old self).map(world), placing) }
+  claim if old @score is none and (old self).map(world).is_complete() {
+    (@score is not none) == is_right
+  } else {
+    identical(self, old self)
+  }
+
+  claim @threads == old @threads and @deeds == old @deeds and @best_stars >= old @best_stars
+
+  map = @map(world)
+  if @score is not none or not map.is_complete() { return }
+  if find_placing(world, map) is none {
+    if not @wrong_maps.has(map.joins()) { @wrong_maps.push(map.joins()) }
+    return
+  }
+
+  outing = @outing(world)
+  score = Score { days: outing.day, crossings: outing.crossings(), wrong_maps: @wrong_maps.size }
+  @score = score
+  @best_stars = max(@best_stars, score.stars())
+}
+
+pub fn Progress.start_afresh(edit self) { self = Progress { best_stars: @best_stars } }
