@@ -1,4 +1,5 @@
 // The worlds that can be played: some that were laid out by hand, and any number of random ones.
+import json { Json }
 import random
 import ./chart { Chart, Edge, Field, FieldCount, Join, edges }
 import ./facing { Side }
@@ -14,6 +15,8 @@ pub table Village | title: Str      | is_guided: Bool | teaser: Str {
   tangle          | "Tangle Parva"  | false           | "A small parish, badly knotted."
   wits_end        | "Wits End"      | false           | "Four fields, and no surveyor has come back yet."
 }
+
+Village is Json
 
 pub fn Village.world(self) -> World {
   match self {

@@ -1,0 +1,50 @@
+// The page's state. All that lasts is in one saved value, and the rest is worked out from it.
+import storage
+import ./rules/facing { Side }
+import ./rules/journey { Journey }
+import ./rules/outing { Deed }
+import ./scene/vector { Vector, toward }
+
+const half_stride_ms = 420.0
+
+live saved = storage.slot("journey", Journey {})
+
+pub live place = @saved.value.place
+pub live progress = @saved.value.progress_in(@place)
+pub live world = @place.world()
+pub live outing = @progress.outing(@world)
+
+// Where the walker is, in fields from the middle of their own.
+pub var eye = Vector {}
+
+// Deeds wait their turn, so a key that's pressed in the middle of a stride isn't lost.
+pub action perform(deed: Deed) {
+  queue if running
+
+  if not @outing.can(deed) { return }
+  if deed is :cross(direction) { await stride(direction) } else { record(deed) }
+}
+
+fn record(deed: Deed) {
+  @saved.change(it => it.update((progress, world) => progress.do(world, deed)))
+}
+
+// The crossing counts at the hedge, where the walker's own field becomes the next one.
+fn stride(direction: Side) {
+  await glide(direction, is_arriving: false)
+  record(:cross(direction))
+  await glide(direction, is_arriving: true)
+}
+
+fn glide(direction: Side, is_arriving: Bool = false) {
+  // The eye stops just short of the hedge, so that it's always inside a field.
+  hedge = toward(direction) * 0.499
+  var done = 0.0
+  @eye = if is_arriving { hedge * -1.0 } else { Vector {} }
+  began = Clock.monotonic()
+  while done < 1.0 {
+    _ = await Window.next_frame()
+    done = min(F64((Clock.monotonic() - began).ms()) / half_stride_ms, 1.0)
+    @eye = if is_arriving { hedge * -(1.0 - done).pow(2.0) } else { hedge * done.pow(2.0) }
+  }
+}

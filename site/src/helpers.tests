@@ -1,0 +1,36 @@
+import test_tabs { BrowserTab, TestColor, css, open_blank_tab, wait }
+
+// A low frame rate keeps the tests quick.
+pub fn open_page() -> BrowserTab {
+  tab = open_blank_tab()
+  tab.set_frame_rate(4)
+  tab.visit("/")
+  tab
+}
+
+// Takes some steps, such as "up left".
+pub fn walk(tab: BrowserTab, ways: Str) {
+  for way in ways.words() {
+    tab.click("Walk {way}")
+    wait(1500ms)
+  }
+}
+
+// The canvas's color at a spot of the walker's field, which is 400 across.
+pub fn color_in_field(tab: BrowserTab, x: F64, y: F64) -> TestColor {
+  box = tab.bounding_box(css("#scenery"))
+  zoom = min(box.width, box.height) * 0.76 / 400.0
+  tab.color_at(css("#scenery"), box.width / 2.0 + x * zoom, box.height / 2.0 + y * zoom)
+}
+
+// The top left corner of an upright R is at 87, -133, and each of the other seven facings puts it
+// elsewhere.
+pub fn corners_of_r(tab: BrowserTab) -> List<(Int, Int)> {
+  spots = [
+    (87, -133), (133, 87), (-87, 133), (-133, -87), (-87, -133), (133, -87), (87, 133), (-133, 87),
+  ]
+  spots.filter(((x, y)) => {
+    color = color_in_field(tab, F64(x), F64(y))
+    color.r > 2 * color.g and color.r > 2 * color.b and color.g < 75
+  })
+}

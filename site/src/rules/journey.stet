@@ -1,0 +1,44 @@
+// Everything that's saved: where the player is, and their progress in each place.
+import json { Json }
+import ./chart { FieldCount }
+import ./progress { Progress }
+import ./villages { Village }
+import ./world { World }
+
+pub type Place = village(Village) | uncharted(field_count: FieldCount, seed: Int)
+Place is Json
+
+pub fn Place.world(self) -> World {
+  match self {
+    :village(village) => village.world()
+    :uncharted(field_count, seed) => villages.uncharted(field_count, seed)
+  }
+}
+
+pub fn Place.title(self) -> Text {
+  match self {
+    :village(village) => village.title
+    :uncharted(_, seed) => "Uncharted parish no. {seed}"
+  }
+}
+
+pub fn Place.is_guided(self) -> Bool { self is :village(village) and village.is_guided }
+
+pub data Journey { place: Place = :village(:hitherby), visits: Map<Text, Progress> = Map() }
+Journey is Json
+
+fn Place.key(self) -> Text {
+  match self {
+    :village(village) => village.name
+    :uncharted(field_count, seed) => "uncharted-{field_count}-{seed}"
+  }
+}
+
+pub fn Journey.progress_in(self, place: Place) -> Progress {
+  @visits.get(place.key()) else Progress {}
+}
+
+// Changes the progress in the place where the player is.
+pub fn Journey.update(edit self, change: fn(edit Progress, World)) {
+  change(edit @visits.get_or_insert(@place.key(), Progress {}), @place.world())
+}

@@ -1,0 +1,126 @@
+// Paints the fields around the walker, each the way that it lies for them.
+import browser
+import math { tau }
+import ../rules/facing { Facing, upright }
+import ../rules/outing { Outing }
+import ./art { Shape, field_size }
+import ./ground
+import ./sight { Glimpse, Wedge }
+import ./vector { Vector }
+
+pub data Scene {
+  outing: Outing,
+  // Where the walker is, in fields from the middle of their own.
+  eye: Vector,
+  // This goes from 0 in fog to 1 once it has lifted.
+  clearness: F64,
+  seconds: F64,
+}
+
+// The pen's origin is at the walker, and `reach` is how many fields show on each side of them.
+pub fn paint(pen: CanvasRenderingContext2D, grass: CanvasPattern, scene: Scene, reach: Vector) {
+  pen.save()
+  pen.translate(-scene.eye.x * field_size, -scene.eye.y * field_size)
+  paint_ground(pen, grass, reach)
+  margin = Vector { x: 0.5, y: 0.5 }
+  for glimpse in sight.look_around(
+    scene.outing.world,
+    scene.outing.pose,
+    scene.eye,
+    reach + margin,
+  ) {
+    paint_glimpse(pen, scene, glimpse)
+  }
+
+  pen.restore()
+  paint_walker(pen, scene)
+}
+
+fn paint_ground(pen: CanvasRenderingContext2D, grass: CanvasPattern, reach: Vector) {
+  size = (reach + Vector { x: 1.0, y: 1.0 }) * (field_size * ground.sharpness)
+  pen.save()
+  pen.translate(field_size / 2.0, field_size / 2.0)
+  pen.scale(1.0 / ground.sharpness, 1.0 / ground.sharpness)
+  pen.fill_style = grass
+  pen.fill_rect(-size.x, -size.y, 2.0 * size.x, 2.0 * size.y)
+  pen.restore()
+}
+
+fn paint_glimpse(pen: CanvasRenderingContext2D, scene: Scene, glimpse: Glimpse) {
+  // In fog, nothing shows in the next field until the walker is on their way there.
+  distance = (glimpse.middle - scene.eye).length()
+  opacity = max(scene.clearness, ((0.85 - distance) / 0.3).clamp(0.0, 1.0))
+  if opacity == 0.0 { return }
+
+  pen.save()
+  pen.global_alpha = opacity
+  if not glimpse.wedges.is_empty() { clip_to(pen, scene.eye, glimpse.wedges) }
+  pen.translate(glimpse.middle.x * field_size, glimpse.middle.y * field_size)
+  if glimpse.pose.field == 0 { paint_village(pen, glimpse.pose.facing, scene.seconds) }
+  if scene.outing.sign_at(glimpse.pose) is some(sign) {
+    paint_at(pen, sign.facing, art.sign_spot, art.sign(sign.field))
+  }
+
+  pen.restore()
+}
+
+fn clip_to(pen: CanvasRenderingContext2D, eye: Vector, wedges: [Wedge]) {
+  far = 20.0
+  pen.begin_path()
+  for wedge in wedges {
+    pen.move_to(eye.x * field_size, eye.y * field_size)
+    for ray in [wedge.first, wedge.first + wedge.last, wedge.last] {
+      end = (eye + ray * (far / ray.length())) * field_size
+      pen.line_to(end.x, end.y)
+    }
+  }
+
+  pen.clip()
+}
+
+fn paint_village(pen: CanvasRenderingContext2D, facing: Facing, seconds: F64) {
+  pen.save()
+  turn(pen, facing)
+  paint_shapes(pen, art.village)
+  pen.translate(art.mill_hub.0, art.mill_hub.1)
+  pen.rotate(0.5 + seconds * 0.6)
+  for _ in 0..4 {
+    paint_shapes(pen, art.sail)
+    pen.rotate(tau / 4.0)
+  }
+
+  pen.restore()
+}
+
+fn paint_walker(pen: CanvasRenderingContext2D, scene: Scene) {
+  bounce = ((scene.eye.x + scene.eye.y) * tau * 3.0).sin().abs()
+  paint_at(pen, upright, (0.0, -5.0 * bounce), art.walker)
+}
+
+fn paint_at(pen: CanvasRenderingContext2D, facing: Facing, spot: (F64, F64), shapes: [Shape]) {
+  pen.save()
+  turn(pen, facing)
+  pen.translate(spot.0, spot.1)
+  paint_shapes(pen, shapes)
+  pen.restore()
+}
+
+fn turn(pen: CanvasRenderingContext2D, facing: Facing) {
+  pen.rotate(F64(Int(facing.top)) * tau / 4.0)
+  if facing.is_mirrored { pen.scale(-1, 1) }
+}
+
+fn paint_shapes(pen: CanvasRenderingContext2D, shapes: [Shape]) {
+  pen.line_cap = :round
+  pen.line_join = :round
+  for shape in shapes {
+    if shape.width > 0.0 {
+      pen.stroke_style = shape.color
+      pen.line_width = shape.width
+      pen.stroke(Path2D(shape.path))
+    } else {
+      pen.fill_style = shape.color
+      pen.fill(Path2D(shape.path))
+    }
+  }
+}
