@@ -1,12 +1,16 @@
-import ./stage { Stage }
+import ./keys
+import ./stage { Caption, Stage }
 
 view Page() {
-  <div class="app dark">
+  <div class="app dark" on.keydown={keys.press(event)}>
     <header>
       <h1>"Where the Lanes Rejoin"</h1>
     </header>
     <main>
-      <section class="outdoors" aria-label="The walk"><Stage/></section>
+      <section class="outdoors" aria-label="The walk">
+        <Stage/>
+        <Caption/>
+      </section>
     </main>
   </div>
 }

@@ -1,5 +1,5 @@
-import test_tabs { wait }
-import ./helpers { open_page, corners_of_r, walk }
+import test_tabs { css, wait }
+import ./helpers { color_in_field, open_page, text_of, corners_of_r, walk }
 
 with test_tabs
 
@@ -13,4 +13,57 @@ test "you come back to the village upside down, and retracing your steps rights 
   expect corners_of_r(tab) == [(-87, 133)]
   walk(tab, "down left")
   expect corners_of_r(tab) == [(87, -133)]
+}
+
+test "a sign is upright when it's planted, and upside down from the other lane" {
+  tab = open_page()
+  walk(tab, "up")
+  expect text_of(tab, "#sighting") == "A meadow with no sign."
+  tab.click("Plant sign F")
+  wait(1s)
+  expect text_of(tab, "#sighting") == "A meadow. The F is upright."
+  expect is_blue(color_in_field(tab, 89.0, -133.0)) and not tab.is_visible("Plant sign F")
+  walk(tab, "down right")
+  expect text_of(tab, "#sighting") == "A meadow. The F is upside down."
+  expect is_blue(color_in_field(tab, -89.0, 133.0))
+    and not is_blue(color_in_field(tab, 89.0, -133.0))
+}
+
+fn is_blue(color: test_tabs.TestColor) -> Bool { color.b > color.r + 40 }
+
+test "keys that are pressed in mid-stride all count, but one that's held counts once" {
+  tab = open_page()
+  for key in ["right", "p", "up"] { tab.press(key) }
+  wait(4s)
+  expect text_of(tab, "#sighting") == "The village. The R is upside down."
+  tab.key_down("down")
+  for _ in 0..5 { tab.key_repeat("down") }
+  wait(4s)
+  expect text_of(tab, "#sighting") == "A meadow. The F is upright."
+  expect text_of(tab, "#daylight") == "Day 1 · 6 crossings left"
+}
+
+test "night falls after nine crossings, and you wake in the village" {
+  tab = open_page()
+  wait(1s)
+  morning = color_in_field(tab, -250.0, 100.0)
+  for _ in 0..11 { tab.press("left") }
+  wait(16s)
+  expect text_of(tab, "#daylight") == "Day 1 · 0 crossings left" and tab.is_disabled("Walk up")
+  expect tab.count(css(".measures .spent")) == 9
+  expect text_of(tab, "#sighting") == "A meadow with no sign."
+  expect color_in_field(tab, -250.0, 100.0).r < morning.r / 2
+  tab.click("Sleep till morning")
+  expect text_of(tab, "#daylight") == "Day 2 · 9 crossings left"
+  expect text_of(tab, "#sighting") == "The village. The R is upright."
+}
+
+test "the walk is still there after a reload, even one in mid-stride" {
+  tab = open_page()
+  walk(tab, "right up")
+  tab.press("left")
+  tab.reload()
+  wait(2s)
+  expect text_of(tab, "#daylight") == "Day 1 · 7 crossings left"
+  expect corners_of_r(tab) == [(-87, 133)]
 }

@@ -1,8 +1,9 @@
 import test_tabs { BrowserTab, TestColor, css, open_blank_tab, wait }
 
-// A low frame rate keeps the tests quick.
+// A small window and a low frame rate keep the tests quick.
 pub fn open_page() -> BrowserTab {
   tab = open_blank_tab()
+  tab.resize(960, 600)
   tab.set_frame_rate(4)
   tab.visit("/")
   tab
@@ -31,6 +32,9 @@ pub fn corners_of_r(tab: BrowserTab) -> List<(Int, Int)> {
   ]
   spots.filter(((x, y)) => {
     color = color_in_field(tab, F64(x), F64(y))
-    color.r > 2 * color.g and color.r > 2 * color.b and color.g < 75
+    // The fog pales the red and the evening yellows it, but only the R is red at these spots.
+    color.r > color.g + 50 and color.g - color.b < (color.r - color.g) / 2
   })
 }
+
+pub fn text_of(tab: BrowserTab, selector: Str) -> Text { tab.texts(css(selector)).join(" | ") }

@@ -23,3 +23,27 @@
 .gate-right { --turn: 90deg }
 .gate-bottom { --turn: 180deg }
 .gate-left { --turn: 270deg }
+
+.daylight {
+  position: absolute;
+  top: 10px;
+  left: 10px;
+  display: flex;
+  align-items: center;
+  gap: 9px;
+  padding: 7px 12px 9px 10px;
+  border-radius: 10px;
+  font-size: 1.3rem;
+  color: var(--gold);
+  background: #1c2827e0;
+}
+.daylight p { margin: 0 0 3px; font-size: 0.85rem; color: var(--cream) }
+.measures { display: flex; gap: 2px }
+.measures span { flex: 1; height: 5px; border-radius: 2px; background: var(--gold); transition: background 0.5s }
+.measures .spent { background: #ffffff30 }
+
+.caption { display: flex; align-items: center; gap: 10px; min-height: 76px; padding: 0 4px; outline: 0 }
+.caption > div { flex: 1 }
+.caption p { margin: 0 }
+.caption button { flex: none }
+#sighting { font: 1.2rem/1.3 var(--serif) }

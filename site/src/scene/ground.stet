@@ -6,7 +6,7 @@ import random
 import ./art { field_size }
 
 // How many pixels the picture has for each of the field's units.
-pub const sharpness = 3.0
+pub const sharpness = 2.5
 
 const half = field_size / 2.0
 

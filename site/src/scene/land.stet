@@ -14,6 +14,8 @@ pub data Scene {
   eye: Vector,
   // This goes from 0 in fog to 1 once it has lifted.
   clearness: F64,
+  // This goes from 0 in the morning to 1 at night.
+  lateness: F64,
   seconds: F64,
 }
 

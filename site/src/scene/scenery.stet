@@ -1,32 +1,56 @@
 // The canvas that the walk is seen on.
+import ./weather
 import browser
 import ../game
+import ../rules/outing { full_daylight }
 import ./art { field_size }
 import ./ground
 import ./land { Scene }
 import ./vector { Vector }
 
+// How much of the canvas's shorter side one field takes up.
+const field_share = 0.76
+
 pub view Scenery() {
-  <canvas
-    id="scenery"
-    role="img"
-    aria-label="The fields"
-    on.mount={await animate(element)}
-  ></canvas>
+  <canvas id="scenery" role="img" aria-label="The fields" on.mount={await animate(element)}></canvas>
 }
 
 fn animate(canvas: HTMLCanvasElement) {
   pen = canvas.get_context("2d") else return
   grass = pen.create_pattern(ground.picture(), "repeat") else return
+  var scene = Scene { outing: game.outing, eye: game.eye, clearness: 0.0, lateness: lateness(), seconds: 0.0 }
+  var last_frame = await Window.next_frame()
   loop {
+    paint(pen, grass, scene, fit(canvas))
     now = await Window.next_frame()
-    scene = Scene { outing: game.outing, eye: game.eye, clearness: 0.0, seconds: now / 1000.0 }
-    size = fit(canvas)
-    zoom = min(size.x, size.y) * 0.76 / field_size
-    if zoom == 0.0 { continue }
-    pen.set_transform(zoom, 0, 0, zoom, size.x / 2.0, size.y / 2.0)
-    land.paint(pen, grass, scene, size / (2.0 * zoom * field_size))
+    scene = advance(scene, (now - last_frame) / 1000.0)
+    last_frame = now
   }
+}
+
+fn lateness() -> F64 {
+  1.0 - F64(game.outing.daylight) / F64(full_daylight(game.world.field_count()))
+}
+
+fn advance(scene: Scene, seconds: F64) -> Scene {
+  Scene {
+    outing: game.outing,
+    eye: game.eye,
+    clearness: 0.0,
+    lateness: approach(scene.lateness, lateness(), 0.6 * seconds),
+    seconds: scene.seconds + seconds,
+  }
+}
+
+fn approach(from: F64, to: F64, step: F64) -> F64 { to.clamp(from - step, from + step) }
+
+fn paint(pen: CanvasRenderingContext2D, grass: CanvasPattern, scene: Scene, size: Vector) {
+  zoom = min(size.x, size.y) * field_share / field_size
+  if zoom == 0.0 { return }
+  reach = size / (2.0 * zoom * field_size)
+  pen.set_transform(zoom, 0, 0, zoom, size.x / 2.0, size.y / 2.0)
+  land.paint(pen, grass, scene, reach)
+  weather.paint(pen, scene, reach)
 }
 
 // Gives a canvas as many pixels as it covers, and returns its size.

@@ -1,0 +1,21 @@
+// The keyboard's commands.
+import ./game
+import ./rules/facing { Side }
+import ./rules/outing { Deed }
+import ./words
+import widgets/shortcuts { Command }
+
+pub const commands: List<Command<Deed>> = Side.all.map(direction => {
+  way = words.way(direction)
+  Command { id: Deed.cross(direction), label: "Walk {way}", keys: way }
+}) + [
+  Command { id: Deed.plant, label: "Plant a sign", keys: "p" },
+  Command { id: Deed.sleep, label: "Sleep, once it's dark", keys: "z" },
+]
+
+var listener = shortcuts.Listener()
+
+// Holding a key down takes just one step, or it would use up the whole day.
+pub fn press(event: KeyEvent) {
+  if @listener.press(event, commands) is some(deed) and not event.repeat { game.perform(deed) }
+}
