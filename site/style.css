@@ -8,6 +8,7 @@
   --night: #1c2827;
   --cream: #f6eedb;
   --ink: #3a2f25;
+  --faded-ink: #6b5c47;
   --gold: #f2c261;
   --radius: 8px;
 }
@@ -21,3 +22,13 @@ body { background: var(--night) }
 main { display: grid; grid-template-columns: minmax(0, 1fr) clamp(380px, 37%, 520px); gap: 20px; align-items: start }
 
 .outdoors { display: flex; flex-direction: column; gap: 10px; height: max(100dvh - 80px, 540px) }
+
+/* Each join has its own ink, and each is dark enough for a white number. */
+.ink-0 { --thread: #c2491d }
+.ink-1 { --thread: #0e7c86 }
+.ink-2 { --thread: #8447b5 }
+.ink-3 { --thread: #5a7a12 }
+.ink-4 { --thread: #c02f77 }
+.ink-5 { --thread: #2e56c2 }
+.ink-6 { --thread: #966a00 }
+.ink-7 { --thread: #414a52 }

@@ -1,4 +1,5 @@
 import ./keys
+import ./paper/paper { Paper }
 import ./stage { Caption, Stage }
 
 view Page() {
@@ -11,6 +12,7 @@ view Page() {
         <Stage/>
         <Caption/>
       </section>
+      <Paper/>
     </main>
   </div>
 }

@@ -1,5 +1,6 @@
 // The page's state. All that lasts is in one saved value, and the rest is worked out from it.
 import storage
+import ./rules/chart { Edge, Join }
 import ./rules/facing { Side }
 import ./rules/journey { Journey }
 import ./rules/outing { Deed }
@@ -13,9 +14,19 @@ pub live place = @saved.value.place
 pub live progress = @saved.value.progress_in(@place)
 pub live world = @place.world()
 pub live outing = @progress.outing(@world)
+pub live map = @progress.map(@world)
+pub live is_solved = @progress.score is not none
 
 // Where the walker is, in fields from the middle of their own.
 pub var eye = Vector {}
+
+pub fn join(drawn: Join) {
+  @saved.change(it => it.update((progress, world) => progress.join(world, drawn)))
+}
+
+pub fn erase(edge: Edge) {
+  @saved.change(it => it.update((progress, world) => progress.erase(world, edge)))
+}
 
 // Deeds wait their turn, so a key that's pressed in the middle of a stride isn't lost.
 pub action perform(deed: Deed) {

@@ -38,3 +38,13 @@ pub fn corners_of_r(tab: BrowserTab) -> List<(Int, Int)> {
 }
 
 pub fn text_of(tab: BrowserTab, selector: Str) -> Text { tab.texts(css(selector)).join(" | ") }
+
+// Draws joins such as "R top-F left, R left~F top", where the second has a twist.
+pub fn draw(tab: BrowserTab, joins: Str) {
+  for join in joins.split_text(", ") {
+    (from, to) = join.cut(if join.has('~') { '~' } else { '-' })
+    tab.click(from)
+    tab.click(to else panic("a join has two edges"))
+    if join.has('~') { tab.click("Twist join {text_of(tab, ".edge[aria-label='{from}']")}") }
+  }
+}

@@ -1,4 +1,5 @@
 // The page's sentences about what the walker sees.
+import ./rules/chart { Edge }
 import ./rules/facing { Side }
 import ./rules/outing { letters }
 import ./rules/world { Pose }
@@ -26,3 +27,5 @@ pub fn sighting(seen: Pose?) -> Text {
   place = if sign.field == 0 { "The village" } else { "A meadow" }
   "{place}. The {letters[sign.field]} is {look_of(sign.facing.is_mirrored, sign.facing.top)}."
 }
+
+pub fn edge_name(edge: Edge) -> Text { "{letters[edge.field]} {edge.side.name}" }

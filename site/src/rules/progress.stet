@@ -30,6 +30,11 @@ pub fn Progress.map(self, world: World) -> Chart {
   Chart.of(world.field_count(), @threads.filter_map(thread => thread))
 }
 
+// The place in `threads` of the join that has this edge.
+pub fn Progress.thread_at(self, edge: Edge) -> Int? {
+  @threads.find_where(thread => thread is some(join) and (join.from == edge or join.to == edge))
+}
+
 pub fn Progress.do(edit self, world: World, deed: Deed) {
   if @outing(world).can(deed) { @deeds.push(deed) }
 }

@@ -1,0 +1,41 @@
+.drawing { position: relative; width: 100%; margin: 0 auto; user-select: none }
+.fields-1 { max-width: 290px }
+.fields-3, .fields-4 { max-width: clamp(330px, 100dvh - 410px, 460px) }
+svg { display: block; width: 100%; overflow: visible }
+
+.square rect { fill: #fdf8ea; stroke: #8d7c62; stroke-width: 1.5; transition: fill 0.4s }
+.here rect { fill: #e3edc8 }
+.unplanted rect { fill: none; stroke-dasharray: 5 4 }
+.unplanted .contents { opacity: 0.18 }
+
+path { fill: none; stroke: var(--thread); stroke-width: 2.2; stroke-linecap: round; stroke-linejoin: round }
+.halo { stroke: var(--cream); stroke-width: 5; stroke-linecap: butt }
+.arrows { stroke-width: 2.6 }
+.twist { fill: var(--cream) }
+.loose { stroke: var(--ink); stroke-width: 1.5; stroke-dasharray: 2 5 }
+
+.edge {
+  position: absolute;
+  display: grid;
+  place-items: center;
+  width: 28px;
+  height: 28px;
+  min-height: 0;
+  padding: 0;
+  translate: -50% -50%;
+  border: 2px solid #8d7c62;
+  border-radius: 50%;
+  font-size: 0.85rem;
+  font-weight: 700;
+  line-height: 1;
+  color: white;
+  background: #fffdf6;
+  opacity: 1;
+  touch-action: none;
+  transition: scale 0.15s;
+}
+/* This gives a finger more to aim at. */
+.edge::before { content: ""; position: absolute; inset: -9px; border-radius: 50% }
+.edge:enabled:hover { scale: 1.15 }
+.joined { border-color: var(--thread); background: var(--thread) }
+.edge[aria-pressed="true"] { scale: 1.25; border-color: var(--ink); color: var(--ink); background: var(--gold) }

@@ -1,0 +1,115 @@
+// The paper map's picture, on which edges are joined by clicking two of them or by dragging.
+import ../game
+import ../rules/chart { Edge, Field, Join, edges }
+import ../rules/world { Pose }
+import ../scene/vector { Vector, toward }
+import ../words
+import ./layout { coordinates }
+import ./sketch { FieldSketch }
+
+pub view Drawing() {
+  // `held` has been clicked, and is waiting for its partner.
+  var held: Edge? = none
+  var dragged: Edge? = none
+  var pointer: Vector? = none
+
+  live count = game.world.field_count()
+  live size = layout.size(@count)
+
+  fn join(from: Edge, to: Edge) {
+    @held = none
+    if from != to { game.join(Join { from, to }) }
+  }
+
+  fn on_paper(event: PointerEvent) -> Vector {
+    Vector { x: event.x, y: event.y } * (@size.x / event.width)
+  }
+
+  fn drop(point: Vector) {
+    from = @dragged.take() else return
+    if layout.edge_near(@count, point) is some(to) and to != from { join(from, to) }
+  }
+
+  <div
+    class="drawing fields-{@count}"
+    on.pointermove={@pointer = on_paper(event)}
+    on.pointerup={drop(on_paper(event))}
+    on.pointerleave={
+      @dragged = none
+      @pointer = none
+    }
+    // If some text is selected, the browser would drag that in place of the thread.
+    on.dragstart={event.prevent_default()}
+    on.keydown.escape={@held = none}
+  >
+    <svg viewBox="0 0 {@size.x} {@size.y}" aria-hidden="true">
+      for field in 0..@count { <Square field={field}/> }
+      for number, thread in game.progress.threads key number {
+        if thread is some(drawn) { <Thread join={drawn} number={number}/> }
+      }
+      if (if @dragged is none { @held } else { @dragged }) is some(from) and @pointer is some(end) {
+        <path class="loose" d="M{coordinates(layout.gate(from))}L{coordinates(end)}"/>
+      }
+    </svg>
+    for edge in edges(@count) key edge.number() {
+      number = game.progress.thread_at(edge)
+      <button
+        class="edge plain ink-{number else -1}"
+        class.joined={number is not none}
+        style.left="{100.0 * layout.gate(edge).x / @size.x}%"
+        style.top="{100.0 * layout.gate(edge).y / @size.y}%"
+        aria-label={words.edge_name(edge)}
+        aria-pressed={@held == edge}
+        disabled={game.is_solved}
+        on.pointerdown={if event.button == 0 { @dragged = edge }}
+        on.click={if @held is some(from) { join(from, edge) } else { @held = edge }}
+      >
+        if number is some(index) { "{index + 1}" }
+      </button>
+    }
+  </div>
+}
+
+view Square(field: Field) {
+  <g
+    class="square"
+    class.unplanted={field >= game.outing.signs.size}
+    class.here={game.outing.seen()?.field == field}
+    transform="translate({coordinates(layout.middle(field))})"
+  >
+    <rect x="-50" y="-50" width={layout.square} height={layout.square}/>
+    <g class="contents"><FieldSketch seen={Pose { field }}/></g>
+  </g>
+}
+
+view Thread(join: Join, number: Int) {
+  live points = layout.route(join, number)
+
+  <g class="thread ink-{number}">
+    <path class="halo" d={layout.rounded(@points)}/>
+    <path class="line" d={layout.rounded(@points)}/>
+    <path class="arrows" d={arrowed(join.from, true) + arrowed(join.to, join.is_twisted)}/>
+    if join.is_twisted {
+      (spot, is_across) = layout.twist_spot(@points)
+      <path
+        class="twist"
+        d="M-10 -7L10 7V-7L-10 7z"
+        transform="translate({coordinates(spot)}) rotate({if is_across { 0 } else { 90 }})"
+      />
+    }
+  </g>
+}
+
+// An edge with two arrowheads on it. Joined edges are glued so that their arrows agree.
+fn arrowed(edge: Edge, is_clockwise: Bool) -> Text {
+  gate = layout.gate(edge)
+  out = toward(edge.side)
+  along = toward(edge.side.clockwise()) * (if is_clockwise { 1.0 } else { -1.0 })
+  heads = [-27.0, 33.0].map(distance => {
+    tip = gate + along * distance
+    back = tip - along * 6.0
+    "M{coordinates(back + out * 5.0)}L{coordinates(tip)}L{coordinates(back - out * 5.0)}"
+  })
+
+  "M{coordinates(gate - along * 47.0)}L{coordinates(gate + along * 47.0)}{heads.join("")}"
+}

@@ -1,0 +1,23 @@
+.paper {
+  display: flex;
+  flex-direction: column;
+  gap: 10px;
+  min-height: calc(100dvh - 80px);
+  padding: 18px 20px;
+  border-radius: 4px;
+  color: var(--ink);
+  background: radial-gradient(circle at 50% 35%, #0000 55%, #8d6b2a22), var(--cream);
+  box-shadow: 0 8px 24px #0006;
+}
+header { display: flex; align-items: baseline; justify-content: space-between; gap: 10px; border-bottom: 3px double #8d7c6280; padding-bottom: 6px }
+h2 { margin: 0; font-size: 1.35rem; font-weight: 500; font-style: italic }
+p { margin: 0 }
+#tally { flex: none; font-size: 0.85rem; color: var(--faded-ink) }
+.tip { text-align: center; font: italic 1.05rem var(--serif); color: var(--faded-ink); text-wrap: balance }
+
+.joins { display: grid; grid-template-columns: repeat(auto-fill, minmax(165px, 1fr)); gap: 4px 10px; margin: 0; padding: 0; list-style: none; outline: 0 }
+li { display: flex; align-items: center; gap: 4px; margin: 0 }
+.bead { display: grid; place-items: center; flex: none; width: 22px; height: 22px; border-radius: 50%; font-size: 0.78rem; font-weight: 700; color: white; background: var(--thread) }
+.ends { display: grid; flex: 1; margin-left: 2px; font-size: 0.82rem; line-height: 1.15; white-space: nowrap }
+.toggle { padding-inline: 8px; border: 1px solid #8d7c62; background: none }
+.toggle[aria-pressed="true"] { border-color: var(--thread); color: white; background: var(--thread) }

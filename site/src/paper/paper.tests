@@ -1,0 +1,62 @@
+import test_tabs { css }
+import ../helpers { draw, open_page, text_of }
+
+with test_tabs
+
+test "edges are joined by two clicks, twisted and rubbed out" {
+  tab = open_page()
+  expect text_of(tab, "#tally") == "0 of 4 joins"
+  draw(tab, "F left-R right, R top~F top")
+  expect text_of(tab, ".ends") == "R right F left | R top F top"
+  expect text_of(tab, "#tally") == "2 of 4 joins"
+    and text_of(tab, ".edge.joined") == "2 | 1 | 2 | 1"
+  expect tab.count(css(".thread.ink-1 .twist")) == 1 and tab.count(css(".twist")) == 1
+  expect tab.attribute(css(".ink-0 .line"), "d") == "M154.0 104.0L220.0 104.0"
+  tab.click("Rub out join 1")
+  tab.click("Twist join 2")
+  tab.reload()
+  expect text_of(tab, ".ends") == "R top F top" and text_of(tab, ".bead") == "2"
+  expect tab.count(css(".twist")) == 0
+}
+
+test "a new join takes its edges from older ones" {
+  tab = open_page()
+  draw(tab, "R top-R left, F top-F left, R top-F top")
+  expect text_of(tab, ".ends") == "R top F top"
+}
+
+test "a second click or Escape lets go of an edge" {
+  tab = open_page()
+  tab.click("R top")
+  expect tab.attribute("R top", "aria-pressed") == "true"
+  tab.click("R top")
+  tab.click("R left")
+  tab.press("escape")
+  draw(tab, "F top-F right")
+  expect text_of(tab, ".ends") == "F top F right"
+}
+
+test "a thread can be dragged, and one that's dropped on bare paper does nothing" {
+  tab = open_page()
+  tab.drag("R top", css("#tally"))
+  tab.drag("R left", css(".drawing"))
+
+  // This one also leaves some text selected.
+  tab.drag(css("#tally"), "F top")
+  expect text_of(tab, "#tally") == "0 of 4 joins"
+  tab.drag("R bottom", "F right")
+  expect text_of(tab, ".ends") == "R bottom F right"
+  expect tab.count(css(".edge[aria-pressed=true]")) == 0
+}
+
+test "a finger can drag a thread, unless its touch is interrupted" {
+  tab = open_page()
+  reach = tab.bounding_box("F top").x - tab.bounding_box("R top").x
+  tab.finger_down("R bottom", 14.0, 14.0)
+  tab.finger_move("R bottom", 14.0 + reach, 14.0)
+  tab.cancel_touch()
+  tab.finger_down("R top", 14.0, 14.0)
+  tab.finger_move("R top", 14.0 + reach, 14.0)
+  tab.finger_up()
+  expect text_of(tab, ".ends") == "R top F top"
+}
