@@ -1,4 +1,5 @@
 import ./keys
+import ./notebook { Notebook }
 import ./paper/paper { Paper }
 import ./stage { Caption, Stage }
 
@@ -11,6 +12,7 @@ view Page() {
       <section class="outdoors" aria-label="The walk">
         <Stage/>
         <Caption/>
+        <Notebook/>
       </section>
       <Paper/>
     </main>

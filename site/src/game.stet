@@ -16,6 +16,7 @@ pub live world = @place.world()
 pub live outing = @progress.outing(@world)
 pub live map = @progress.map(@world)
 pub live is_solved = @progress.score is not none
+pub live is_guided = @progress.wants_guide else @place.is_guided()
 
 // Where the walker is, in fields from the middle of their own.
 pub var eye = Vector {}
@@ -26,6 +27,10 @@ pub fn join(drawn: Join) {
 
 pub fn erase(edge: Edge) {
   @saved.change(it => it.update((progress, world) => progress.erase(world, edge)))
+}
+
+pub fn set_guided(is_wanted: Bool) {
+  @saved.change(it => it.update((progress, _) => progress.wants_guide = is_wanted))
 }
 
 // Deeds wait their turn, so a key that's pressed in the middle of a stride isn't lost.

@@ -32,6 +32,7 @@ pub fn corners_of_r(tab: BrowserTab) -> List<(Int, Int)> {
   ]
   spots.filter(((x, y)) => {
     color = color_in_field(tab, F64(x), F64(y))
+
     // The fog pales the red and the evening yellows it, but only the R is red at these spots.
     color.r > color.g + 50 and color.g - color.b < (color.r - color.g) / 2
   })
@@ -45,6 +46,8 @@ pub fn draw(tab: BrowserTab, joins: Str) {
     (from, to) = join.cut(if join.has('~') { '~' } else { '-' })
     tab.click(from)
     tab.click(to else panic("a join has two edges"))
-    if join.has('~') { tab.click("Twist join {text_of(tab, ".edge[aria-label='{from}']")}") }
+    if join.has('~') {
+      tab.click("Twist join {text_of(tab, ".edge[aria-label='{from}']")}")
+    }
   }
 }

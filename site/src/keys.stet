@@ -1,17 +1,18 @@
 // The keyboard's commands.
+import widgets/shortcuts { Command }
 import ./game
 import ./rules/facing { Side }
 import ./rules/outing { Deed }
 import ./words
-import widgets/shortcuts { Command }
 
 pub const commands: List<Command<Deed>> = Side.all.map(direction => {
   way = words.way(direction)
   Command { id: Deed.cross(direction), label: "Walk {way}", keys: way }
-}) + [
-  Command { id: Deed.plant, label: "Plant a sign", keys: "p" },
-  Command { id: Deed.sleep, label: "Sleep, once it's dark", keys: "z" },
-]
+})
+  + [
+    Command { id: Deed.plant, label: "Plant a sign", keys: "p" },
+    Command { id: Deed.sleep, label: "Sleep, once it's dark", keys: "z" },
+  ]
 
 var listener = shortcuts.Listener()
 

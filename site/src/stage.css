@@ -42,8 +42,9 @@
 .measures span { flex: 1; height: 5px; border-radius: 2px; background: var(--gold); transition: background 0.5s }
 .measures .spent { background: #ffffff30 }
 
-.caption { display: flex; align-items: center; gap: 10px; min-height: 76px; padding: 0 4px; outline: 0 }
+.caption { display: flex; align-items: center; gap: 10px; min-height: 68px; padding: 0 4px; outline: 0 }
 .caption > div { flex: 1 }
 .caption p { margin: 0 }
 .caption button { flex: none }
 #sighting { font: 1.2rem/1.3 var(--serif) }
+#advice { font-size: 0.95rem; line-height: 1.35; color: var(--gold) }

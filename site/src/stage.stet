@@ -1,10 +1,11 @@
 // The fields, with the controls for walking in them.
+import icons { Icon }
 import ./game
+import ./guide
 import ./rules/facing { Side }
 import ./rules/outing { full_daylight, letters }
 import ./scene/scenery { Scenery }
 import ./words
-import icons { Icon }
 
 pub view Stage() {
   <div class="stage">
@@ -46,6 +47,7 @@ pub view Caption() {
   <div class="caption" tabindex="-1">
     <div role="status">
       <p id="sighting">{words.sighting(game.outing.seen())}</p>
+      <p id="advice">{guide.advice(game.outing, game.map, game.is_guided)}</p>
     </div>
     if game.outing.can(:plant) {
       <button class="primary" on.click={game.perform(:plant)}>

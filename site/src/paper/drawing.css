@@ -39,3 +39,7 @@ path { fill: none; stroke: var(--thread); stroke-width: 2.2; stroke-linecap: rou
 .edge:enabled:hover { scale: 1.15 }
 .joined { border-color: var(--thread); background: var(--thread) }
 .edge[aria-pressed="true"] { scale: 1.25; border-color: var(--ink); color: var(--ink); background: var(--gold) }
+
+.hinted:enabled { box-shadow: 0 0 0 5px #f0a92e; animation: beckon 1.1s infinite alternate }
+@keyframes beckon { to { box-shadow: 0 0 0 9px #f0a92e70 } }
+@media (prefers-reduced-motion: reduce) { .hinted:enabled { animation: none } }

@@ -1,5 +1,6 @@
 // The paper map's picture, on which edges are joined by clicking two of them or by dragging.
 import ../game
+import ../guide
 import ../rules/chart { Edge, Field, Join, edges }
 import ../rules/world { Pose }
 import ../scene/vector { Vector, toward }
@@ -15,6 +16,7 @@ pub view Drawing() {
 
   live count = game.world.field_count()
   live size = layout.size(@count)
+  live hint = if game.is_guided { guide.unmapped_join(game.outing, game.map) } else { none }
 
   fn join(from: Edge, to: Edge) {
     @held = none
@@ -56,6 +58,7 @@ pub view Drawing() {
       <button
         class="edge plain ink-{number else -1}"
         class.joined={number is not none}
+        class.hinted={@hint?.from == edge or @hint?.to == edge}
         style.left="{100.0 * layout.gate(edge).x / @size.x}%"
         style.top="{100.0 * layout.gate(edge).y / @size.y}%"
         aria-label={words.edge_name(edge)}

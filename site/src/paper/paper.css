@@ -10,7 +10,7 @@
   box-shadow: 0 8px 24px #0006;
 }
 header { display: flex; align-items: baseline; justify-content: space-between; gap: 10px; border-bottom: 3px double #8d7c6280; padding-bottom: 6px }
-h2 { margin: 0; font-size: 1.35rem; font-weight: 500; font-style: italic }
+h2 { margin: 0; font: italic 1.45rem var(--serif) }
 p { margin: 0 }
 #tally { flex: none; font-size: 0.85rem; color: var(--faded-ink) }
 .tip { text-align: center; font: italic 1.05rem var(--serif); color: var(--faded-ink); text-wrap: balance }
@@ -21,3 +21,6 @@ li { display: flex; align-items: center; gap: 4px; margin: 0 }
 .ends { display: grid; flex: 1; margin-left: 2px; font-size: 0.82rem; line-height: 1.15; white-space: nowrap }
 .toggle { padding-inline: 8px; border: 1px solid #8d7c62; background: none }
 .toggle[aria-pressed="true"] { border-color: var(--thread); color: white; background: var(--thread) }
+
+footer { display: flex; flex-wrap: wrap; align-items: center; justify-content: space-between; gap: 10px; margin-top: auto }
+footer label { font-size: 0.9rem; font-weight: 400 }

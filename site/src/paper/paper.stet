@@ -23,6 +23,12 @@ pub view Paper() {
         if thread is some(join) { <JoinRow join={join} number={number}/> }
       }
     </ul>
+    <footer>
+      <label>
+        <input type="checkbox" role="switch" checked={game.is_guided} on.change={game.set_guided(checked)}/>
+        "Spell out each crossing"
+      </label>
+    </footer>
   </section>
 }
 

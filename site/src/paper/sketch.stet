@@ -3,12 +3,11 @@ import ../rules/facing { Facing }
 import ../rules/world { Pose }
 import ../scene/art { Shape }
 
-// A field with its letter, lying as it was seen. It's 100 across, around 0, 0.
+// A field's letter as it was seen, with the church if it's the village. It's 100 across, around 0, 0.
 pub view FieldSketch(seen: Pose) {
   <g class="sketch" transform={transform_of(seen.facing)}>
     if seen.field == 0 {
-      <g transform="scale(0.23)" opacity="0.55"><Shapes shapes={art.village}/></g>
-      <circle r="25" fill="#fdf6e3" opacity="0.85"/>
+      <g transform="translate(-8 -4) scale(0.2)"><Shapes shapes={art.church()}/></g>
     }
     <g transform="scale(0.85)"><Shapes shapes={[art.letter(seen.field)]}/></g>
   </g>

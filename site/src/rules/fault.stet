@@ -1,6 +1,7 @@
 // Says what's wrong with a map that was turned down. It uses only what the player has seen, so that
 // it never gives the answer away.
-import ./chart { Chart, Edge }
+import ./chart { Edge }
+import ./evidence { evidence_in }
 import ./outing { Entry }
 import ./world { World }
 
@@ -13,20 +14,12 @@ pub type Fault =
   // The map agrees with all that the notebook shows.
   | unexplored
 
-// Crossings are counted from 1.
 pub fn find_fault(map: World, notebook: [Entry]) -> Fault {
-  var crossing = 0
-  for i in 1..notebook.size {
-    direction = notebook[i].direction else continue
-    crossing += 1
-    from = notebook[i - 1].seen else continue
-    to = notebook[i].seen else continue
-    foretold = map.cross(from, direction)
-    if foretold == to { continue }
-
-    (edge, behind) = (from.edge_at(direction), direction.opposite())
-    if foretold.edge_at(behind) == to.edge_at(behind) { return :wrong_twist(crossing, edge) }
-    return :wrong_partner(crossing, edge)
+  for evidence in evidence_in(notebook) {
+    (crossing, join) = (evidence.crossing, evidence.join)
+    drawn = map.link(join.from)
+    if drawn.to != join.to { return :wrong_partner(crossing, join.from) }
+    if drawn.is_twisted != join.is_twisted { return :wrong_twist(crossing, join.from) }
   }
 
   if map.is_connected() { :unexplored } else { :in_pieces }

@@ -1,5 +1,5 @@
 import random
-import ./chart { FieldCount, Join }
+import ./chart { Chart, FieldCount, Join }
 import ./facing { Side }
 import ./likeness { find_placing }
 import ./outing { Deed, Outing }

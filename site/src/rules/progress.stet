@@ -20,6 +20,8 @@ pub data Progress {
   // This is none until the map has been accepted.
   score: Score? = none,
   best_stars: Int = 0,
+  // This is none until the player has turned the guide on or off.
+  wants_guide: Bool? = none,
 }
 
 Progress is Json

@@ -5,12 +5,12 @@ import ./chart { Chart, Edge, Field, FieldCount, Join, edges }
 import ./facing { Side }
 import ./world { World }
 
-// In a guided village, the paper map shows where the walker is.
+// In a guided village, the page begins by spelling out each crossing.
 pub table Village | title: Str      | is_guided: Bool | teaser: Str {
   hitherby        | "Hitherby"      | true            | "One village, one meadow, and no way to leave."
   contrary        | "Much Contrary" | true            | "People who go for a walk come home left-handed."
-  roundabout      | "Long Rounding" | true            | "The lanes run straight, and still they come home."
-  askew           | "Nether Askew"  | false           | "From here on, the map won't show where you are."
+  roundabout      | "Long Rounding" | false           | "The lanes run straight, and still they come home."
+  askew           | "Nether Askew"  | false           | "Nothing here is quite the way that you left it."
   thrice          | "Thrice Lost"   | false           | "Two meadows, and they look just alike."
   tangle          | "Tangle Parva"  | false           | "A small parish, badly knotted."
   wits_end        | "Wits End"      | false           | "Four fields, and no surveyor has come back yet."

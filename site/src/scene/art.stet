@@ -27,7 +27,7 @@ fn arch(x: Int, y: Int, radius: Int, height: Int) -> Text {
 pub const village: List<Shape> =
   church() + cottage(-150, 108, "#b5533c") + cottage(-98, 152, "#c79a46") + mill()
 
-fn church() -> List<Shape> {
+pub fn church() -> List<Shape> {
   [
     Shape { color: shadow, path: oval(-98, -42, 62, 8) },
     Shape { color: stone, path: box(-114, -80, 68, 38) },

@@ -1,6 +1,6 @@
 // The canvas that the walk is seen on.
-import ./weather
 import browser
+import ./weather
 import ../game
 import ../rules/outing { full_daylight }
 import ./art { field_size }
@@ -12,13 +12,25 @@ import ./vector { Vector }
 const field_share = 0.76
 
 pub view Scenery() {
-  <canvas id="scenery" role="img" aria-label="The fields" on.mount={await animate(element)}></canvas>
+  <canvas
+    id="scenery"
+    role="img"
+    aria-label="The fields"
+    on.mount={await animate(element)}
+  ></canvas>
 }
 
 fn animate(canvas: HTMLCanvasElement) {
   pen = canvas.get_context("2d") else return
   grass = pen.create_pattern(ground.picture(), "repeat") else return
-  var scene = Scene { outing: game.outing, eye: game.eye, clearness: 0.0, lateness: lateness(), seconds: 0.0 }
+  var scene = Scene {
+    outing: game.outing,
+    eye: game.eye,
+    clearness: 0.0,
+    lateness: lateness(),
+    seconds: 0.0,
+  }
+
   var last_frame = await Window.next_frame()
   loop {
     paint(pen, grass, scene, fit(canvas))

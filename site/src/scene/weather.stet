@@ -1,8 +1,8 @@
 // Paints the fog, and the light as the day wears on.
+import browser
 import ./art { field_size }
 import ./land { Scene }
 import ./vector { Vector }
-import browser
 
 data Color { red: F64, green: F64, blue: F64 }
 Color is vector

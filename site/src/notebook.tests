@@ -1,0 +1,15 @@
+import test_tabs { css }
+import ./helpers { open_page, text_of, walk }
+
+with test_tabs
+
+test "the notebook shows each field as it looked then" {
+  tab = open_page()
+  walk(tab, "right up left")
+  tab.click("Plant sign F")
+  expect text_of(tab, ".notebook li") == "Day 1 | 1 | 2 | 3"
+  expect tab.name_of(css("li:nth-child(3) .step.going-top")) == "Crossing 2, up"
+  expect tab.count(css(".notebook li:nth-child(2) .sketch")) == 0
+  expect tab.attribute(css("li:nth-child(3) .sketch"), "transform") == "rotate(180) scale(1 1)"
+  expect tab.name_of(css("li:nth-child(4) .tile")) == "A meadow. The F is upright."
+}
