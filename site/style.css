@@ -32,3 +32,7 @@ main { display: grid; grid-template-columns: minmax(0, 1fr) clamp(380px, 37%, 52
 .ink-5 { --thread: #2e56c2 }
 .ink-6 { --thread: #966a00 }
 .ink-7 { --thread: #414a52 }
+
+dialog.light { width: min(700px, 100vw - 24px); max-width: none; color: var(--ink); background: var(--cream) }
+dialog.light > header { display: flex; align-items: center; justify-content: space-between }
+dialog.light h2 { margin: 0; font: italic 1.6rem var(--serif) }

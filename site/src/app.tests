@@ -5,7 +5,6 @@ with test_tabs
 
 test "you come back to the village upside down, and retracing your steps rights it" {
   tab = open_page()
-  wait(1s)
   expect corners_of_r(tab) == [(87, -133)]
   walk(tab, "right")
   expect corners_of_r(tab) == []
@@ -32,7 +31,8 @@ test "a sign is upright when it's planted, and upside down from the other lane" 
 fn is_blue(color: test_tabs.TestColor) -> Bool { color.b > color.r + 40 }
 
 test "keys that are pressed in mid-stride all count, but one that's held counts once" {
-  tab = open_page()
+  set_time_limit(2m)
+  tab = open_page(is_animated: true)
   for key in ["right", "p", "up"] { tab.press(key) }
   wait(4s)
   expect text_of(tab, "#sighting") == "The village. The R is upside down."
@@ -45,10 +45,9 @@ test "keys that are pressed in mid-stride all count, but one that's held counts 
 
 test "night falls after nine crossings, and you wake in the village" {
   tab = open_page()
-  wait(1s)
   morning = color_in_field(tab, -250.0, 100.0)
   for _ in 0..11 { tab.press("left") }
-  wait(16s)
+  wait(1s)
   expect text_of(tab, "#daylight") == "Day 1 · 0 crossings left" and tab.is_disabled("Walk up")
   expect tab.count(css(".measures .spent")) == 9
   expect text_of(tab, "#sighting") == "A meadow with no sign."
@@ -59,8 +58,10 @@ test "night falls after nine crossings, and you wake in the village" {
 }
 
 test "the walk is still there after a reload, even one in mid-stride" {
-  tab = open_page()
-  walk(tab, "right up")
+  set_time_limit(2m)
+  tab = open_page(is_animated: true)
+  for key in ["right", "up"] { tab.press(key) }
+  wait(3s)
   tab.press("left")
   tab.reload()
   wait(2s)

@@ -1,17 +1,19 @@
 // The page's state. All that lasts is in one saved value, and the rest is worked out from it.
 import storage
+import ./motion
 import ./rules/chart { Edge, Join }
 import ./rules/facing { Side }
-import ./rules/journey { Journey }
+import ./rules/journey { Journey, Place }
 import ./rules/outing { Deed }
 import ./scene/vector { Vector, toward }
 
 const half_stride_ms = 420.0
 
-live saved = storage.slot("journey", Journey {})
+live saved = storage.slot("journey", Journey {}, on.outside_change: halt())
 
-pub live place = @saved.value.place
-pub live progress = @saved.value.progress_in(@place)
+pub live journey = @saved.value
+pub live place = @journey.place
+pub live progress = @journey.progress_in(@place)
 pub live world = @place.world()
 pub live outing = @progress.outing(@world)
 pub live map = @progress.map(@world)
@@ -20,6 +22,16 @@ pub live is_guided = @progress.wants_guide else @place.is_guided()
 
 // Where the walker is, in fields from the middle of their own.
 pub var eye = Vector {}
+
+pub fn travel(destination: Place) {
+  halt()
+  @saved.change(it => it.travel(destination))
+}
+
+pub fn start_afresh() {
+  halt()
+  @saved.change(it => it.update((progress, _) => progress.start_afresh()))
+}
 
 pub fn join(drawn: Join) {
   @saved.change(it => it.update((progress, world) => progress.join(world, drawn)))
@@ -38,7 +50,17 @@ pub action perform(deed: Deed) {
   queue if running
 
   if not @outing.can(deed) { return }
-  if deed is :cross(direction) { await stride(direction) } else { record(deed) }
+  if deed is :cross(direction) and not motion.is_reduced() {
+    await stride(direction)
+  } else {
+    record(deed)
+  }
+}
+
+// Steps that were meant for one walk mustn't be taken in another.
+fn halt() {
+  perform.stop()
+  @eye = Vector {}
 }
 
 fn record(deed: Deed) {

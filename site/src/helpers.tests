@@ -1,20 +1,20 @@
 import test_tabs { BrowserTab, TestColor, css, open_blank_tab, wait }
 
-// A small window and a low frame rate keep the tests quick.
-pub fn open_page() -> BrowserTab {
+// A small window, a low frame rate and a still picture keep the tests quick.
+pub fn open_page(is_animated: Bool = false) -> BrowserTab {
   tab = open_blank_tab()
   tab.resize(960, 600)
   tab.set_frame_rate(4)
+  tab.set_reduced_motion(not is_animated)
   tab.visit("/")
+  wait(1s)
   tab
 }
 
-// Takes some steps, such as "up left".
+// Takes some steps, such as "up left", on a page that isn't animated.
 pub fn walk(tab: BrowserTab, ways: Str) {
-  for way in ways.words() {
-    tab.click("Walk {way}")
-    wait(1500ms)
-  }
+  for way in ways.words() { tab.click("Walk {way}") }
+  wait(500ms)
 }
 
 // The canvas's color at a spot of the walker's field, which is 400 across.
@@ -50,4 +50,9 @@ pub fn draw(tab: BrowserTab, joins: Str) {
       tab.click("Twist join {text_of(tab, ".edge[aria-label='{from}']")}")
     }
   }
+}
+
+pub fn go_to(tab: BrowserTab, place: Str) {
+  tab.click("Villages")
+  tab.click(place)
 }

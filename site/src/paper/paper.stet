@@ -25,7 +25,12 @@ pub view Paper() {
     </ul>
     <footer>
       <label>
-        <input type="checkbox" role="switch" checked={game.is_guided} on.change={game.set_guided(checked)}/>
+        <input
+          type="checkbox"
+          role="switch"
+          checked={game.is_guided}
+          on.change={game.set_guided(checked)}
+        />
         "Spell out each crossing"
       </label>
     </footer>

@@ -3,7 +3,8 @@ import ../rules/facing { Facing }
 import ../rules/world { Pose }
 import ../scene/art { Shape }
 
-// A field's letter as it was seen, with the church if it's the village. It's 100 across, around 0, 0.
+// A field's letter as it was seen, with the church if it's the village. It's 100 across, around
+// 0, 0.
 pub view FieldSketch(seen: Pose) {
   <g class="sketch" transform={transform_of(seen.facing)}>
     if seen.field == 0 {

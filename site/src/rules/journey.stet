@@ -24,10 +24,16 @@ pub fn Place.title(self) -> Text {
 
 pub fn Place.is_guided(self) -> Bool { self is :village(village) and village.is_guided }
 
-pub data Journey { place: Place = :village(:hitherby), visits: Map<Text, Progress> = Map() }
+pub data Journey {
+  place: Place = :village(:hitherby),
+  visits: Map<Text, Progress> = Map(),
+  // Only the latest uncharted parish is kept, so that what's saved doesn't grow for ever.
+  uncharted: Place? = none,
+}
+
 Journey is Json
 
-fn Place.key(self) -> Text {
+pub fn Place.key(self) -> Text {
   match self {
     :village(village) => village.name
     :uncharted(field_count, seed) => "uncharted-{field_count}-{seed}"
@@ -41,4 +47,11 @@ pub fn Journey.progress_in(self, place: Place) -> Progress {
 // Changes the progress in the place where the player is.
 pub fn Journey.update(edit self, change: fn(edit Progress, World)) {
   change(edit @visits.get_or_insert(@place.key(), Progress {}), @place.world())
+}
+
+pub fn Journey.travel(edit self, place: Place) {
+  @place = place
+  if place is :village(_) or @uncharted == place { return }
+  if @uncharted is some(last) { _ = @visits.swap_remove(last.key()) }
+  @uncharted = place
 }

@@ -1,12 +1,13 @@
 // The canvas that the walk is seen on.
 import browser
-import ./weather
 import ../game
+import ../motion
 import ../rules/outing { full_daylight }
 import ./art { field_size }
 import ./ground
 import ./land { Scene }
 import ./vector { Vector }
+import ./weather
 
 // How much of the canvas's shorter side one field takes up.
 const field_share = 0.76
@@ -23,33 +24,35 @@ pub view Scenery() {
 fn animate(canvas: HTMLCanvasElement) {
   pen = canvas.get_context("2d") else return
   grass = pen.create_pattern(ground.picture(), "repeat") else return
-  var scene = Scene {
-    outing: game.outing,
-    eye: game.eye,
-    clearness: 0.0,
-    lateness: lateness(),
-    seconds: 0.0,
-  }
-
+  var scene = settled(), size = Vector {}
   var last_frame = await Window.next_frame()
   loop {
-    paint(pen, grass, scene, fit(canvas))
     now = await Window.next_frame()
-    scene = advance(scene, (now - last_frame) / 1000.0)
+    next = if motion.is_reduced() { settled() } else { advance(scene, (now - last_frame) / 1000.0) }
     last_frame = now
+    if next == scene and fit(canvas) == size { continue }
+    scene = next
+    size = fit(canvas)
+    paint(pen, grass, scene, size)
   }
 }
 
-fn lateness() -> F64 {
-  1.0 - F64(game.outing.daylight) / F64(full_daylight(game.world.field_count()))
-}
-
-fn advance(scene: Scene, seconds: F64) -> Scene {
+// The scene once the light has caught up with the game.
+fn settled() -> Scene {
   Scene {
     outing: game.outing,
     eye: game.eye,
     clearness: 0.0,
-    lateness: approach(scene.lateness, lateness(), 0.6 * seconds),
+    lateness: 1.0 - F64(game.outing.daylight) / F64(full_daylight(game.world.field_count())),
+    seconds: 0.0,
+  }
+}
+
+fn advance(scene: Scene, seconds: F64) -> Scene {
+  goal = settled()
+  Scene {
+    ..goal,
+    lateness: approach(scene.lateness, goal.lateness, 0.6 * seconds),
     seconds: scene.seconds + seconds,
   }
 }

@@ -47,11 +47,12 @@ fn paint_fog(pen: CanvasRenderingContext2D, reach: Vector, clearness: F64) {
   cover(pen, bank, reach)
 }
 
-// Each wisp circles the walker at its own pace, and thins out where it would hide a sign.
+// Each wisp circles the walker at its own pace. The nearer ones are thin, so as not to hide a sign.
 fn paint_wisp(pen: CanvasRenderingContext2D, wisp: Int, scene: Scene) {
   pace = 0.02 + 0.009 * F64(wisp % 5)
   angle = F64(wisp) * 2.4 + scene.seconds * pace
   distance = field_size * (0.52 + 0.075 * F64(wisp % 7))
+  density = min(distance / field_size - 0.38, 0.5) * 2.0
   radius = 90.0 + 22.0 * F64(wisp % 4)
   color = if wisp % 3 == 0 and wisp % 7 > 1 { dull_fog } else { bright_fog }
 
@@ -60,7 +61,7 @@ fn paint_wisp(pen: CanvasRenderingContext2D, wisp: Int, scene: Scene) {
   pen.scale(1.25, 0.5)
   puff = pen.create_radial_gradient(0, 0, 0, 0, 0, radius)
   for (stop, opacity) in [(0.0, 0.5), (0.4, 0.34), (0.75, 0.09), (1.0, 0.0)] {
-    puff.add_color_stop(stop, color.css(opacity))
+    puff.add_color_stop(stop, color.css(opacity * density))
   }
 
   pen.fill_style = puff

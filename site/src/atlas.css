@@ -1,0 +1,24 @@
+ul { display: grid; grid-template-columns: repeat(auto-fill, minmax(250px, 1fr)); gap: 8px; margin: 0; padding: 0; list-style: none }
+li { display: grid; margin: 0 }
+
+.destination {
+  display: grid;
+  grid-template-columns: 1fr auto;
+  align-content: start;
+  align-items: baseline;
+  gap: 2px 12px;
+  padding: 10px 14px;
+  border: 1px solid #8d7c6270;
+  border-radius: 8px;
+  text-align: left;
+  white-space: normal;
+  background: #fffaee;
+}
+.destination:hover { background: white }
+.destination[aria-current="true"] { border-color: var(--ink); box-shadow: 0 0 0 1px var(--ink) }
+strong { font: 1.2rem var(--serif) }
+.teaser, small { font-size: 0.85rem; line-height: 1.3; color: var(--faded-ink) }
+small { text-align: right }
+
+.uncharted { display: flex; flex-wrap: wrap; align-items: center; gap: 8px }
+.uncharted p { flex: 1 0 260px; margin: 0 }

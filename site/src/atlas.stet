@@ -1,0 +1,64 @@
+// The list of places to walk in.
+import widgets/dialog
+import ./game
+import ./rules/chart { FieldCount }
+import ./rules/journey { Place }
+import ./rules/surface { surface_of }
+import ./rules/villages { Village }
+import ./stars { Stars }
+
+const uncharted_sizes: List<FieldCount> = [2, 3, 4]
+
+pub view Atlas(on.close) {
+  <dialog.Dialog class="atlas light" aria-label="Villages" on.close={on.close()}>
+    <header>
+      <h2>"Where shall we walk?"</h2>
+      <button class="ghost small" on.click={on.close()}>"Close"</button>
+    </header>
+    <ul>
+      for village in Village.all key village.name {
+        <Destination place={:village(village)} teaser={village.teaser} on.go={on.close()}/>
+      }
+      if game.journey.uncharted is some(place) {
+        <Destination place={place} teaser="Nobody knows what shape it is." on.go={on.close()}/>
+      }
+    </ul>
+    <div class="uncharted">
+      <p>"Or try a new uncharted parish, in place of your last:"</p>
+      for size in uncharted_sizes {
+        <button
+          on.click={
+            game.travel(:uncharted(size, 1 + Random.below(9999)))
+            on.close()
+          }
+        >
+          "{size} fields"
+        </button>
+      }
+    </div>
+  </dialog.Dialog>
+}
+
+view Destination(place: Place, teaser: Str, on.go) {
+  live progress = game.journey.progress_in(place)
+  live world = place.world()
+
+  <li>
+    <button
+      class="plain destination"
+      aria-label={place.title()}
+      aria-current={place == game.place}
+      on.click={
+        game.travel(place)
+        on.go()
+      }
+    >
+      <strong>{place.title()}</strong>
+      <Stars count={@progress.best_stars}/>
+      <span class="teaser">
+        if @progress.best_stars > 0 { "It's {surface_of(@world).title}." } else { {teaser} }
+      </span>
+      <small>{@world.field_count().with_noun("field", "fields")}</small>
+    </button>
+  </li>
+}

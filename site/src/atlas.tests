@@ -1,0 +1,67 @@
+import test_tabs { css, wait }
+import ./helpers { corners_of_r, draw, go_to, open_page, text_of, walk }
+
+with test_tabs
+
+test "each village keeps its own walk and its own map" {
+  tab = open_page()
+  walk(tab, "right")
+  draw(tab, "R right-F left")
+  tab.click("F top")
+  go_to(tab, "Much Contrary")
+  expect text_of(tab, "#tally") == "0 of 2 joins"
+    and tab.count(css(".edge[aria-pressed=true]")) == 0
+  walk(tab, "right")
+  expect text_of(tab, "#sighting") == "The village. The R is mirrored and upside down."
+  expect corners_of_r(tab) == [(87, 133)]
+  expect text_of(tab, "#daylight") == "Day 1 · 5 crossings left"
+  go_to(tab, "Hitherby")
+  expect text_of(tab, ".ends") == "R right F left"
+  expect text_of(tab, "#daylight") == "Day 1 · 8 crossings left"
+}
+
+test "steps that were waiting don't carry over to another village" {
+  set_time_limit(2m)
+  tab = open_page(is_animated: true)
+  for _ in 0..6 { tab.press("right") }
+  go_to(tab, "Much Contrary")
+  wait(3s)
+  expect text_of(tab, "#daylight") == "Day 1 · 6 crossings left"
+  expect corners_of_r(tab) == [(87, -133)]
+}
+
+test "an uncharted parish can be left and come back to" {
+  tab = open_page()
+  go_to(tab, "3 fields")
+  title = text_of(tab, ".paper h2").replace("A map of ", "")
+  walk(tab, "up")
+  go_to(tab, "Hitherby")
+  go_to(tab, title)
+  expect text_of(tab, "#tally") == "0 of 6 joins"
+  expect text_of(tab, "#daylight") == "Day 1 · 11 crossings left"
+}
+
+test "starting afresh asks first, and the arrow keys rest while it does" {
+  tab = open_page()
+  walk(tab, "up")
+  draw(tab, "R top-F top")
+  tab.click("Start afresh")
+  tab.press("up")
+  tab.click("Cancel")
+  expect text_of(tab, "#daylight, #tally") == "Day 1 · 8 crossings left | 1 of 4 joins"
+  tab.click("Start afresh")
+  tab.click("Clear it all")
+  expect text_of(tab, "#daylight, #tally") == "Day 1 · 9 crossings left | 0 of 4 joins"
+}
+
+test "two tabs share one game" {
+  (first, second) = (open_page(), open_page())
+  walk(first, "right")
+  walk(second, "up")
+  draw(first, "R top-F top")
+  draw(second, "R left-F right")
+  for tab in [first, second] {
+    expect text_of(tab, "#sighting") == "The village. The R is upside down."
+    expect text_of(tab, ".ends") == "R top F top | R left F right"
+  }
+}
