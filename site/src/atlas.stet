@@ -28,7 +28,7 @@ pub view Atlas(on.close) {
       for size in uncharted_sizes {
         <button
           on.click={
-            game.travel(:uncharted(size, 1 + Random.below(9999)))
+            game.explore(size)
             on.close()
           }
         >

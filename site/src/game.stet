@@ -1,10 +1,11 @@
 // The page's state. All that lasts is in one saved value, and the rest is worked out from it.
 import storage
 import ./motion
-import ./rules/chart { Edge, Join }
+import ./rules/chart { Edge, FieldCount, Join }
 import ./rules/facing { Side }
 import ./rules/journey { Journey, Place }
 import ./rules/outing { Deed }
+import ./rules/world { World }
 import ./scene/vector { Vector, toward }
 
 const half_stride_ms = 420.0
@@ -20,6 +21,9 @@ pub live map = @progress.map(@world)
 pub live is_solved = @progress.score is not none
 pub live is_guided = @progress.wants_guide else @place.is_guided()
 
+// This is the map that's on the paper, if it has been checked and turned down.
+pub live wrong_map = if @progress.wrong_maps.has(@map.joins()) { World.of(@map) } else { none }
+
 // Where the walker is, in fields from the middle of their own.
 pub var eye = Vector {}
 
@@ -27,6 +31,8 @@ pub fn travel(destination: Place) {
   halt()
   @saved.change(it => it.travel(destination))
 }
+
+pub fn explore(field_count: FieldCount) { travel(:uncharted(field_count, 1 + Random.below(9999))) }
 
 pub fn start_afresh() {
   halt()
@@ -39,6 +45,10 @@ pub fn join(drawn: Join) {
 
 pub fn erase(edge: Edge) {
   @saved.change(it => it.update((progress, world) => progress.erase(world, edge)))
+}
+
+pub fn check() {
+  @saved.change(it => it.update((progress, world) => progress.check(world)))
 }
 
 pub fn set_guided(is_wanted: Bool) {

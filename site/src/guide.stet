@@ -2,14 +2,17 @@
 import ./rules/chart { Chart, Join, Link }
 import ./rules/evidence { latest_join }
 import ./rules/outing { Outing, letters }
+import ./rules/progress { Progress }
 
-pub fn advice(outing: Outing, map: Chart, is_guided: Bool) -> Text {
+pub fn advice(outing: Outing, progress: Progress, is_guided: Bool) -> Text {
+  map = progress.map(outing.world)
+  if progress.score is not none { return "Your map is right." }
   if is_guided and unmapped_join(outing, map) is some(join) { return spell_out(join, map) }
   if outing.can(:plant) {
     return "All meadows look alike. Plant a sign, and you'll know this one again."
   }
 
-  if map.is_complete() {
+  if map.is_complete() and not progress.wrong_maps.has(map.joins()) {
     return "Every edge has a partner. Check your map when you're ready."
   }
 

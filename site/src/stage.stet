@@ -47,7 +47,7 @@ pub view Caption() {
   <div class="caption" tabindex="-1">
     <div role="status">
       <p id="sighting">{words.sighting(game.outing.seen())}</p>
-      <p id="advice">{guide.advice(game.outing, game.map, game.is_guided)}</p>
+      <p id="advice">{guide.advice(game.outing, game.progress, game.is_guided)}</p>
     </div>
     if game.outing.can(:plant) {
       <button class="primary" on.click={game.perform(:plant)}>

@@ -2,7 +2,8 @@
 import ../game
 import ../guide
 import ../rules/chart { Edge, Field, Join, edges }
-import ../rules/world { Pose }
+import ../rules/surface
+import ../rules/world { Pose, World }
 import ../scene/vector { Vector, toward }
 import ../words
 import ./layout { coordinates }
@@ -52,6 +53,7 @@ pub view Drawing() {
       if (if @dragged is none { @held } else { @dragged }) is some(from) and @pointer is some(end) {
         <path class="loose" d="M{coordinates(layout.gate(from))}L{coordinates(end)}"/>
       }
+      if game.is_solved and World.of(game.map) is some(map) { <Posts map={map}/> }
     </svg>
     for edge in edges(@count) key edge.number() {
       number = game.progress.thread_at(edge)
@@ -83,6 +85,18 @@ view Square(field: Field) {
     <rect x="-50" y="-50" width={layout.square} height={layout.square}/>
     <g class="contents"><FieldSketch seen={Pose { field }}/></g>
   </g>
+}
+
+// Corners that meet when the edges are glued get the same letter.
+view Posts(map: World) {
+  live posts = surface.posts(map)
+
+  for edge in edges(map.field_count()) key edge.number() {
+    <g class="post" transform="translate({coordinates(layout.corner(edge))})">
+      <circle r="9"/>
+      <text y="4">{"abcdefghijklmnop"[@posts[edge.number()]..][..1]}</text>
+    </g>
+  }
 }
 
 view Thread(join: Join, number: Int) {

@@ -8,6 +8,7 @@
   color: var(--ink);
   background: radial-gradient(circle at 50% 35%, #0000 55%, #8d6b2a22), var(--cream);
   box-shadow: 0 8px 24px #0006;
+  outline: 0;
 }
 header { display: flex; align-items: baseline; justify-content: space-between; gap: 10px; border-bottom: 3px double #8d7c6280; padding-bottom: 6px }
 h2 { margin: 0; font: italic 1.45rem var(--serif) }
@@ -24,3 +25,5 @@ li { display: flex; align-items: center; gap: 4px; margin: 0 }
 
 footer { display: flex; flex-wrap: wrap; align-items: center; justify-content: space-between; gap: 10px; margin-top: auto }
 footer label { font-size: 0.9rem; font-weight: 400 }
+.verdict { width: 100% }
+#objection { padding: 8px 12px; border-left: 3px solid #b3362a; font: 1rem/1.3 var(--serif); background: #b3362a14 }

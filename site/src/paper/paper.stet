@@ -1,40 +1,60 @@
-// The sheet of paper: the map, and the list of its joins.
+// The sheet of paper: the map, the list of its joins, and what checking it found.
 import icons { Icon }
 import ../game
 import ../rules/chart { Join }
 import ../words
 import ./drawing { Drawing }
+import ./explanation
+import ./findings { Findings }
 
 pub view Paper() {
-  live total = 2 * game.world.field_count()
-  live drawn = game.map.joins().size
-
-  <section class="paper light" aria-label="Your map">
+  <section class="paper light" aria-label="Your map" tabindex="-1">
     <header>
       <h2>"A map of {game.place.title()}"</h2>
-      <p id="tally">"{@drawn} of {@total} joins"</p>
+      <p id="tally">"{game.map.joins().size} of {2 * game.world.field_count()} joins"</p>
     </header>
-    <Drawing/>
-    if @drawn == 0 {
-      <p class="tip">"To join two edges, click their dots, or drag from one to the other."</p>
-    }
-    <ul class="joins" aria-label="Joins" tabindex="-1">
-      for number, thread in game.progress.threads key number {
-        if thread is some(join) { <JoinRow join={join} number={number}/> }
-      }
-    </ul>
-    <footer>
-      <label>
-        <input
-          type="checkbox"
-          role="switch"
-          checked={game.is_guided}
-          on.change={game.set_guided(checked)}
-        />
-        "Spell out each crossing"
-      </label>
-    </footer>
+    if game.progress.score is some(score) { <Findings score={score}/> } else { <Draft/> }
   </section>
+}
+
+view Draft() {
+  fn check() {
+    game.check()
+    if game.is_solved { Window.focus("discovery") }
+  }
+
+  <Drawing/>
+  if game.map.joins().is_empty() {
+    <p class="tip">"To join two edges, click their dots, or drag from one to the other."</p>
+  }
+  <ul class="joins" aria-label="Joins" tabindex="-1">
+    for number, thread in game.progress.threads key number {
+      if thread is some(join) { <JoinRow join={join} number={number}/> }
+    }
+  </ul>
+  <footer>
+    <div class="verdict" role="status">
+      if game.wrong_map is some(map) {
+        <p id="objection">{explanation.objection(map, game.outing.notebook)}</p>
+      }
+    </div>
+    <label>
+      <input
+        type="checkbox"
+        role="switch"
+        checked={game.is_guided}
+        on.change={game.set_guided(checked)}
+      />
+      "Spell out each crossing"
+    </label>
+    <button
+      class="primary"
+      disabled={not game.map.is_complete() or game.wrong_map is not none}
+      on.click={check()}
+    >
+      "Check my map"
+    </button>
+  </footer>
 }
 
 view JoinRow(join: Join, number: Int) {

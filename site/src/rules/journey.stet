@@ -24,6 +24,11 @@ pub fn Place.title(self) -> Text {
 
 pub fn Place.is_guided(self) -> Bool { self is :village(village) and village.is_guided }
 
+pub fn Place.next_village(self) -> Village? {
+  :village(village) = self else return none
+  Village.all.get(Int(village) + 1)
+}
+
 pub data Journey {
   place: Place = :village(:hitherby),
   visits: Map<Text, Progress> = Map(),

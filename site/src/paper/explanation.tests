@@ -1,0 +1,19 @@
+import ../rules/outing { Outing }
+import ../rules/villages { Village, laid_out }
+
+test "a count below nothing gets a proper minus sign" {
+  expect euler_sum(Village.thrice.world()) == "1 post − 6 joins + 3 fields = −2"
+  expect conclusion(:dyck)
+    == "The only closed surface with one side and a count of −1 is Dyck's surface."
+}
+
+test "a slow survey loses a star for its days and one for its wrong maps" {
+  score = Score { days: 3, crossings: 20, wrong_maps: 2 }
+  expect feat(score) == "20 crossings over 3 days, after 2 wrong maps" and score.stars() == 1
+}
+
+test "a wrong partner is named by the edge that was left" {
+  outing = Outing.after(Village.contrary.world(), [:cross(:bottom)])
+  expect objection(laid_out(1, "0t-0r 0b-0l"), outing.notebook)
+    .ends_with("a sphere. But crossing 1 left R by its bottom edge, and came out somewhere else.")
+}
