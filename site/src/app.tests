@@ -1,5 +1,5 @@
 import test_tabs { css, wait }
-import ./helpers { color_in_field, open_page, text_of, corners_of_r, walk }
+import ./helpers { color_in_field, draw, go_to, open_page, text_of, corners_of_r, walk }
 
 with test_tabs
 
@@ -68,3 +68,25 @@ test "the walk is still there after a reload, even one in mid-stride" {
   expect text_of(tab, "#daylight") == "Day 1 · 7 crossings left"
   expect corners_of_r(tab) == [(-87, 133)]
 }
+
+test "the next field is hidden until the map is right, and then it's there, mirrored" {
+  set_time_limit(2m)
+  tab = open_page()
+  go_to(tab, "Much Contrary")
+  wait(500ms)
+  (wall, grass) = (color_in_field(tab, 270.0, 80.0), color_in_field(tab, 270.0, -80.0))
+  expect (wall.g - grass.g).abs() < 25 and (wall.b - grass.b).abs() < 25
+  draw(tab, "R top-R bottom, R right~R left")
+  tab.click("Check my map")
+  wait(500ms)
+
+  // The church's slate roof is at -80, -92 in the village, and is flipped over in the next one.
+  roofs = [(-80.0, -92.0), (320.0, 92.0), (320.0, -92.0), (-80.0, -492.0)]
+  expect roofs.map(((x, y)) => is_slate(color_in_field(tab, x, y, share: 0.32)))
+    == [true, true, false, true]
+  go_to(tab, "Hitherby")
+  wait(500ms)
+  expect corners_of_r(tab) == [(87, -133)]
+}
+
+fn is_slate(color: test_tabs.TestColor) -> Bool { color.b > color.g and color.b < 150 }

@@ -17,10 +17,11 @@ pub fn walk(tab: BrowserTab, ways: Str) {
   wait(500ms)
 }
 
-// The canvas's color at a spot of the walker's field, which is 400 across.
-pub fn color_in_field(tab: BrowserTab, x: F64, y: F64) -> TestColor {
+// The canvas's color at a spot of the walker's field, which is 400 across. `share` is how much of
+// the canvas a field takes up.
+pub fn color_in_field(tab: BrowserTab, x: F64, y: F64, share: F64 = 0.76) -> TestColor {
   box = tab.bounding_box(css("#scenery"))
-  zoom = min(box.width, box.height) * 0.76 / 400.0
+  zoom = min(box.width, box.height) * share / 400.0
   tab.color_at(css("#scenery"), box.width / 2.0 + x * zoom, box.height / 2.0 + y * zoom)
 }
 

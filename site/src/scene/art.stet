@@ -75,6 +75,39 @@ pub const sail: List<Shape> = [
   Shape { color: timber, path: "M0 0v-55M0 -54h15v42h-15M0 -40h15M0 -26h15", width: 2.0 },
 ]
 
+// What's kept in each meadow. The fog hides these, or there would be no need for signs.
+pub const meadows: List<List<Shape>> = [
+  sheep(-115, -100) + sheep(-85, 105) + sheep(105, 95),
+  haystack(-105, -62) + haystack(-100, 145) + haystack(105, 140),
+  apple_tree(-105, -55) + apple_tree(-100, 155) + apple_tree(105, 150),
+]
+
+fn sheep(x: Int, y: Int) -> List<Shape> {
+  [
+    Shape { color: shadow, path: oval(x, y + 32, 34, 6) },
+    Shape { color: "#33302e", path: "M{x - 14} {y}v30M{x + 14} {y}v30", width: 6.0 },
+    Shape { color: "#fffdf5", path: oval(x, y, 32, 19) + oval(x - 2, y - 2, 22, 23) },
+    Shape { color: "#33302e", path: oval(x + 32, y - 8, 13, 9) },
+  ]
+}
+
+fn haystack(x: Int, y: Int) -> List<Shape> {
+  [
+    Shape { color: shadow, path: oval(x, y, 44, 7) },
+    Shape { color: "#e5bd58", path: "M{x - 36} {y}q-2 -52 36 -72q38 20 36 72z" },
+    Shape { color: "#b98c30", path: "M{x - 18} {y - 10}l4 -22M{x + 16} {y - 14}l-4 -26", width: 4.0 },
+  ]
+}
+
+fn apple_tree(x: Int, y: Int) -> List<Shape> {
+  [
+    Shape { color: shadow, path: oval(x, y, 34, 7) },
+    Shape { color: timber, path: box(x - 6, y - 36, 12, 36) },
+    Shape { color: "#4d8a45", path: oval(x, y - 60, 40, 34) },
+    Shape { color: "#d9432f", path: oval(x - 18, y - 54, 6, 6) + oval(x + 2, y - 76, 6, 6) + oval(x + 20, y - 52, 6, 6) },
+  ]
+}
+
 // The letters are lines and not text, so that they're lopsided whatever fonts there are.
 const lettering: List<Shape> = [
   Shape { color: "#b3362a", path: "M-13 24V-24H3a12.5 12.5 0 0 1 0 25H-13M2 1L15 24", width: 9.0 },

@@ -43,6 +43,7 @@ fn paint_ground(pen: CanvasRenderingContext2D, grass: CanvasPattern, reach: Vect
   pen.save()
   pen.translate(field_size / 2.0, field_size / 2.0)
   pen.scale(1.0 / ground.sharpness, 1.0 / ground.sharpness)
+  pen.image_smoothing_quality = :medium
   pen.fill_style = grass
   pen.fill_rect(-size.x, -size.y, 2.0 * size.x, 2.0 * size.y)
   pen.restore()
@@ -63,7 +64,26 @@ fn paint_glimpse(pen: CanvasRenderingContext2D, scene: Scene, glimpse: Glimpse) 
     paint_at(pen, sign.facing, art.sign_spot, art.sign(sign.field))
   }
 
+  if scene.clearness > 0.0 { paint_secrets(pen, scene, glimpse) }
+
   pen.restore()
+}
+
+// Paints what only shows once the fog has lifted: what's kept in each meadow, and the walker
+// themselves, seen from afar.
+fn paint_secrets(pen: CanvasRenderingContext2D, scene: Scene, glimpse: Glimpse) {
+  (here, there) = (scene.outing.pose, glimpse.pose)
+  pen.global_alpha = scene.clearness
+  if there.field > 0 {
+    // They're laid out from the sign, so that they never stand in its way.
+    facing = scene.outing.sign_at(there)?.facing else there.facing
+    paint_at(pen, facing, (0.0, 0.0), art.meadows[there.field - 1])
+  }
+
+  if there.field == here.field and not glimpse.wedges.is_empty() {
+    spot = scene.eye * field_size
+    paint_at(pen, there.facing.since(here.facing), (spot.x, spot.y), art.walker)
+  }
 }
 
 fn clip_to(pen: CanvasRenderingContext2D, eye: Vector, wedges: [Wedge]) {

@@ -9,8 +9,9 @@ import ./land { Scene }
 import ./vector { Vector }
 import ./weather
 
-// How much of the canvas's shorter side one field takes up.
-const field_share = 0.76
+// How much of the canvas's shorter side one field takes up, in fog and once it has lifted.
+const foggy_share = 0.76
+const clear_share = 0.32
 
 pub view Scenery() {
   <canvas
@@ -37,12 +38,12 @@ fn animate(canvas: HTMLCanvasElement) {
   }
 }
 
-// The scene once the light has caught up with the game.
+// The scene once the light and the fog have caught up with the game.
 fn settled() -> Scene {
   Scene {
     outing: game.outing,
     eye: game.eye,
-    clearness: 0.0,
+    clearness: if game.is_solved { 1.0 } else { 0.0 },
     lateness: 1.0 - F64(game.outing.daylight) / F64(full_daylight(game.world.field_count())),
     seconds: 0.0,
   }
@@ -52,6 +53,8 @@ fn advance(scene: Scene, seconds: F64) -> Scene {
   goal = settled()
   Scene {
     ..goal,
+    // The fog lifts slowly, but it's back at once in a world that hasn't been mapped.
+    clearness: min(scene.clearness + 0.3 * seconds, goal.clearness),
     lateness: approach(scene.lateness, goal.lateness, 0.6 * seconds),
     seconds: scene.seconds + seconds,
   }
@@ -60,7 +63,9 @@ fn advance(scene: Scene, seconds: F64) -> Scene {
 fn approach(from: F64, to: F64, step: F64) -> F64 { to.clamp(from - step, from + step) }
 
 fn paint(pen: CanvasRenderingContext2D, grass: CanvasPattern, scene: Scene, size: Vector) {
-  zoom = min(size.x, size.y) * field_share / field_size
+  eased = scene.clearness.pow(2.0) * (3.0 - 2.0 * scene.clearness)
+  share = foggy_share * (clear_share / foggy_share).pow(eased)
+  zoom = min(size.x, size.y) * share / field_size
   if zoom == 0.0 { return }
   reach = size / (2.0 * zoom * field_size)
   pen.set_transform(zoom, 0, 0, zoom, size.x / 2.0, size.y / 2.0)

@@ -26,20 +26,21 @@ const wisp_count = 22
 
 // The pen's origin is at the walker, and `reach` is how many fields show on each side of them.
 pub fn paint(pen: CanvasRenderingContext2D, scene: Scene, reach: Vector) {
-  thickness = 1.0 - scene.clearness
-  if thickness > 0.0 {
-    pen.global_alpha = thickness
-    paint_fog(pen, reach, scene.clearness)
+  // A little haze stays in the distance.
+  pen.global_alpha = 1.0 - 0.3 * scene.clearness
+  paint_fog(pen, reach, scene.clearness)
+  if scene.clearness < 1.0 {
+    pen.global_alpha = 1.0 - scene.clearness
     for wisp in 0..wisp_count { paint_wisp(pen, wisp, scene) }
-    pen.global_alpha = 1
   }
 
+  pen.global_alpha = 1
   paint_light(pen, reach, scene.lateness * (1.0 - 0.45 * scene.clearness))
 }
 
 // The fog draws back from the walker as it lifts.
 fn paint_fog(pen: CanvasRenderingContext2D, reach: Vector, clearness: F64) {
-  bank = pen.create_radial_gradient(0, 0, 0, 0, 0, field_size * (0.85 + 2.0 * clearness))
+  bank = pen.create_radial_gradient(0, 0, 0, 0, 0, field_size * (0.85 + 1.8 * clearness))
   for (stop, opacity) in [(0.0, 0.0), (0.42, 0.06), (0.62, 0.42), (0.8, 0.8), (1.0, 0.94)] {
     bank.add_color_stop(stop, fog.css(opacity))
   }
