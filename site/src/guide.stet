@@ -6,7 +6,10 @@ import ./rules/progress { Progress }
 
 pub fn advice(outing: Outing, progress: Progress, is_guided: Bool) -> Text {
   map = progress.map(outing.world)
-  if progress.score is not none { return "The fog has lifted. Every village that you see is the same one, and every walker is you." }
+  if progress.score is not none {
+    return "The fog has lifted. Every village that you see is the same one, and every walker is you."
+  }
+
   if is_guided and unmapped_join(outing, map) is some(join) { return spell_out(join, map) }
   if outing.can(:plant) {
     return "All meadows look alike. Plant a sign, and you'll know this one again."

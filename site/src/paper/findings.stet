@@ -1,6 +1,7 @@
 // What the page shows once the map has been accepted.
 import icons { Icon }
 import ../game
+import ../model/model { Model }
 import ../rules/progress { Score }
 import ../rules/surface { surface_of }
 import ../stars { Stars }
@@ -11,6 +12,7 @@ pub view Findings(score: Score) {
   live found = surface_of(game.world)
 
   <div class="discovery">
+    <Model key={@found.name} surface={@found}/>
     <div>
       <h3 id="discovery" tabindex="-1"><small>"You've been walking on "</small>{@found.title}</h3>
       <p id="feat"><Stars count={score.stars()}/>" {explanation.feat(score)}"</p>

@@ -11,7 +11,7 @@ import ./world { Pose, World }
 pub table Surface   | title: Str                            | handles: Int | cross_caps: Int {
   sphere            | "a sphere"                            | 0            | 0
   doughnut          | "a doughnut"                          | 1            | 0
-  double_doughnut   | "a two-holed doughnut"                | 2            | 0
+  double_doughnut   | "a double doughnut"                   | 2            | 0
   projective_plane  | "a projective plane"                  | 0            | 1
   klein_bottle      | "a Klein bottle"                      | 0            | 2
   dyck              | "Dyck's surface"                      | 1            | 1

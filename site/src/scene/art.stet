@@ -95,7 +95,11 @@ fn haystack(x: Int, y: Int) -> List<Shape> {
   [
     Shape { color: shadow, path: oval(x, y, 44, 7) },
     Shape { color: "#e5bd58", path: "M{x - 36} {y}q-2 -52 36 -72q38 20 36 72z" },
-    Shape { color: "#b98c30", path: "M{x - 18} {y - 10}l4 -22M{x + 16} {y - 14}l-4 -26", width: 4.0 },
+    Shape {
+      color: "#b98c30",
+      path: "M{x - 18} {y - 10}l4 -22M{x + 16} {y - 14}l-4 -26",
+      width: 4.0,
+    },
   ]
 }
 
@@ -104,7 +108,10 @@ fn apple_tree(x: Int, y: Int) -> List<Shape> {
     Shape { color: shadow, path: oval(x, y, 34, 7) },
     Shape { color: timber, path: box(x - 6, y - 36, 12, 36) },
     Shape { color: "#4d8a45", path: oval(x, y - 60, 40, 34) },
-    Shape { color: "#d9432f", path: oval(x - 18, y - 54, 6, 6) + oval(x + 2, y - 76, 6, 6) + oval(x + 20, y - 52, 6, 6) },
+    Shape {
+      color: "#d9432f",
+      path: oval(x - 18, y - 54, 6, 6) + oval(x + 2, y - 76, 6, 6) + oval(x + 20, y - 52, 6, 6),
+    },
   ]
 }
 
