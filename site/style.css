@@ -21,7 +21,15 @@ body { background: var(--night) }
 
 main { display: grid; grid-template-columns: minmax(0, 1fr) clamp(380px, 37%, 520px); gap: 20px; align-items: start }
 
-.outdoors { display: flex; flex-direction: column; gap: 10px; height: max(100dvh - 80px, 540px) }
+.outdoors { position: sticky; top: 20px; display: flex; flex-direction: column; gap: 10px; height: max(100dvh - 80px, 500px) }
+
+@media (max-width: 820px) {
+  .app { padding: 0 8px 12px }
+  .app > header { gap: 0; min-height: 48px }
+  .app > header h1 { font-size: 1.25rem }
+  main { grid-template-columns: minmax(0, 1fr); gap: 8px }
+  .outdoors { position: static; height: auto; gap: 6px }
+}
 
 /* Each join has its own ink, and each is dark enough for a white number. */
 .ink-0 { --thread: #c2491d }
@@ -36,3 +44,5 @@ main { display: grid; grid-template-columns: minmax(0, 1fr) clamp(380px, 37%, 52
 dialog.light { width: min(700px, 100vw - 24px); max-width: none; color: var(--ink); background: var(--cream) }
 dialog.light > header { display: flex; align-items: center; justify-content: space-between }
 dialog.light h2 { margin: 0; font: italic 1.6rem var(--serif) }
+dialog.light dl.shortcuts { display: block; columns: 230px; column-gap: 32px }
+dialog.light kbd { border-color: #8d7c62; color: var(--ink) }

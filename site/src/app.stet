@@ -2,6 +2,7 @@ import icons { Icon }
 import widgets/dialog
 import ./atlas { Atlas }
 import ./game
+import ./help { Help }
 import ./keys
 import ./notebook { Notebook }
 import ./paper/paper { Paper }
@@ -9,17 +10,14 @@ import ./stage { Caption, Stage }
 
 view Page() {
   var is_choosing = false
+  var is_helping = false
 
   <div class="app dark" on.keydown={keys.press(event)}>
     <header>
       <h1>"Where the Lanes Rejoin"</h1>
-      <button class="ghost" on.click={@is_choosing = true}>
-        <Icon name={icons.map}/>"Villages"
-      </button>
-      <button class="ghost" on.click={await offer_fresh_start()}>
-        <Icon name={icons.rotate_ccw}/>
-        "Start afresh"
-      </button>
+      <Tool icon={icons.map} label="Villages" on.click={@is_choosing = true}/>
+      <Tool icon={icons.rotate_ccw} label="Start afresh" on.click={await offer_fresh_start()}/>
+      <Tool icon={icons.circle_question_mark} label="How to play" on.click={@is_helping = true}/>
     </header>
     <main>
       <section class="outdoors" aria-label="The walk">
@@ -30,8 +28,17 @@ view Page() {
       <Paper key={game.place.key()}/>
     </main>
     if @is_choosing { <Atlas on.close={@is_choosing = false}/> }
+    if @is_helping { <Help on.close={@is_helping = false}/> }
     <dialog.ConfirmDialog/>
   </div>
+}
+
+// On a phone there's only room for the icon.
+view Tool(icon: icons.Drawing, label: Str, ...button) {
+  <button class="ghost" aria-label={label} ...>
+    <Icon name={icon}/>
+    <span class="wide-only">{label}</span>
+  </button>
 }
 
 fn offer_fresh_start() {

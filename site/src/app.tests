@@ -90,3 +90,17 @@ test "the next field is hidden until the map is right, and then it's there, mirr
 }
 
 fn is_slate(color: test_tabs.TestColor) -> Bool { color.b > color.g and color.b < 150 }
+
+test "the page fits a phone, and going on to the next village scrolls back up to it" {
+  set_time_limit(2m)
+  tab = open_page()
+  tab.resize(360, 640)
+  walk(tab, "up up up up up up up")
+  draw(tab, "R top-F top, R right-F left, R bottom-F bottom, R left-F right")
+  expect not tab.overflows_horizontally(css("html"))
+  tab.click("Check my map")
+  expect not tab.overflows_horizontally(css("html"))
+  tab.click("On to Much Contrary")
+  wait(1s)
+  expect tab.bounding_box(css("#scenery")).y > -1.0
+}

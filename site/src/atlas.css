@@ -1,4 +1,4 @@
-ul { display: grid; grid-template-columns: repeat(auto-fill, minmax(250px, 1fr)); gap: 8px; margin: 0; padding: 0; list-style: none }
+ul { display: grid; grid-template-columns: repeat(auto-fill, minmax(250px, 1fr)); gap: 8px; margin: 0 0 16px; padding: 0; list-style: none }
 li { display: grid; margin: 0 }
 
 .destination {
@@ -22,3 +22,4 @@ small { text-align: right }
 
 .uncharted { display: flex; flex-wrap: wrap; align-items: center; gap: 8px }
 .uncharted p { flex: 1 0 260px; margin: 0 }
+.uncharted button { border: 1px solid #8d7c6270; background: #fffaee }

@@ -48,3 +48,13 @@
 .caption button { flex: none }
 #sighting { font: 1.2rem/1.3 var(--serif) }
 #advice { font-size: 0.95rem; line-height: 1.35; color: var(--gold) }
+
+@media (max-width: 820px) {
+  .stage { flex: none; height: min(100vw - 16px, max(52dvh, 280px)) }
+  .daylight { top: 4px; left: 4px; gap: 5px; padding: 3px 7px 6px 5px; font-size: 0.9rem }
+  .daylight p { font-size: 0.68rem }
+  .caption { flex-wrap: wrap; min-height: 84px }
+  .caption > div { min-width: 180px }
+  #sighting { font-size: 1.05rem }
+  #advice { font-size: 0.85rem }
+}

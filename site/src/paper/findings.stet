@@ -31,15 +31,20 @@ pub view Findings(score: Score) {
 }
 
 view Onward() {
-  if game.place.next_village() is some(village) {
-    <button class="primary" on.click={game.travel(:village(village))}>
-      "On to {village.title}"
-      <Icon name={icons.arrow_right}/>
-    </button>
-  } else {
-    <button class="primary" on.click={game.explore(game.world.field_count())}>
-      "On to an uncharted parish"
-      <Icon name={icons.arrow_right}/>
-    </button>
+  live next = game.place.next_village()
+
+  fn go_on() {
+    // On a phone, the fields are above the map and out of sight.
+    Window.scroll_into_view("scenery")
+    if @next is some(village) {
+      game.travel(:village(village))
+    } else {
+      game.explore(game.world.field_count())
+    }
   }
+
+  <button class="primary" on.click={go_on()}>
+    "On to {@next?.title else "an uncharted parish"}"
+    <Icon name={icons.arrow_right}/>
+  </button>
 }

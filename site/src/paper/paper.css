@@ -17,7 +17,7 @@ p { margin: 0 }
 .tip { text-align: center; font: italic 1.05rem var(--serif); color: var(--faded-ink); text-wrap: balance }
 
 .joins { display: grid; grid-template-columns: repeat(auto-fill, minmax(165px, 1fr)); gap: 4px 10px; margin: 0; padding: 0; list-style: none; outline: 0 }
-li { display: flex; align-items: center; gap: 4px; margin: 0 }
+.joins li { display: flex; align-items: center; gap: 4px; margin: 0 }
 .bead { display: grid; place-items: center; flex: none; width: 22px; height: 22px; border-radius: 50%; font-size: 0.78rem; font-weight: 700; color: white; background: var(--thread) }
 .ends { display: grid; flex: 1; margin-left: 2px; font-size: 0.82rem; line-height: 1.15; white-space: nowrap }
 .toggle { padding-inline: 8px; border: 1px solid #8d7c62; background: none }
@@ -27,3 +27,12 @@ footer { display: flex; flex-wrap: wrap; align-items: center; justify-content: s
 footer label { font-size: 0.9rem; font-weight: 400 }
 .verdict { width: 100% }
 #objection { padding: 8px 12px; border-left: 3px solid #b3362a; font: 1rem/1.3 var(--serif); background: #b3362a14 }
+
+.primer { margin-top: auto; padding-top: 12px; border-top: 1px solid #8d7c6260; font: 1.05rem/1.35 var(--serif) }
+.primer ol { margin: 8px 0; padding-left: 1.3em; font-size: 1rem }
+.primer li { margin: 2px 0 }
+.primer + footer { margin-top: 0 }
+
+@media (max-width: 820px) {
+  .paper { min-height: 0; padding: 12px }
+}

@@ -32,6 +32,7 @@ view Draft() {
       if thread is some(join) { <JoinRow join={join} number={number}/> }
     }
   </ul>
+  if game.place.is_guided() and game.wrong_map is none { <Primer/> }
   <footer>
     <div class="verdict" role="status">
       if game.wrong_map is some(map) {
@@ -55,6 +56,19 @@ view Draft() {
       "Check my map"
     </button>
   </footer>
+}
+
+view Primer() {
+  <div class="primer">
+    <p>
+      "No lane here leads away. Find out where each one rejoins, and the fog will lift on the shape of the world."
+    </p>
+    <ol>
+      <li><strong>"Walk"</strong>" through a hedge, and plant a sign in any meadow."</li>
+      <li><strong>"Join"</strong>" the edge that you left by to the one that you came in by."</li>
+      <li><strong>"Twist"</strong>" the join if it swapped your left and right."</li>
+    </ol>
+  </div>
 }
 
 view JoinRow(join: Join, number: Int) {

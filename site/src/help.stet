@@ -1,0 +1,47 @@
+// How to play, with a worked example.
+import icons { Icon }
+import widgets/dialog
+import widgets/shortcuts
+import ./keys
+import ./paper/sketch { FieldSketch }
+import ./rules/facing { Facing }
+import ./rules/world { Pose }
+
+pub view Help(on.close) {
+  <dialog.Dialog class="light" aria-label="How to play" on.close={on.close()}>
+    <header>
+      <h2>"How to play"</h2>
+      <button class="ghost small" on.click={on.close()}>"Close"</button>
+    </header>
+    <p>
+      "This world is a few square fields, and every edge is joined to exactly one other. "
+      "Plant a sign in each meadow, and name a field's edges by its letter: "
+      "the top edge is the one that the letter's top points to, however it's lying."
+    </p>
+    <Example arrival={Facing { top: :left }}>
+      "You walk right, and F is lying with its top toward the hedge behind you. "
+      <strong>"Join R right to F top."</strong>
+    </Example>
+    <Example arrival={Facing { is_mirrored: true }}>
+      "This time F is mirrored, and its arms point back at you. Just one of the two letters is mirrored, so "
+      <strong>"join R right to F right, with a twist."</strong>
+    </Example>
+    <p>
+      "Each crossing spends some daylight. You win one star for a true map, one for finishing on the first day, "
+      "and one for being right the first time that you check. "
+      "It doesn't matter which square you use for which field, or if you draw one turned round or turned over."
+    </p>
+    <shortcuts.Sheet commands={keys.commands}/>
+  </dialog.Dialog>
+}
+
+view Example(arrival: Facing, children: view()) {
+  <div class="example">
+    <svg class="tile" viewBox="-40 -40 80 80" aria-hidden="true"><FieldSketch seen={Pose {}}/></svg>
+    <Icon name={icons.arrow_right}/>
+    <svg class="tile" viewBox="-40 -40 80 80" aria-hidden="true">
+      <FieldSketch seen={Pose { field: 1, facing: arrival }}/>
+    </svg>
+    <p>children()</p>
+  </div>
+}
