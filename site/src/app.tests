@@ -54,6 +54,8 @@ test "night falls after nine crossings, and you wake in the village" {
   expect color_in_field(tab, -250.0, 100.0).r < morning.r / 2
   tab.click("Sleep till morning")
   expect text_of(tab, "#daylight") == "Day 2 · 9 crossings left"
+  expect text_of(tab, "#advice").starts_with("Take any lane out of the village")
+  expect tab.texts(css(".notebook li"))[9..] == ["9", "Day 2"]
   expect text_of(tab, "#sighting") == "The village. The R is upright."
 }
 

@@ -23,7 +23,7 @@ pub fn advice(outing: Outing, progress: Progress, is_guided: Bool) -> Text {
     return "It's too dark to go on. You can work on your map, or sleep and wake in the village."
   }
 
-  if outing.crossings() == 0 {
+  if outing.notebook.last()?.direction is none {
     return "Take any lane out of the village, with the arrows here or on your keyboard."
   }
 

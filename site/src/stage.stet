@@ -56,7 +56,9 @@ pub view Caption() {
       </button>
     }
     if game.outing.can(:sleep) {
-      <button on.click={game.perform(:sleep)}><Icon name={icons.bed}/>"Sleep till morning"</button>
+      <button class="primary" on.click={game.perform(:sleep)}>
+        <Icon name={icons.bed}/>"Sleep till morning"
+      </button>
     }
   </div>
 }

@@ -14,6 +14,7 @@ test "a slow survey loses a star for its days and one for its wrong maps" {
 
 test "a wrong partner is named by the edge that was left" {
   outing = Outing.after(Village.contrary.world(), [:cross(:bottom)])
-  expect objection(laid_out(1, "0t-0r 0b-0l"), outing.notebook)
-    .ends_with("a sphere. But crossing 1 left R by its bottom edge, and came out somewhere else.")
+  expect objection(laid_out(1, "0t-0r 0b-0l"), outing.notebook).ends_with(
+    "a sphere. Look again at crossing 1, which left R by its bottom edge and came out somewhere else."
+  )
 }

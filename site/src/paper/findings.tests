@@ -41,7 +41,7 @@ test "a missing twist is pointed out, and mending it finds a Klein bottle" {
   walk(tab, "up right")
   expect text_of(tab, "#advice").ends_with("so press Twist on its join.")
   expect text_of(tab, "#objection")
-    == "That map isn't this world. It would fold up into a doughnut. But crossing 2 shows that the twist is wrong at R right."
+    == "That map isn't this world. It would fold up into a doughnut. Look again at crossing 2, which shows that the twist is wrong at R right."
   tab.click("Twist join 2")
   expect text_of(tab, "#objection") == ""
   tab.click("Check my map")

@@ -24,12 +24,18 @@ view Draft() {
   }
 
   <Drawing/>
-  if game.map.joins().is_empty() {
+  if game.progress.threads.is_empty() {
     <p class="tip">"To join two edges, click their dots, or drag from one to the other."</p>
   }
   <ul class="joins" aria-label="Joins" tabindex="-1">
     for number, thread in game.progress.threads key number {
-      if thread is some(join) { <JoinRow join={join} number={number}/> }
+      // A gap stays where a join was rubbed out, so that a double click doesn't take the next one
+      // too.
+      if thread is some(join) {
+        <JoinRow join={join} number={number}/>
+      } else {
+        <li aria-hidden="true"></li>
+      }
     }
   </ul>
   if game.place.is_guided() and game.wrong_map is none { <Primer/> }

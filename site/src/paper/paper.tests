@@ -60,3 +60,10 @@ test "a finger can drag a thread, unless its touch is interrupted" {
   tab.finger_up()
   expect text_of(tab, ".ends") == "R top F top"
 }
+
+test "a double click rubs out just one join" {
+  tab = open_page()
+  draw(tab, "R top-R left, F top-F left")
+  tab.double_click("Rub out join 1")
+  expect text_of(tab, ".ends") == "F top F left"
+}
