@@ -25,13 +25,14 @@ pub fn paint(pen: CanvasRenderingContext2D, grass: CanvasPattern, scene: Scene, 
   pen.translate(-scene.eye.x * field_size, -scene.eye.y * field_size)
   paint_ground(pen, grass, reach)
   margin = Vector { x: 0.5, y: 0.5 }
-  for glimpse in sight.look_around(
-    scene.outing.world,
-    scene.outing.pose,
-    scene.eye,
-    reach + margin,
-  ) {
-    paint_glimpse(pen, scene, glimpse)
+  glimpses = sight.look_around(scene.outing.world, scene.outing.pose, scene.eye, reach + margin)
+  for glimpse in glimpses { paint_glimpse(pen, scene, glimpse) }
+  if scene.clearness > 0.0 {
+    for glimpse in glimpses {
+      if glimpses.count(other => other.middle == glimpse.middle) > 1 {
+        paint_seams(pen, scene, glimpse)
+      }
+    }
   }
 
   pen.restore()
@@ -86,15 +87,39 @@ fn paint_secrets(pen: CanvasRenderingContext2D, scene: Scene, glimpse: Glimpse) 
   }
 }
 
-fn clip_to(pen: CanvasRenderingContext2D, eye: Vector, wedges: [Wedge]) {
+// A streak of mist trails behind a corner wherever the views on its two sides don't match.
+fn paint_seams(pen: CanvasRenderingContext2D, scene: Scene, glimpse: Glimpse) {
+  corner = (glimpse.middle - Vector { x: 0.5, y: 0.5 }) * field_size
+  pen.save()
+  pen.begin_path()
+  pen.rect(corner.x, corner.y, field_size, field_size)
+  pen.clip()
+  pen.begin_path()
+  for ray in glimpse.seams() {
+    pen.move_to(scene.eye.x * field_size, scene.eye.y * field_size)
+    line_along(pen, scene.eye, ray)
+  }
+
+  pen.stroke_style = "rgb(240 245 242 / {0.2 * scene.clearness})"
+  for width in [30, 18, 9, 4] {
+    pen.line_width = width
+    pen.stroke()
+  }
+
+  pen.restore()
+}
+
+fn line_along(pen: CanvasRenderingContext2D, eye: Vector, ray: Vector) {
   far = 20.0
+  end = (eye + ray * (far / ray.length())) * field_size
+  pen.line_to(end.x, end.y)
+}
+
+fn clip_to(pen: CanvasRenderingContext2D, eye: Vector, wedges: [Wedge]) {
   pen.begin_path()
   for wedge in wedges {
     pen.move_to(eye.x * field_size, eye.y * field_size)
-    for ray in [wedge.first, wedge.first + wedge.last, wedge.last] {
-      end = (eye + ray * (far / ray.length())) * field_size
-      pen.line_to(end.x, end.y)
-    }
+    for ray in [wedge.first, wedge.first + wedge.last, wedge.last] { line_along(pen, eye, ray) }
   }
 
   pen.clip()

@@ -13,6 +13,14 @@ pub data Wedge { first: Vector, last: Vector }
 // A field that appears around `middle`, to the lines of sight in `wedges`.
 pub data Glimpse { middle: Vector, pose: Pose, wedges: List<Wedge> }
 
+// The lines of sight along which this field gives way to another in the same place. A line that
+// only grazes the field's corner may be among them.
+pub fn Glimpse.seams(self) -> List<Vector> {
+  @wedges
+    .map(wedge => wedge.first)
+    .filter(ray => not @wedges.any(wedge => wedge.last.is_along(ray)))
+}
+
 data Gaze { eye: Vector, reach: Vector, glimpses: List<Glimpse> }
 
 // Leaves out the fields whose middles are further than `reach` from the eye, across or down.

@@ -49,3 +49,12 @@ test "each spot shows just the field that a straight walk finds" (count: FieldCo
 
   expect shown.map(glimpse => glimpse.pose) == [pose]
 }
+
+test "where three squares meet at a post, the view splits along the diagonal behind it" {
+  world = laid_out(3, "0r-1l 0t-2b 1t-2r 0b-0l 1r-1b 2t-2l")
+  beyond = look_around(world, Pose {}, Vector {}, reach)
+    .filter(it => it.middle == Vector { x: 1.0, y: -1.0 })
+  expect Set.of(beyond.map(it => it.pose.field)) == Set.of([1, 2])
+  expect beyond.flat_map(it => it.seams()).count(ray => ray.is_along(Vector { x: 1.0, y: -1.0 }))
+    == 1
+}

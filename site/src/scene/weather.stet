@@ -77,7 +77,7 @@ fn paint_light(pen: CanvasRenderingContext2D, reach: Vector, lateness: F64) {
   (x, y) = art.lantern_spot
   glow = pen.create_radial_gradient(x, y, 0, x, y, field_size * 0.66)
   glow.add_color_stop(0, light.mixed(lantern, lateness).css(1.0))
-  glow.add_color_stop(0.5, light.mixed(lantern, 0.55 * lateness).css(1.0))
+  glow.add_color_stop(0.55, light.mixed(lantern, 0.8 * lateness).css(1.0))
   glow.add_color_stop(1, light.css(1.0))
   pen.global_composite_operation = :multiply
   cover(pen, glow, reach)
