@@ -1,4 +1,4 @@
-// A model of a surface, which sways by itself and can be turned by dragging.
+// A model of a surface, which rocks to a stop when it appears, and can be turned by dragging.
 import browser
 import ../motion
 import ../rules/surface { Surface }
@@ -20,9 +20,10 @@ pub view Model(surface: Surface) {
     pen = canvas.get_context("2d") else return
     patches = mesh.model_of(surface)
     var painted: (Vector, Vector)? = none
+    began = await Window.next_frame()
     loop {
       now = await Window.next_frame()
-      sway = if motion.is_reduced() { 0.0 } else { 0.7 * (now / 2600.0).sin() }
+      sway = if motion.is_reduced() { 0.0 } else { rocking((now - began) / 1000.0) }
       (angles, size) = (@turn + Vector { x: 0.3 + sway, y: 0.4 }, fit(canvas))
       if painted != (angles, size) { paint(pen, patches, angles, size) }
       painted = (angles, size)
@@ -32,6 +33,7 @@ pub view Model(surface: Surface) {
   <canvas
     id="model"
     role="img"
+    title="Drag to turn it"
     aria-label="A model of {surface.title}"
     on.mount={await animate(element)}
     on.pointerdown={@is_dragging = event.button == 0}
@@ -40,6 +42,9 @@ pub view Model(surface: Surface) {
     on.pointercancel={@is_dragging = false}
   ></canvas>
 }
+
+// A model has thousands of patches, so it comes to rest and leaves the time for the fields.
+fn rocking(seconds: F64) -> F64 { 1.2 * (0.9 * seconds).sin() * max(1.0 - seconds / 10.5, 0.0) }
 
 // The far patches are painted first, so that the near ones cover them.
 fn paint(pen: CanvasRenderingContext2D, patches: [Patch], angles: Vector, size: Vector) {

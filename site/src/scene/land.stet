@@ -3,7 +3,8 @@ import browser
 import math { tau }
 import ../rules/facing { Facing, upright }
 import ../rules/outing { Outing }
-import ./art { Shape, field_size }
+import ./art { field_size }
+import ./brush { paint_at, paint_shapes, turn }
 import ./ground
 import ./sight { Glimpse, Wedge }
 import ./vector { Vector }
@@ -142,32 +143,4 @@ fn paint_village(pen: CanvasRenderingContext2D, facing: Facing, seconds: F64) {
 fn paint_walker(pen: CanvasRenderingContext2D, scene: Scene) {
   bounce = ((scene.eye.x + scene.eye.y) * tau * 3.0).sin().abs()
   paint_at(pen, upright, (0.0, -5.0 * bounce), art.walker)
-}
-
-fn paint_at(pen: CanvasRenderingContext2D, facing: Facing, spot: (F64, F64), shapes: [Shape]) {
-  pen.save()
-  turn(pen, facing)
-  pen.translate(spot.0, spot.1)
-  paint_shapes(pen, shapes)
-  pen.restore()
-}
-
-fn turn(pen: CanvasRenderingContext2D, facing: Facing) {
-  pen.rotate(F64(Int(facing.top)) * tau / 4.0)
-  if facing.is_mirrored { pen.scale(-1, 1) }
-}
-
-fn paint_shapes(pen: CanvasRenderingContext2D, shapes: [Shape]) {
-  pen.line_cap = :round
-  pen.line_join = :round
-  for shape in shapes {
-    if shape.width > 0.0 {
-      pen.stroke_style = shape.color
-      pen.line_width = shape.width
-      pen.stroke(Path2D(shape.path))
-    } else {
-      pen.fill_style = shape.color
-      pen.fill(Path2D(shape.path))
-    }
-  }
 }
