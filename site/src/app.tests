@@ -4,6 +4,7 @@ import ./helpers { color_in_field, draw, go_to, open_page, text_of, corners_of_r
 with test_tabs
 
 test "you come back to the village upside down, and retracing your steps rights it" {
+  set_time_limit(2m)
   tab = open_page()
   expect corners_of_r(tab) == [(87, -133)]
   walk(tab, "right")
@@ -15,6 +16,7 @@ test "you come back to the village upside down, and retracing your steps rights 
 }
 
 test "a sign is upright when it's planted, and upside down from the other lane" {
+  set_time_limit(2m)
   tab = open_page()
   walk(tab, "up")
   expect text_of(tab, "#sighting") == "A meadow with no sign."
@@ -44,6 +46,7 @@ test "keys that are pressed in mid-stride all count, but one that's held counts 
 }
 
 test "night falls after nine crossings, and you wake in the village" {
+  set_time_limit(2m)
   tab = open_page()
   morning = color_in_field(tab, -250.0, 100.0)
   for _ in 0..11 { tab.press("left") }
@@ -86,6 +89,9 @@ test "the next field is hidden until the map is right, and then it's there, mirr
   roofs = [(-80.0, -92.0), (320.0, 92.0), (320.0, -92.0), (-80.0, -492.0)]
   expect roofs.map(((x, y)) => is_slate(color_in_field(tab, x, y, share: 0.32)))
     == [true, true, false, true]
+
+  // So is the walker, whose coat is then where their head would be.
+  expect [0.0, 400.0].map(x => color_in_field(tab, x, -13.0, share: 0.32).g < 120) == [false, true]
   go_to(tab, "Hitherby")
   wait(500ms)
   expect corners_of_r(tab) == [(87, -133)]

@@ -4,6 +4,7 @@ import ./helpers { corners_of_r, draw, go_to, open_page, text_of, walk }
 with test_tabs
 
 test "each village keeps its own walk and its own map" {
+  set_time_limit(2m)
   tab = open_page()
   walk(tab, "right")
   draw(tab, "R right-F left")
@@ -31,6 +32,7 @@ test "steps that were waiting don't carry over to another village" {
 }
 
 test "an uncharted parish can be left and come back to" {
+  set_time_limit(2m)
   tab = open_page()
   go_to(tab, "3 fields")
   title = text_of(tab, ".paper h2").replace("A map of ", "")
@@ -42,6 +44,7 @@ test "an uncharted parish can be left and come back to" {
 }
 
 test "starting afresh asks first, and the arrow keys rest while it does" {
+  set_time_limit(2m)
   tab = open_page()
   walk(tab, "up")
   draw(tab, "R top-F top")
@@ -55,6 +58,7 @@ test "starting afresh asks first, and the arrow keys rest while it does" {
 }
 
 test "two tabs share one game" {
+  set_time_limit(2m)
   (first, second) = (open_page(), open_page())
   walk(first, "right")
   walk(second, "up")

@@ -4,6 +4,7 @@ import ./helpers { draw, open_page, text_of, walk }
 with test_tabs
 
 test "the guide spells out a crossing until it's on the map, and can be turned off" {
+  set_time_limit(2m)
   tab = open_page()
   walk(tab, "up")
   expect text_of(tab, "#advice").starts_with("All meadows look alike.")

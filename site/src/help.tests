@@ -19,6 +19,7 @@ test "the worked examples follow the game's own rules" {
 }
 
 test "the help draws its examples, and Escape closes it" with test_tabs {
+  set_time_limit(2m)
   tab = open_page()
   tab.click("How to play")
   expect tab.count(css(".example .sketch[transform='rotate(270) scale(1 1)']")) == 1

@@ -4,6 +4,7 @@ import ./helpers { open_page, text_of, walk }
 with test_tabs
 
 test "the notebook shows each field as it looked then" {
+  set_time_limit(2m)
   tab = open_page()
   walk(tab, "right up left")
   tab.click("Plant sign F")

@@ -4,6 +4,7 @@ import ../helpers { draw, open_page, text_of }
 with test_tabs
 
 test "edges are joined by two clicks, twisted and rubbed out" {
+  set_time_limit(2m)
   tab = open_page()
   expect text_of(tab, "#tally") == "0 of 4 joins"
   draw(tab, "F left-R right, R top~F top")
@@ -20,12 +21,14 @@ test "edges are joined by two clicks, twisted and rubbed out" {
 }
 
 test "a new join takes its edges from older ones" {
+  set_time_limit(2m)
   tab = open_page()
   draw(tab, "R top-R left, F top-F left, R top-F top")
   expect text_of(tab, ".ends") == "R top F top"
 }
 
 test "a second click or Escape lets go of an edge" {
+  set_time_limit(2m)
   tab = open_page()
   tab.click("R top")
   expect tab.attribute("R top", "aria-pressed") == "true"
@@ -37,6 +40,7 @@ test "a second click or Escape lets go of an edge" {
 }
 
 test "a thread can be dragged, and one that's dropped on bare paper does nothing" {
+  set_time_limit(2m)
   tab = open_page()
   tab.drag("R top", css("#tally"))
   tab.drag("R left", css(".drawing"))
@@ -50,6 +54,7 @@ test "a thread can be dragged, and one that's dropped on bare paper does nothing
 }
 
 test "a finger can drag a thread, unless its touch is interrupted" {
+  set_time_limit(2m)
   tab = open_page()
   reach = tab.bounding_box("F top").x - tab.bounding_box("R top").x
   tab.finger_down("R bottom", 14.0, 14.0)
@@ -62,8 +67,32 @@ test "a finger can drag a thread, unless its touch is interrupted" {
 }
 
 test "a double click rubs out just one join" {
+  set_time_limit(2m)
   tab = open_page()
   draw(tab, "R top-R left, F top-F left")
   tab.double_click("Rub out join 1")
   expect text_of(tab, ".ends") == "F top F left"
+}
+
+test "joined edges have arrows that run the same way, until they're twisted" {
+  set_time_limit(2m)
+  tab = open_page()
+  draw(tab, "R right-F left")
+  straight = tab.attribute(css(".arrows"), "d") else ""
+  expect straight.contains("M154.0 57.0L154.0 151.0")
+    and straight.contains("M220.0 57.0L220.0 151.0")
+  tab.click("Twist join 1")
+  twisted = tab.attribute(css(".arrows"), "d") else ""
+  expect twisted.contains("M154.0 57.0L154.0 151.0") and twisted.contains("M220.0 151.0L220.0 57.0")
+}
+
+test "the map shows which square you're in, but only if it has a sign" {
+  set_time_limit(2m)
+  tab = open_page()
+  expect tab.attribute(css(".here"), "transform") == "translate(104.0 104.0)"
+  tab.click("Walk up")
+  expect tab.count(css(".here")) == 0 and tab.count(css(".unplanted")) == 1
+  tab.click("Plant sign F")
+  expect tab.attribute(css(".here"), "transform") == "translate(270.0 104.0)"
+  expect tab.count(css(".unplanted")) == 0
 }

@@ -43,6 +43,15 @@ pub fn Facing.shows(self, side: Side) -> Side {
   }
 }
 
+// A facing really is a rigid turn or a reflection, which keeps the sides in their order.
+claim every facing: Facing {
+  every side: Side {
+    seen = facing.shows(side)
+    facing.shows(side.clockwise())
+      == if facing.is_mirrored { seen.anticlockwise() } else { seen.clockwise() }
+  }
+}
+
 // Which of the square's own sides is seen in this direction.
 pub fn Facing.side_at(self, direction: Side) -> Side {
   claim every side: Side { (@shows(side) == direction) == (side == result) }

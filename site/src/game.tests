@@ -1,0 +1,56 @@
+import random
+import test_tabs { BrowserTab, css }
+import ./helpers { draw, go_to, open_page, text_of }
+import ./words { way }
+
+with test_tabs
+
+// Does whatever the advice says about the last crossing, and knows nothing else about the world.
+fn follow_advice(tab: BrowserTab) {
+  if text_of(tab, "#advice").starts_with("All meadows") { tab.press("p") }
+  if text_of(tab, "#advice").words().list()
+      is ["You", "left", from, _, _, exit, _, _, _, _, to, _, _, entry, ..] {
+    draw(tab, "{from} {exit}-{to} {entry.replace(".", "")}")
+    if text_of(tab, "#advice").contains("press Twist") {
+      tab.click("Twist join {text_of(tab, ".edge[aria-label='{from} {exit}']")}")
+    }
+  }
+}
+
+test "someone who wanders and follows the guide maps the hardest village" {
+  set_time_limit(10m)
+  tab = open_page()
+  go_to(tab, "Wits End")
+  tab.click("Spell out each crossing")
+  var rng = random.new(3), steps = 0
+  while tab.is_disabled("Check my map") {
+    expect steps < 80
+    if tab.is_disabled("Walk up") { tab.press("z") }
+    tab.click("Walk {way(Side.all[rng.below(4)])}")
+    steps += 1
+    follow_advice(tab)
+  }
+
+  tab.click("Check my map")
+  expect text_of(tab, "#discovery") == "You've been walking on a Klein bottle with a handle"
+  expect text_of(tab, ".reasons strong") == "2 posts − 8 joins + 4 fields = −2"
+  expect text_of(tab, "#feat").contains(" {steps} crossings ")
+  tab.click("On to an uncharted parish")
+  expect text_of(tab, "#tally") == "0 of 8 joins"
+}
+
+test "a save that can't be read starts a new game, and a full device doesn't stop one" {
+  set_time_limit(2m)
+  tab = open_page()
+  tab.store(:local, "journey", `{"place": {"village": "atlantis"}}`)
+  tab.reload()
+  tab.set_storage_full(true)
+  tab.click("Walk up")
+  expect text_of(tab, ".paper h2") == "A map of Hitherby"
+  expect text_of(tab, "#daylight") == "Day 1 · 8 crossings left"
+}
+
+test "random clicks and keys don't break the page" {
+  set_time_limit(5m)
+  open_page().run_random_steps(60)
+}
