@@ -15,6 +15,15 @@ test "you come back to the village upside down, and retracing your steps rights 
   expect corners_of_r(tab) == [(87, -133)]
 }
 
+test "a sideways village is drawn the way that the caption says" {
+  set_time_limit(2m)
+  tab = open_page()
+  go_to(tab, "Nether Askew")
+  walk(tab, "up")
+  expect text_of(tab, "#sighting").ends_with("mirrored and sideways, with its top to the left.")
+  expect corners_of_r(tab) == [(-133, 87)]
+}
+
 test "a sign is upright when it's planted, and upside down from the other lane" {
   set_time_limit(2m)
   tab = open_page()
@@ -58,8 +67,9 @@ test "night falls after nine crossings, and you wake in the village" {
   tab.click("Sleep till morning")
   expect text_of(tab, "#daylight") == "Day 2 · 9 crossings left"
   expect text_of(tab, "#advice").starts_with("Take any lane out of the village")
-  expect tab.texts(css(".notebook li"))[9..] == ["9", "Day 2"]
   expect text_of(tab, "#sighting") == "The village. The R is upright."
+  walk(tab, "up")
+  expect tab.texts(css(".notebook li"))[9..] == ["9", "Day 2", "10"]
 }
 
 test "the walk is still there after a reload, even one in mid-stride" {
