@@ -41,12 +41,12 @@ These are proved, for every world of up to four fields:
 - **Each crossing spends one measure of daylight,** and there's no crossing in the dark. Sleeping at
   night always brings you home with daylight. A sign never moves, and no field has two.
 - **If a world is called two-sided, no walk brings you home mirrored.**
-- **A surface's name fits the count and the sidedness** that were worked out from its joins, and no
-  other name that the page knows does.
+- **No two of the page's surfaces have the same count and the same number of sides.** The name is
+  looked up by those two facts, which are worked out from the world's joins.
 
 These are only tested:
 
-- That the count itself is right, that a one-sided world has a walk that mirrors you, and that every
+- That the count (the Euler number) is right, that a one-sided world has a walk that mirrors you, and that every
   connected world has a name. They're compared with what walking finds, in every connected world of
   two fields and in random ones of one to four. The names are compared with textbook examples.
 - That every field of a village can be reached, and that someone who maps what they see is accepted.
