@@ -62,3 +62,17 @@ test "a map in two pieces is turned down without being named" {
   expect text_of(tab, "#objection")
     .starts_with("That map isn't this world. It falls into separate pieces")
 }
+
+test "a map that's finished on the second day wins two stars, here and in the list of villages" {
+  set_time_limit(2m)
+  tab = open_page()
+  go_to(tab, "Much Contrary")
+  walk(tab, "up up up up up up")
+  tab.click("Sleep till morning")
+  draw(tab, "R top-R bottom, R right~R left")
+  tab.click("Check my map")
+  expect text_of(tab, "#feat").ends_with("6 crossings over 2 days, right first time")
+  expect tab.name_of(css("#feat .stars")) == "2 of 3 stars" and tab.count(css("#feat .won")) == 2
+  tab.click("Villages")
+  expect tab.name_of(css("[aria-label='Much Contrary'] .stars")) == "2 of 3 stars"
+}

@@ -29,6 +29,11 @@ pub type Outing {
 }
   claim @pose.field < @world.field_count() and @notebook.size > 0
   claim 0 <= @daylight <= full_daylight(@world.field_count())
+  // Each day begins with a line of the notebook, and all of the daylight that's gone went on
+  // crossings.
+  claim @day == @notebook.count(entry => entry.direction is none)
+  claim @notebook.count(entry => entry.direction is not none) + @daylight
+    == @day * full_daylight(@world.field_count())
   // No field has two signs.
   claim every i in 0..@signs.size {
     every j in 0..i { @signs[i].field != @signs[j].field }
@@ -46,6 +51,8 @@ pub fn Outing.new(world: World) -> Outing {
 }
 
 pub fn Outing.after(world: World, deeds: [Deed]) -> Outing {
+  claim result.world == world
+
   var outing = Outing(world)
   for deed in deeds { outing.do(deed) }
   outing
@@ -53,9 +60,12 @@ pub fn Outing.after(world: World, deeds: [Deed]) -> Outing {
 
 // How the sign looks to someone in this pose, if their field has one. The answer is also their
 // pose on the paper map, which has a square for each letter.
-pub fn Outing.sign_at(self, pose: Pose) -> Pose? {
-  letter = try @signs.find_where(sign => sign.field == pose.field)
-  Pose { field: Field(letter), facing: pose.facing.since(@signs[letter].facing) }
+pub fn Outing.sign_at(self, pose: Pose) -> Pose? { sign_among(@signs, pose) }
+
+// This takes only the signs, so that it can be called partway through a deed.
+fn sign_among(signs: [Pose], pose: Pose) -> Pose? {
+  letter = try signs.find_where(sign => sign.field == pose.field)
+  Pose { field: Field(letter), facing: pose.facing.since(signs[letter].facing) }
 }
 
 pub fn Outing.seen(self) -> Pose? { @sign_at(@pose) }
@@ -91,6 +101,9 @@ pub fn Outing.do(edit self, deed: Deed) {
 
   claim if deed == :plant { @daylight == old @daylight and @pose == old @pose }
 
+  // Only a night's sleep begins a new day.
+  claim @day == old @day + (if deed == :sleep and old @daylight == 0 { 1 } else { 0 })
+
   // Nobody is stranded in the dark.
   claim if deed == :sleep and old @daylight == 0 { @daylight > 0 and @pose == Pose {} }
 
@@ -99,17 +112,17 @@ pub fn Outing.do(edit self, deed: Deed) {
     :cross(direction) => {
       @pose = @world.cross(@pose, direction)
       @daylight -= 1
-      @notebook.push(Entry { day: @day, direction, seen: @seen() })
+      @notebook.push(Entry { day: @day, direction, seen: sign_among(@signs, @pose) })
     }
     :plant => {
       @signs.push(@pose)
-      @notebook[@notebook.size - 1].seen = @seen()
+      @notebook[@notebook.size - 1].seen = sign_among(@signs, @pose)
     }
     :sleep => {
       @pose = Pose {}
       @day += 1
       @daylight = full_daylight(@world.field_count())
-      @notebook.push(Entry { day: @day, direction: none, seen: @seen() })
+      @notebook.push(Entry { day: @day, direction: none, seen: sign_among(@signs, @pose) })
     }
   }
 }

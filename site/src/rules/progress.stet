@@ -3,14 +3,20 @@
 import json { Json }
 import ./chart { Chart, Edge, Join }
 import ./likeness { find_placing, is_drawn_as }
-import ./outing { Deed, Outing }
+import ./outing { Deed, Outing, full_daylight }
 import ./world { Pose, World }
 
 pub data Score { days: Int, crossings: Int, wrong_maps: Int }
 Score is Json
 
 // One star is for the map, one for needing no second day, and one for being right the first time.
-pub fn Score.stars(self) -> Int { [true, @days == 1, @wrong_maps == 0].count(is_won => is_won) }
+pub fn Score.stars(self) -> Int {
+  claim 1 <= result <= 3
+  claim (result == 3) == (@days == 1 and @wrong_maps == 0)
+  claim (result == 1) == (@days != 1 and @wrong_maps != 0)
+
+  [true, @days == 1, @wrong_maps == 0].count(is_won => is_won)
+}
 
 pub data Progress {
   deeds: List<Deed> = [],
@@ -78,6 +84,29 @@ pub fn Progress.check(edit self, world: World) {
   }
 
   claim @threads == old @threads and @deeds == old @deeds and @best_stars >= old @best_stars
+
+  // The score is that of the walk so far, and of the maps that were turned down.
+  claim if old @score is none and @score is some(score) {
+    score.days == (old self).outing(world).day
+      and score.crossings == (old self).outing(world).crossings()
+      and score.wrong_maps == old @wrong_maps.size
+      and @best_stars == max(old @best_stars, score.stars())
+  } else {
+    @best_stars == old @best_stars
+  }
+
+  // Nobody wins the first day's star for a walk that one day's light wouldn't cover.
+  claim if old @score is none and @score is some(score) and score.days == 1 {
+    score.crossings <= full_daylight(world.field_count())
+  }
+
+  // A map is counted as wrong just when it's turned down for the first time.
+  spec drawn = (old self).map(world)
+  claim if @score is none and drawn.is_complete() and not (old @wrong_maps).has(drawn.joins()) {
+    @wrong_maps == old @wrong_maps + [drawn.joins()]
+  } else {
+    @wrong_maps == old @wrong_maps
+  }
 
   map = @map(world)
   if @score is not none or not map.is_complete() { return }

@@ -34,3 +34,34 @@ test "an accepted map can't be changed, and starting afresh keeps only its stars
   progress.start_afresh()
   expect progress == Progress { best_stars: 3 }
 }
+
+// A day in Much Contrary has light for six crossings.
+const first_day = List.filled(6, Deed.cross(:top))
+
+fn checked_after(deeds: [Deed], best_stars: Int = 0) -> Progress {
+  var progress = Progress { threads: [upright, twisted], best_stars }
+  for deed in deeds { progress.do(contrary, deed) }
+  progress.check(contrary)
+  progress
+}
+
+test "the first day's star can be won at nightfall, but not the next morning" {
+  (at_night, next_morning) = (checked_after(first_day), checked_after(first_day + [:sleep]))
+  expect at_night.score == Score { days: 1, crossings: 6, wrong_maps: 0 }
+  expect next_morning.score == Score { days: 2, crossings: 6, wrong_maps: 0 }
+  expect at_night.best_stars == 3 and next_morning.best_stars == 2
+}
+
+test "a slower survey counts all of its days, and doesn't take away stars that were won before" {
+  progress =
+    checked_after(first_day + [:sleep] + first_day + [:sleep, :cross(:left)], best_stars: 3)
+  expect progress.score == Score { days: 3, crossings: 13, wrong_maps: 0 }
+  expect progress.best_stars == 3
+}
+
+test "walking on once the fog has lifted costs no star" {
+  var progress = checked_after([])
+  for deed in first_day + [:sleep] { progress.do(contrary, deed) }
+  progress.check(contrary)
+  expect progress.score == Score { days: 1, crossings: 0, wrong_maps: 0 }
+}
