@@ -2,7 +2,7 @@
 // that they've planted and what they've seen.
 import json { Json }
 import ./chart { Field, FieldCount }
-import ./facing { Side }
+import ./facing { Side, upright }
 import ./world { Pose, World }
 
 // None of these letters looks the same after any turn or reflection. The first is the village's.
@@ -34,12 +34,17 @@ pub type Outing {
   claim @day == @notebook.count(entry => entry.direction is none)
   claim @notebook.count(entry => entry.direction is not none) + @daylight
     == @day * full_daylight(@world.field_count())
+  // The village has the first sign, and there's a letter and a square of the map for each.
+  claim @signs.first() == Pose {} and @signs.size <= @world.field_count() <= letters.size
+  claim every sign in @signs { sign.field < @world.field_count() }
   // No field has two signs.
   claim every i in 0..@signs.size {
     every j in 0..i { @signs[i].field != @signs[j].field }
   }
 
 pub fn Outing.new(world: World) -> Outing {
+  claim result.pose == Pose {} and result.signs.size == 1 and result.notebook.size == 1
+
   Outing {
     world,
     pose: Pose {},
@@ -60,7 +65,28 @@ pub fn Outing.after(world: World, deeds: [Deed]) -> Outing {
 
 // How the sign looks to someone in this pose, if their field has one. The answer is also their
 // pose on the paper map, which has a square for each letter.
-pub fn Outing.sign_at(self, pose: Pose) -> Pose? { sign_among(@signs, pose) }
+pub fn Outing.sign_at(self, pose: Pose) -> Pose? {
+  claim (result is none) == every sign in @signs { sign.field != pose.field }
+  claim if result is some(seen) { is_view_of(seen, @signs, pose) }
+
+  // A sign looks upright only to someone who stands as its planter did, and mirrored only to
+  // someone of the other handedness.
+  claim if result is some(seen) {
+    planter = @signs[seen.field]
+    (seen.facing == upright) == (pose == planter)
+      and seen.facing.is_mirrored == (pose.facing.is_mirrored != planter.facing.is_mirrored)
+  }
+
+  sign_among(@signs, pose)
+}
+
+// Whether `seen` has the letter of the walker's own field, with each side of that letter pointing
+// at the hedge that it pointed at when it was planted.
+pub spec fn is_view_of(seen: Pose, signs: [Pose], walker: Pose) -> Bool {
+  seen.field < signs.size and every side: Side {
+    walker.edge_at(seen.facing.shows(side)) == signs[seen.field].edge_at(side)
+  }
+}
 
 // This takes only the signs, so that it can be called partway through a deed.
 fn sign_among(signs: [Pose], pose: Pose) -> Pose? {
@@ -101,6 +127,17 @@ pub fn Outing.do(edit self, deed: Deed) {
 
   claim if deed == :plant { @daylight == old @daylight and @pose == old @pose }
 
+  // Planting in a field that has no sign leaves the next letter upright in it. Nothing else adds a
+  // sign.
+  claim if deed == :plant and (old self).seen() is none {
+    @signs == old @signs + [@pose]
+      and @seen() is some(sign)
+      and sign.field == old @signs.size
+      and sign.facing == upright
+  } else {
+    @signs == old @signs
+  }
+
   // Only a night's sleep begins a new day.
   claim @day == old @day + (if deed == :sleep and old @daylight == 0 { 1 } else { 0 })
 
@@ -116,6 +153,7 @@ pub fn Outing.do(edit self, deed: Deed) {
     }
     :plant => {
       @signs.push(@pose)
+      proof pigeonhole_in_range(@signs, sign => Int(sign.field), 0, @world.field_count())
       @notebook[@notebook.size - 1].seen = sign_among(@signs, @pose)
     }
     :sleep => {
