@@ -1,11 +1,60 @@
 // Reads joins out of the notebook. A crossing only shows one if there was a sign at both ends.
-import ./chart { Join }
-import ./outing { Entry }
+import ./chart { Join, Link }
+import ./outing { Entry, Outing }
 
 // Crossings are numbered from 1. The join goes the way that it was walked, in the map's terms.
 pub data Evidence { crossing: Int, join: Join }
 
+// Whether the world has this join. Each square of the map stands for the field that has its letter,
+// as that field lay when the sign was planted.
+pub spec fn is_true(join: Join, outing: Outing) -> Bool {
+  from = outing.signs.get(join.from.field) else return false
+  to = outing.signs.get(join.to.field) else return false
+  outing.world.link(from.edge_at(join.from.side)) == Link {
+    to: to.edge_at(join.to.side),
+    is_twisted: join.is_twisted != (from.facing.is_mirrored != to.facing.is_mirrored),
+  }
+}
+
+// The notebook never misleads. The guide spells out the latest join, and a clue may name any.
+pub proof fn the_notebook_shows_true_joins(outing: Outing) {
+  claim every evidence in evidence_in(outing.notebook) { is_true(evidence.join, outing) }
+  claim if latest_join(outing.notebook) is some(join) { is_true(join, outing) }
+
+  prove every i in 1..outing.notebook.size {
+    if join_between(outing.notebook[i - 1], outing.notebook[i]) is some(join) {
+      is_true(join, outing)
+    }
+  } by {
+    each_line_shows_a_true_join(outing, i)
+  }
+}
+
+proof fn each_line_shows_a_true_join(outing: Outing, line: Int) {
+  require 1 <= line < outing.notebook.size
+  claim if join_between(outing.notebook[line - 1], outing.notebook[line]) is some(join) {
+    is_true(join, outing)
+  }
+}
+
+// What the crossing that ends at this line shows.
+spec fn is_shown_at(notebook: [Entry], line: Int, evidence: Evidence) -> Bool {
+  1 <= line < notebook.size
+    and join_between(notebook[line - 1], notebook[line]) == evidence.join
+    and evidence.crossing == notebook[1..line + 1].count(entry => entry.direction is not none)
+}
+
 pub fn evidence_in(notebook: [Entry]) -> List<Evidence> {
+  claim every evidence in result {
+    any line in 1..notebook.size { is_shown_at(notebook, line, evidence) }
+  }
+
+  claim every line in 1..notebook.size {
+    if join_between(notebook[line - 1], notebook[line]) is some(join) {
+      any evidence in result { evidence.join == join }
+    }
+  }
+
   var found = List<Evidence>(), crossing = 0
   for i in 1..notebook.size {
     if notebook[i].direction is not none { crossing += 1 }
@@ -19,10 +68,16 @@ pub fn evidence_in(notebook: [Entry]) -> List<Evidence> {
 
 // The join that led to where the walker is now.
 pub fn latest_join(notebook: [Entry]) -> Join? {
+  claim if notebook.size > 1 {
+    result == join_between(notebook[notebook.size - 2], notebook[notebook.size - 1])
+  }
+
   join_between(try notebook.get(notebook.size - 2), try notebook.last())
 }
 
 fn join_between(before: Entry, after: Entry) -> Join? {
+  claim (result is none) == (before.seen is none or after.direction is none or after.seen is none)
+
   (from, direction, to) = (try before.seen, try after.direction, try after.seen)
   Join {
     from: from.edge_at(direction),

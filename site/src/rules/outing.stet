@@ -41,6 +41,21 @@ pub type Outing {
   claim every i in 0..@signs.size {
     every j in 0..i { @signs[i].field != @signs[j].field }
   }
+  // The notebook tells of a real walk, which ends here, and shows each sign as it lay.
+  claim @notebook[0].direction is none and @pose == end_of(@world, @notebook)
+  claim every i, entry in @notebook {
+    if entry.seen is some(seen) { is_view_of(seen, @signs, end_of(@world, @notebook[..i + 1])) }
+  }
+  claim @notebook[@notebook.size - 1].seen == sign_among(@signs, @pose)
+
+// Where someone really is, after the crossings and nights that these lines tell of.
+pub spec fn end_of(world: World, lines: [Entry]) -> Pose {
+  claim result.field < world.field_count()
+
+  last = lines.last() else return Pose {}
+  direction = last.direction else return Pose {}
+  world.cross(end_of(world, lines[..lines.size - 1]), direction)
+}
 
 pub fn Outing.new(world: World) -> Outing {
   claim result.pose == Pose {} and result.signs.size == 1 and result.notebook.size == 1
@@ -90,6 +105,9 @@ pub spec fn is_view_of(seen: Pose, signs: [Pose], walker: Pose) -> Bool {
 
 // This takes only the signs, so that it can be called partway through a deed.
 fn sign_among(signs: [Pose], pose: Pose) -> Pose? {
+  require signs.size <= letters.size
+  claim never panics
+
   letter = try signs.find_where(sign => sign.field == pose.field)
   Pose { field: Field(letter), facing: pose.facing.since(signs[letter].facing) }
 }
@@ -136,6 +154,18 @@ pub fn Outing.do(edit self, deed: Deed) {
       and sign.facing == upright
   } else {
     @signs == old @signs
+  }
+
+  // A crossing or a night adds a line to the notebook, and only the last line is ever rewritten.
+  spec lines = old @notebook.size
+  claim if (old self).can(deed) and deed != :plant {
+    @notebook.size == lines + 1
+      and @notebook[..lines] == old @notebook
+      and @notebook[lines].day == @day
+      and @notebook[lines].direction
+        == if deed is :cross(direction) { some(direction) } else { none }
+  } else {
+    @notebook.size == lines and @notebook[..lines - 1] == (old @notebook)[..lines - 1]
   }
 
   // Only a night's sleep begins a new day.
