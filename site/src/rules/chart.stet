@@ -30,12 +30,26 @@ pub fn Chart.new(field_count: FieldCount) -> Chart { Chart { field_count, links:
 
 // Later joins replace any earlier ones that share an edge with them.
 pub fn Chart.of(field_count: FieldCount, joins: [Join]) -> Chart {
+  claim result.field_count == field_count
+
+  // Joins that were all taken from one chart don't replace each other, in whatever order they come.
+  claim every source: Chart {
+    if source.field_count == field_count and every join in joins { source.has(join) } {
+      (every join in joins { result.has(join) })
+        and every edge, link in result.links { source.link(edge) == link }
+    }
+  }
+
   var chart = Chart(field_count)
   for join in joins { chart.join(join) }
   chart
 }
 
 pub fn Chart.link(self, edge: Edge) -> Link? { @links.get(edge) }
+
+pub spec fn Chart.has(self, join: Join) -> Bool {
+  @link(join.from) == Link { to: join.to, is_twisted: join.is_twisted }
+}
 
 pub fn Chart.can_join(self, join: Join) -> Bool {
   join.from != join.to and join.from.field < @field_count and join.to.field < @field_count
@@ -50,12 +64,7 @@ pub fn Chart.join(edit self, join: Join) {
     identical(self, old self)
   }
 
-  claim every edge: Edge {
-    ends = [join.from, join.to]
-    if not ends.has(edge) and not ends.any(end => (old self).link(end)?.to == edge) {
-      @link(edge) == (old self).link(edge)
-    }
-  }
+  claim @is_after_joining(old self, join)
 
   if not @can_join(join) { return }
   @erase(join.from)
@@ -64,16 +73,36 @@ pub fn Chart.join(edit self, join: Join) {
   @links[join.to] = Link { to: join.from, is_twisted: join.is_twisted }
 }
 
+// The two edges are partners, their old partners are free, and nothing else has changed.
+pub spec fn Chart.is_after_joining(self, before: Chart, join: Join) -> Bool {
+  every edge: Edge {
+    partner = before.link(edge)?.to
+    if not before.can_join(join) {
+      @link(edge) == before.link(edge)
+    } else if edge == join.from or edge == join.to {
+      @has(join)
+    } else if partner == join.from or partner == join.to {
+      @link(edge) is none
+    } else {
+      @link(edge) == before.link(edge)
+    }
+  }
+}
+
 // Frees an edge and its partner.
 pub fn Chart.erase(edit self, edge: Edge) {
   claim @field_count == old @field_count
-  claim every other: Edge {
-    is_freed = other == edge or (old self).link(edge)?.to == other
-    if is_freed { @link(other) is none } else { @link(other) == (old self).link(other) }
-  }
+  claim @is_after_erasing(old self, edge)
 
   link = @links.swap_remove(edge) else return
   _ = @links.swap_remove(link.to)
+}
+
+pub spec fn Chart.is_after_erasing(self, before: Chart, erased: Edge) -> Bool {
+  every edge: Edge {
+    is_freed = edge == erased or before.link(erased)?.to == edge
+    if is_freed { @link(edge) is none } else { @link(edge) == before.link(edge) }
+  }
 }
 
 pub fn Chart.is_complete(self) -> Bool {
@@ -82,8 +111,14 @@ pub fn Chart.is_complete(self) -> Bool {
   edges(@field_count).all(edge => @links.has(edge))
 }
 
-// Each join once, starting from the earlier of its two edges.
+// Each join is listed once, starting from the earlier of its two edges.
+pub spec fn Chart.lists(self, join: Join) -> Bool {
+  @has(join) and join.from.number() < join.to.number()
+}
+
 pub fn Chart.joins(self) -> List<Join> {
+  claim every join: Join { result.has(join) == @lists(join) }
+
   edges(@field_count).filter_map(from => {
     link = try @link(from)
     if link.to.number() < from.number() { return none }

@@ -44,23 +44,64 @@ pub fn Progress.thread_at(self, edge: Edge) -> Int? {
 }
 
 pub fn Progress.do(edit self, world: World, deed: Deed) {
+  claim @deeds == if (old self).outing(world).can(deed) { old @deeds + [deed] } else { old @deeds }
+  claim self == Progress { ..old self, deeds: @deeds }
+
   if @outing(world).can(deed) { @deeds.push(deed) }
 }
 
 pub fn Progress.join(edit self, world: World, join: Join) {
+  claim self == Progress { ..old self, threads: @threads }
+  claim if @score is none {
+    @map(world).is_after_joining((old self).map(world), join) and @shows(@map(world))
+  }
+
   var map = @map(world)
   map.join(join)
   @redraw(map)
+  proof if @score is none { threads_give_the_map(self, world, map) }
 }
 
 pub fn Progress.erase(edit self, world: World, edge: Edge) {
+  claim self == Progress { ..old self, threads: @threads }
+  claim if @score is none {
+    @map(world).is_after_erasing((old self).map(world), edge) and @shows(@map(world))
+  }
+
   var map = @map(world)
   map.erase(edge)
   @redraw(map)
+  proof if @score is none { threads_give_the_map(self, world, map) }
+}
+
+// Whether the threads that the player sees on the paper are just this map's joins.
+spec fn Progress.shows(self, map: Chart) -> Bool {
+  every join: Join { @threads.has(join) == map.lists(join) }
+}
+
+proof fn threads_give_the_map(progress: Progress, world: World, map: Chart) {
+  require progress.shows(map) and map.field_count == world.field_count()
+  claim every edge: Edge { progress.map(world).link(edge) == map.link(edge) }
+
+  drawn = progress.threads.filter_map(thread => thread)
+  prove every join in drawn { progress.threads.has(join) and map.has(join) }
+  prove every join in drawn { progress.map(world).has(join) }
+  prove every edge: Edge { progress.map(world).link(edge) == map.link(edge) } by {
+    if map.link(edge) is some(link) {
+      out = Join { from: edge, to: link.to, is_twisted: link.is_twisted }
+      back = Join { from: link.to, to: edge, is_twisted: link.is_twisted }
+      prove map.lists(out) or map.lists(back)
+      prove progress.threads.has(out) or progress.threads.has(back)
+      prove drawn.has(out) or drawn.has(back)
+    }
+  }
 }
 
 // A map that has been accepted is in ink, and can't be changed.
 fn Progress.redraw(edit self, map: Chart) {
+  claim self == Progress { ..old self, threads: @threads }
+  claim if @score is none { @shows(map) } else { self == old self }
+
   if @score is not none { return }
   joins = map.joins()
   @threads = @threads.map(thread => {
@@ -68,7 +109,14 @@ fn Progress.redraw(edit self, map: Chart) {
     joins.first_where(join => join.from == drawn.from and join.to == drawn.to)
   })
 
-  for join in joins {
+  for at, join in joins {
+    invariant self == Progress { ..old self, threads: @threads }
+    invariant every thread in @threads {
+      if thread is some(drawn) { map.lists(drawn) }
+    }
+
+    invariant every done in joins[..at] { @threads.has(done) }
+
     if @threads.has(join) { continue }
     if @threads.find(none) is some(gap) { @threads[gap] = join } else { @threads.push(join) }
   }
