@@ -54,3 +54,27 @@ test "random clicks and keys don't break the page" {
   set_time_limit(5m)
   open_page().run_random_steps(60)
 }
+
+test "a game that the first release saved still opens, with its map in ink" {
+  set_time_limit(2m)
+  tab = open_page()
+  tab.store(
+    :local,
+    "journey",
+    """
+      \{"place": \{"village": "contrary"}, "uncharted": \{"uncharted": [2, 7]}, "visits": \{"contrary": \{
+        "deeds": [\{"cross": "top"}],
+        "threads": [
+          \{"from": \{"field": 0, "side": "top"}, "to": \{"field": 0, "side": "bottom"}, "is_twisted": false},
+          \{"from": \{"field": 0, "side": "right"}, "to": \{"field": 0, "side": "left"}, "is_twisted": true}
+        ],
+        "wrong_maps": [], "score": \{"days": 1, "crossings": 1, "wrong_maps": 0}, "best_stars": 3
+      }}}
+      """,
+  )
+  tab.reload()
+  expect text_of(tab, "#discovery") == "You've been walking on a Klein bottle"
+  expect text_of(tab, "#daylight") == "Day 1 · 5 crossings left"
+  expect tab.count(css(".edge:disabled")) == 4 and tab.count(css(".joins")) == 0
+  expect text_of(tab, ".edge") == "1 | 2 | 1 | 2" and tab.count(css(".twist")) == 1
+}

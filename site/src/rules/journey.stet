@@ -46,15 +46,29 @@ pub fn Place.key(self) -> Text {
 }
 
 pub fn Journey.progress_in(self, place: Place) -> Progress {
-  @visits.get(place.key()) else Progress {}
+  @visits.get(place.key()) else Progress()
 }
 
 // Changes the progress in the place where the player is.
 pub fn Journey.update(edit self, change: fn(edit Progress, World)) {
-  change(edit @visits.get_or_insert(@place.key(), Progress {}), @place.world())
+  claim @place == old @place
+  claim every key: Text {
+    key == @place.key() or @visits.get(key) == (old @visits).get(key)
+  }
+
+  change(edit @visits.get_or_insert(@place.key(), Progress()), @place.world())
 }
 
 pub fn Journey.travel(edit self, place: Place) {
+  claim @place == place
+
+  // Traveling forgets nothing but the uncharted parish that a new one replaces.
+  claim every key: Text {
+    is_replaced =
+      place is :uncharted(_, _) and old @uncharted != place and old @uncharted?.key() == key
+    is_replaced or @visits.get(key) == (old @visits).get(key)
+  }
+
   @place = place
   if place is :village(_) or @uncharted == place { return }
   if @uncharted is some(last) { _ = @visits.swap_remove(last.key()) }

@@ -18,19 +18,27 @@ pub fn Score.stars(self) -> Int {
   [true, @days == 1, @wrong_maps == 0].count(is_won => is_won)
 }
 
-pub data Progress {
-  deeds: List<Deed> = [],
+pub type Progress {
+  pub readonly deeds: List<Deed> = [],
   // A join keeps its place here, and so its number and its color, when others are rubbed out.
-  threads: List<Join?> = [],
-  wrong_maps: List<List<Join>> = [],
+  pub readonly threads: List<Join?> = [],
+  pub readonly wrong_maps: List<List<Join>> = [],
   // This is none until the map has been accepted.
-  score: Score? = none,
-  best_stars: Int = 0,
+  pub readonly score: Score? = none,
+  pub readonly best_stars: Int = 0,
   // This is none until the player has turned the guide on or off.
-  wants_guide: Bool? = none,
+  pub wants_guide: Bool? = none,
 }
+  // A map that has been accepted is in ink. Neither it nor its score can change.
+  claim every method except [start_afresh] {
+    if old @score is not none { @threads == old @threads and @score == old @score }
+  }
+  // Stars are never lost.
+  claim every method { @best_stars >= old @best_stars }
 
-Progress is Json
+pub Progress is Json
+
+pub fn Progress.new() -> Progress { Progress {} }
 
 pub fn Progress.outing(self, world: World) -> Outing { Outing.after(world, @deeds) }
 
@@ -97,7 +105,6 @@ proof fn threads_give_the_map(progress: Progress, world: World, map: Chart) {
   }
 }
 
-// A map that has been accepted is in ink, and can't be changed.
 fn Progress.redraw(edit self, map: Chart) {
   claim self == Progress { ..old self, threads: @threads }
   claim if @score is none { @shows(map) } else { self == old self }
@@ -169,4 +176,8 @@ pub fn Progress.check(edit self, world: World) {
   @best_stars = max(@best_stars, score.stars())
 }
 
-pub fn Progress.start_afresh(edit self) { self = Progress { best_stars: @best_stars } }
+pub fn Progress.start_afresh(edit self) {
+  claim self == Progress { best_stars: old @best_stars }
+
+  self = Progress { best_stars: @best_stars }
+}
