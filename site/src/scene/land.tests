@@ -1,0 +1,248 @@
+// These read the canvas back in Wits End, where each of four fields can be met in all eight
+// facings.
+import json
+import test_tabs { BrowserTab, TestColor, css, wait }
+import ../helpers { color_in_field, colors_in_field, open_page, text_of }
+import ../rules/chart { Field }
+import ./vector { toward }
+import ../rules/facing { Side }
+import ../rules/journey { Journey }
+import ../rules/outing { Deed, letters }
+import ../rules/villages { Village }
+import ../rules/world { Pose }
+
+with test_tabs
+
+const wits_end = Village.wits_end.world()
+
+// Puts a game in the tab, as another tab's save would.
+fn load(tab: BrowserTab, deeds: [Deed], is_solved: Bool = false) {
+  var journey = Journey { place: :village(:wits_end) }
+  journey.update((progress, world) => {
+    for deed in deeds { progress.do(world, deed) }
+    if is_solved {
+      for join in world.chart.joins() { progress.join(world, join) }
+      progress.check(world)
+    }
+  })
+
+  tab.store(:local, "journey", json.encode(journey))
+  wait(500ms)
+}
+
+fn crossing(steps: [Side]) -> List<Deed> { steps.map(step => Deed.cross(step)) }
+
+// Plants a sign in each meadow, in a different facing each time. A night follows each, so that the
+// next walk starts from the village in a good light.
+fn planting() -> List<Deed> {
+  var deeds = List<Deed>()
+  for pose in [
+    Pose { field: 3, facing: Facing { top: :left, is_mirrored: true } },
+    Pose { field: 1 },
+    Pose { field: 2, facing: Facing { top: :right } },
+  ] {
+    deeds += crossing(wits_end.routes()[pose])
+      + [:plant]
+      + crossing(List.filled(15, Side.top))
+      + [:sleep]
+  }
+
+  deeds
+}
+
+// Each look that the caption can give, with where it puts a spot of an upright picture, and how the
+// notebook draws it. This is worked out by hand from the words.
+table as_told(look: Str, x: F64, y: F64) -> (Vector, Str) {
+  "upright"                                         | _  | _ => (Vector { x, y }, "rotate(0) scale(1 1)")
+  "sideways, with its top to the right"             | _  | _ => (Vector { x: -y, y: x }, "rotate(90) scale(1 1)")
+  "upside down"                                     | _  | _ => (Vector { x: -x, y: -y }, "rotate(180) scale(1 1)")
+  "sideways, with its top to the left"              | _  | _ => (Vector { x: y, y: -x }, "rotate(270) scale(1 1)")
+  "upright but mirrored"                            | _  | _ => (Vector { x: -x, y }, "rotate(0) scale(-1 1)")
+  "mirrored and sideways, with its top to the right" | _ | _ => (Vector { x: -y, y: -x }, "rotate(90) scale(-1 1)")
+  "mirrored and upside down"                        | _  | _ => (Vector { x, y: -y }, "rotate(180) scale(-1 1)")
+  "mirrored and sideways, with its top to the left" | _  | _ => (Vector { x: y, y: x }, "rotate(270) scale(-1 1)")
+  else => panic("the caption has no such look")
+}
+
+// Spots that are inked and spots that are bare, from the middle of each upright letter. They tell
+// it from the other letters, and from its own reflections.
+table pattern_of(letter: Str) -> (List<(Int, Int)>, List<(Int, Int)>) {
+  "R"  => ([(-13, 7), (0, -24), (15, -11), (13, 21)], [(14, 7), (-1, 22)])
+  "F"  => ([(-11, 18), (12, -24), (5, -1)], [(11, 18), (12, -12)])
+  "G"  => ([(-18, 0), (0, -24), (0, 24), (8, 3)], [(-7, 3), (15, -7)])
+  "J"  => ([(11, -10), (0, -24), (-13, 14)], [(-11, -10), (-14, -22)])
+  else => panic("there's no such letter")
+}
+
+// Reads a caption such as "A meadow. The F is upside down."
+fn letter_and_look(caption: Str) -> (Text, Text) {
+  (place, look) = caption.cut_text(" is ")
+  (place[place.size - 1..], (look else panic("the caption has no sign")).replace(".", ""))
+}
+
+// Whether the field around `middle` has its sign just where and how the caption says.
+fn is_painted(
+  tab: BrowserTab,
+  caption: Str,
+  middle: Vector = Vector {},
+  share: F64 = 0.76,
+) -> Bool {
+  (letter, look) = letter_and_look(caption)
+  (inked, bare) = pattern_of(letter)
+  (inked + bare).all(((x, y)) => {
+    spot = middle + as_told(look, 100.0 + F64(x), -112.0 + F64(y)).0
+    color = color_in_field(tab, spot.x, spot.y, share: share)
+    darkest = min(color.r, min(color.g, color.b))
+    if inked.has((x, y)) { darkest < 130 } else { darkest > 170 }
+  })
+}
+
+test "each letter lies as the caption and the notebook say, in all eight facings" {
+  set_time_limit(5m)
+  tab = open_page()
+  var captions = Set<Text>()
+  for _, route in wits_end.routes() {
+    load(tab, planting() + crossing(route))
+    caption = text_of(tab, "#sighting")
+    captions.add(caption)
+    (letter, look) = letter_and_look(caption)
+    expect letters.filter(other => is_painted(tab, "The {other} is {look}.")) == [letter]
+    note = ".notebook li:last-child .tile"
+    expect tab.name_of(css(note)) == caption
+    expect tab.attribute(css("{note} .sketch"), "transform") == as_told(look, 0.0, 0.0).1
+    expect tab.attribute(css("{note} .sketch > :last-child path"), "d")
+      == art.letter(letters.find(letter) else panic("it's a letter")).path
+  }
+
+  expect captions.size == 32
+}
+
+test "once the fog has lifted, the next field's sign lies as it will when you get there" {
+  set_time_limit(5m)
+  tab = open_page()
+  tab.resize(1500, 1100)
+  for start in [Pose {}, Pose { field: 1, facing: Facing { top: :right, is_mirrored: true } }] {
+    deeds = planting() + crossing(wits_end.routes()[start])
+    captions = Side.all.map(direction => {
+      load(tab, deeds + [:cross(direction)])
+      text_of(tab, "#sighting")
+    })
+
+    load(tab, deeds, is_solved: true)
+    expect is_painted(tab, text_of(tab, "#sighting"), share: 0.32)
+    for direction in Side.all {
+      expect is_painted(
+        tab,
+        captions[Int(direction)],
+        middle: toward(direction) * 400.0,
+        share: 0.32,
+      )
+    }
+  }
+}
+
+// A walk to each pose. They all take eight steps, so that they all end in the same light.
+fn equal_walks() -> Map<Pose, List<Side>> {
+  var walks = Map<Pose, List<Side>>()
+  walks[Pose {}] = []
+  for _ in 0..8 {
+    var longer = Map<Pose, List<Side>>()
+    for pose, steps in walks {
+      for direction in Side.all {
+        longer[wits_end.cross(pose, direction)] = steps + [direction]
+      }
+    }
+
+    walks = longer
+  }
+
+  walks
+}
+
+// These cover the walker's own field, and as much of the next ones as the canvas shows.
+const grid: List<Vector> =
+  List.filled_by(17 * 13, i => Vector { x: 40.0 * F64(i % 17 - 8), y: 40.0 * F64(i / 17 - 6) })
+
+fn picture_of(tab: BrowserTab) -> List<TestColor> {
+  colors_in_field(tab, grid.map(spot => (spot.x, spot.y)))
+}
+
+// The spots at which the canvas isn't this picture.
+fn changes_from(picture: [TestColor], tab: BrowserTab) -> List<Vector> {
+  now = picture_of(tab)
+  List.filled_by(grid.size, i => i).filter(i => now[i] != picture[i]).map(i => grid[i])
+}
+
+fn blank_meadow(tab: BrowserTab) -> List<TestColor> {
+  // In a narrow window, a long caption wraps and so resizes the canvas. The first frame after that
+  // is off by one shade here and there.
+  tab.resize(1400, 600)
+  wait(500ms)
+  load(tab, crossing(equal_walks()[Pose { field: 1 }]))
+  picture_of(tab)
+}
+
+test "in fog, a meadow with no sign gives away neither which one it is nor how it lies" {
+  set_time_limit(5m)
+  tab = open_page()
+  blank = blank_meadow(tab)
+  walks = equal_walks()
+  expect walks.size == 32
+  for pose, steps in walks {
+    load(tab, crossing(steps))
+    if pose.field == 0 {
+      expect changes_from(blank, tab).size > 10
+      continue
+    }
+
+    expect changes_from(blank, tab) == []
+    expect text_of(tab, "#sighting, .caption button") == "A meadow with no sign. | Plant sign F"
+    expect tab.count(css(".notebook li:last-child .tile *, .square.here")) == 0
+  }
+}
+
+test "in fog, a sign is all that a meadow gains, and the others stay blank" {
+  set_time_limit(5m)
+  tab = open_page()
+  blank = blank_meadow(tab)
+  for field in 1..4 {
+    load(tab, crossing(equal_walks()[Pose { field }]) + [:plant])
+    changes = changes_from(blank, tab)
+    expect changes.size > 0
+      and changes.all(spot => 55.0 < spot.x < 145.0 and -160.0 < spot.y < -30.0)
+  }
+
+  // This plants the F in meadow 1 on the way to meadow 2.
+  load(
+    tab,
+    crossing([:right]) + [:plant] + crossing([:right, :top, :bottom, :top, :bottom, :top, :bottom]),
+  )
+  expect changes_from(blank, tab) == []
+}
+
+test "once the fog has lifted, each meadow has something of its own" {
+  set_time_limit(5m)
+  tab = open_page()
+  colors = List.filled_by(3, meadow => {
+    load(tab, crossing(wits_end.routes()[Pose { field: Field(meadow + 1) }]), is_solved: true)
+    color_in_field(tab, -110.0, -105.0, share: 0.32)
+  })
+
+  // These are a sheep, a haystack and an apple tree.
+  expect colors.map(color => (color.r > 200, color.b > 200))
+    == [(true, true), (true, false), (false, false)]
+}
+
+test "the fog is down until the map is right, and is back at once after a fresh start" {
+  set_time_limit(5m)
+  tab = open_page(is_animated: true)
+  wait(4s)
+  upright_r = "The village. The R is upright."
+  expect is_painted(tab, upright_r)
+  tab.resize(1500, 1100)
+  load(tab, [], is_solved: true)
+  wait(4s)
+  expect is_painted(tab, upright_r, share: 0.32)
+  load(tab, [])
+  expect is_painted(tab, upright_r)
+}
