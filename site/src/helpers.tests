@@ -26,7 +26,13 @@ pub fn color_in_field(tab: BrowserTab, x: F64, y: F64, share: F64 = 0.76) -> Tes
 pub fn colors_in_field(tab: BrowserTab, spots: [(F64, F64)], share: F64 = 0.76) -> List<TestColor> {
   box = tab.bounding_box(css("#scenery"))
   zoom = min(box.width, box.height) * share / 400.0
-  spots.map(((x, y)) => tab.color_at(css("#scenery"), box.width / 2.0 + x * zoom, box.height / 2.0 + y * zoom))
+  spots.map(
+    ((x, y)) => tab.color_at(
+      css("#scenery"),
+      box.width / 2.0 + x * zoom,
+      box.height / 2.0 + y * zoom,
+    )
+  )
 }
 
 // The top left corner of an upright R is at 87, -133, and each of the other seven facings puts it

@@ -7,6 +7,8 @@ import ./facing { Side }
 import ./groups { leaders }
 import ./world { Pose, World }
 
+part proofs/sides
+
 // Every surface that four squares can make. Each is a sphere with some handles and cross-caps.
 pub table Surface   | title: Str                            | handles: Int | cross_caps: Int {
   sphere            | "a sphere"                            | 0            | 0
@@ -88,10 +90,30 @@ fn face_leaders(world: World) -> List<Int> {
     }
   }
 
+  // No faces are connected needlessly.
+  claim every labels: List<Int> {
+    if agree_across_joins(world, labels) {
+      every i in 0..result.size {
+        0 <= result[i] < result.size and labels[result[i]] == labels[i]
+      }
+    }
+  }
+
   all = edges(world.field_count())
   fronts = all.map(edge => faces_across(world, edge, false))
   backs = all.map(edge => faces_across(world, edge, true))
   leaders(world.field_count() * 2, fronts + backs)
+}
+
+spec fn agree_across_joins(world: World, labels: [Int]) -> Bool {
+  labels.size == world.field_count() * 2 and every edge: Edge {
+    every is_back: Bool {
+      if edge.field < world.field_count() {
+        (here, there) = faces_across(world, edge, is_back)
+        labels[here] == labels[there]
+      }
+    }
+  }
 }
 
 fn faces_across(world: World, edge: Edge, is_back: Bool) -> (Int, Int) {
@@ -116,9 +138,17 @@ proof fn stays_on_one_side(world: World, steps: [Side]) {
 
 // A shortest walk that brings you home mirrored, if there is one.
 pub fn mirroring_walk(world: World) -> List<Side>? {
-  for pose, route in world.routes() {
-    if pose.is_home_mirrored() { return route }
+  claim (result is none) == is_two_sided(world)
+  claim if result is some(steps) { world.walk(Pose {}, steps).is_home_mirrored() }
+
+  routes = world.routes()
+  for pose, route in routes {
+    if pose.is_home_mirrored() {
+      proof if is_two_sided(world) { two_sides_never_mirror(world, route) }
+      return route
+    }
   }
 
+  proof unmirrored_worlds_have_two_sides(world, routes)
   none
 }

@@ -90,11 +90,27 @@ proof fn first_step_first(world: World, from: Pose, steps: [Side]) {
 
 // The shortest walk from the village to each pose that can be reached, nearest first.
 pub fn World.routes(self) -> Map<Pose, List<Side>> {
+  claim @are_true(result) and result.has(Pose {})
+  claim every pose, _ in result { @is_explored(pose, result) }
+  claim every steps: List<Side> { result.has(@walk(Pose {}, steps)) }
+
   var routes = Map<Pose, List<Side>>(), waiting = Deque<Pose>()
   routes[Pose {}] = []
   waiting.push_back(Pose {})
   while waiting.pop_front() is some(pose) {
-    for direction in Side.all {
+    invariant @are_true(routes) and routes.has(Pose {})
+    invariant every later in waiting { routes.has(later) }
+    invariant every found, _ in routes { waiting.items().has(found) or @is_explored(found, routes) }
+
+    for at, direction in Side.all {
+      invariant @are_true(routes) and routes.has(Pose {}) and routes.has(pose)
+      invariant every later in waiting { routes.has(later) }
+      invariant every found, _ in routes {
+        found == pose or waiting.items().has(found) or @is_explored(found, routes)
+      }
+
+      invariant every way in Side.all[..at] { routes.has(@cross(pose, way)) }
+
       next = @cross(pose, direction)
       if routes.has(next) { continue }
       routes[next] = routes[pose] + [direction]
@@ -102,10 +118,42 @@ pub fn World.routes(self) -> Map<Pose, List<Side>> {
     }
   }
 
+  prove every steps: List<Side> { routes.has(@walk(Pose {}, steps)) } by {
+    no_walk_escapes(self, routes, steps)
+  }
+
   routes
+}
+
+pub spec fn World.are_true(self, routes: Map<Pose, List<Side>>) -> Bool {
+  every pose, route in routes {
+    pose.field < @field_count() and @walk(Pose {}, route) == pose
+  }
+}
+
+pub spec fn World.is_explored(self, pose: Pose, routes: Map<Pose, List<Side>>) -> Bool {
+  pose.field < @field_count() and every direction: Side { routes.has(@cross(pose, direction)) }
+}
+
+proof fn no_walk_escapes(world: World, routes: Map<Pose, List<Side>>, steps: [Side]) {
+  require routes.has(Pose {}) and every pose, _ in routes { world.is_explored(pose, routes) }
+  claim routes.has(world.walk(Pose {}, steps))
+
+  if steps.size > 0 { no_walk_escapes(world, routes, steps[..steps.size - 1]) }
 }
 
 // Whether every field can be reached from the village.
 pub fn World.is_connected(self) -> Bool {
-  Set.of(@routes().keys().map(pose => pose.field)).size == @field_count()
+  claim result == @can_be_toured()
+
+  routes = @routes()
+  List
+    .filled_by(@field_count(), field => field)
+    .all(field => routes.any((pose, _) => pose.field == field))
+}
+
+pub spec fn World.can_be_toured(self) -> Bool {
+  every field in 0..@field_count() {
+    any steps: List<Side> { @walk(Pose {}, steps).field == field }
+  }
 }
