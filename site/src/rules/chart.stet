@@ -116,8 +116,13 @@ pub spec fn Chart.lists(self, join: Join) -> Bool {
   @has(join) and join.from.number() < join.to.number()
 }
 
+pub spec fn Chart.starts_a_join(self, edge: Edge) -> Bool {
+  @link(edge) is some(link) and edge.number() < link.to.number()
+}
+
 pub fn Chart.joins(self) -> List<Join> {
   claim every join: Join { result.has(join) == @lists(join) }
+  claim result.size == edges(@field_count).count(edge => @starts_a_join(edge))
 
   edges(@field_count).filter_map(from => {
     link = try @link(from)
@@ -131,6 +136,7 @@ pub fn Edge.number(self) -> Int { @field * 4 + Int(@side) }
 
 pub fn edges(field_count: FieldCount) -> List<Edge> {
   claim every edge: Edge { result.has(edge) == (edge.field < field_count) }
+  claim result.size == field_count * 4 and every number, edge in result { edge.number() == number }
 
   List.filled_by(field_count * 4, number => Edge { field: number / 4, side: Side.all[number % 4] })
 }

@@ -23,6 +23,6 @@ pub fn leaders(size: Size, pairs: [(Int, Int)]) -> List<Int> {
   found
 }
 
-spec fn keeps_together(labels: [Int], pairs: [(Int, Int)]) -> Bool {
+pub spec fn keeps_together(labels: [Int], pairs: [(Int, Int)]) -> Bool {
   every pair in pairs { labels.get(pair.0) == labels.get(pair.1) }
 }

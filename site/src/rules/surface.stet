@@ -3,10 +3,11 @@
 // A closed surface is settled by two facts: whether it has two sides, and its Euler number, which
 // is corners minus edges plus faces.
 import ./chart { Edge, Field, Join, edges }
-import ./facing { Side }
+import ./facing { Facing, Side }
 import ./groups { leaders }
 import ./world { Pose, World }
 
+part proofs/corners
 part proofs/sides
 
 // Every surface that four squares can make. Each is a sphere with some handles and cross-caps.
@@ -43,18 +44,76 @@ pub fn surface_of(world: World) -> Surface {
 }
 
 pub fn euler_number(world: World) -> Int {
+  // Each field has four edges, and each join takes two.
+  claim result == post_count(world) - 2 * world.field_count() + world.field_count()
+
+  proof two_joins_a_field(world)
   post_count(world) - world.chart.joins().size + world.field_count()
 }
 
 // Several corners of fields meet at each *post*. This gives the post of each corner, counting from
 // 0. A corner has the number of the edge that ends at it, going clockwise.
 pub fn posts(world: World) -> List<Int> {
-  found = leaders(world.field_count() * 4, world.chart.joins().flat_map(touching_corners))
+  claim stay_put(world, result)
+
+  // Two corners share a post only if they have to.
+  claim every labels: List<Int> {
+    if stay_put(world, labels) {
+      every i in 0..result.size {
+        every j in 0..result.size { result[i] != result[j] or labels[i] == labels[j] }
+      }
+    }
+  }
+
+  // No number is skipped.
+  claim every post in result {
+    post >= 0 and every lower in 0..post { result.has(lower) }
+  }
+
+  pairs = world.chart.joins().flat_map(touching_corners)
+  prove every labels: List<Int> {
+    if labels.size == world.field_count() * 4 {
+      stay_put(world, labels) == groups.keeps_together(labels, pairs)
+    }
+  } by {
+    walking_finds_the_touching_corners(world, pairs, labels)
+  }
+
+  found = leaders(world.field_count() * 4, pairs)
   distinct = Set.of(found).keys()
-  found.map(leader => distinct.find(leader) else panic("every leader is in the set"))
+  numbered = found.map(leader => distinct.find(leader) else panic("every leader is in the set"))
+  prove every post in 0..distinct.size { numbered.has(post) } by {
+    if found.find(distinct[post]) is some(corner) { prove numbered[corner] == post }
+  }
+
+  numbered
 }
 
-pub fn post_count(world: World) -> Int { Set.of(posts(world)).size }
+pub fn post_count(world: World) -> Int {
+  claim every post: Int { posts(world).has(post) == (0 <= post < result) }
+
+  numbered = posts(world)
+  proof a_range_has_its_size(numbered, (numbered.max() else -1) + 1)
+  Set.of(numbered).size
+}
+
+// Whether these labels for the corners agree with walking. The post that's ahead and to your right
+// as you go through a hedge is behind and to your right once you're through.
+pub spec fn stay_put(world: World, labels: [Int]) -> Bool {
+  labels.size == world.field_count() * 4 and every pose: Pose {
+    every ahead: Side {
+      if pose.field < world.field_count() {
+        labels[corner_between(pose, ahead, ahead.clockwise())]
+          == labels[corner_between(world.cross(pose, ahead), ahead.opposite(), ahead.clockwise())]
+      }
+    }
+  }
+}
+
+pub spec fn corner_between(pose: Pose, one: Side, other: Side) -> Int {
+  (first, second) = (pose.edge_at(one), pose.edge_at(other))
+  if first.side.clockwise() == second.side { first.number() } else { second.number() }
+}
 
 // Two squares that lie side by side run opposite ways along the edge between them, so the start of
 // one edge touches the end of the other. A twist swaps that.
