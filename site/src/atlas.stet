@@ -3,7 +3,6 @@ import widgets/dialog
 import ./game
 import ./rules/chart { FieldCount }
 import ./rules/journey { Place }
-import ./rules/surface { surface_of }
 import ./rules/villages { Village }
 import ./stars { Stars }
 
@@ -56,7 +55,7 @@ view Destination(place: Place, teaser: Str, on.go) {
       <strong>{place.title()}</strong>
       <Stars count={@progress.best_stars}/>
       <span class="teaser">
-        if @progress.best_stars > 0 { "It's {surface_of(@world).title}." } else { {teaser} }
+        if @progress.best_stars > 0 { "It's {place.surface().title}." } else { {teaser} }
       </span>
       <small>{@world.field_count().with_noun("field", "fields")}</small>
     </button>

@@ -18,3 +18,17 @@ test "a wrong partner is named by the edge that was left" {
     "a sphere. Look again at crossing 1, which left R by its bottom edge and came out somewhere else."
   )
 }
+
+test "every surface has its textbook name" {
+  expect Surface.all.map(found => conclusion(found).replace("The only closed surface with ", ""))
+    == [
+      "two sides and a count of 2 is a sphere.",
+      "two sides and a count of 0 is a doughnut.",
+      "two sides and a count of −2 is a double doughnut.",
+      "one side and a count of 1 is a projective plane.",
+      "one side and a count of 0 is a Klein bottle.",
+      "one side and a count of −1 is Dyck's surface.",
+      "one side and a count of −2 is a Klein bottle with a handle.",
+      "one side and a count of −3 is a projective plane with two handles.",
+    ]
+}

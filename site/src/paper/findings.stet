@@ -3,13 +3,12 @@ import icons { Icon }
 import ../game
 import ../model/model { Model }
 import ../rules/progress { Score }
-import ../rules/surface { surface_of }
 import ../stars { Stars }
 import ./drawing { Drawing }
 import ./explanation
 
 pub view Findings(score: Score) {
-  live found = surface_of(game.world)
+  live found = game.place.surface()
 
   <div class="discovery">
     <Model key={@found.name} surface={@found}/>

@@ -2,6 +2,7 @@
 import json { Json }
 import ./chart { FieldCount }
 import ./progress { Progress }
+import ./surface { Surface, surface_of }
 import ./villages { Village }
 import ./world { World }
 
@@ -9,11 +10,16 @@ pub type Place = village(Village) | uncharted(field_count: FieldCount, seed: Int
 Place is Json
 
 pub fn Place.world(self) -> World {
+  // Every field can be reached, wherever the player goes.
+  claim result.can_be_toured()
+
   match self {
     :village(village) => village.world()
     :uncharted(field_count, seed) => villages.uncharted(field_count, seed)
   }
 }
+
+pub fn Place.surface(self) -> Surface { surface_of(@world()) }
 
 pub fn Place.title(self) -> Text {
   match self {

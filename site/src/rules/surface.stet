@@ -2,12 +2,15 @@
 //
 // A closed surface is settled by two facts: whether it has two sides, and its Euler number, which
 // is corners minus edges plus faces.
-import ./chart { Edge, Field, Join, edges }
+import ./chart { Edge, Field, FieldCount, Join, edges }
 import ./facing { Facing, Side }
 import ./groups { leaders }
+import ./proofs/counting
 import ./world { Pose, World }
 
 part proofs/corners
+part proofs/fans
+part proofs/naming
 part proofs/sides
 
 // Every surface that four squares can make. Each is a sphere with some handles and cross-caps.
@@ -35,9 +38,12 @@ claim every a: Surface {
 
 // The world has to be connected, since one that's in pieces isn't a single surface.
 pub fn surface_of(world: World) -> Surface {
+  proved require world.can_be_toured()
+  claim never panics
   claim result.euler_number() == euler_number(world)
     and result.is_two_sided() == is_two_sided(world)
 
+  proof the_count_is_one_of_a_few(world)
   (euler, two_sided) = (euler_number(world), is_two_sided(world))
   Surface.all.first_where(it => it.euler_number() == euler and it.is_two_sided() == two_sided)
     else panic("every connected world is one of the surfaces")
@@ -45,6 +51,7 @@ pub fn surface_of(world: World) -> Surface {
 
 pub fn euler_number(world: World) -> Int {
   // Each field has four edges, and each join takes two.
+  claim never panics
   claim result == post_count(world) - 2 * world.field_count() + world.field_count()
 
   proof two_joins_a_field(world)
@@ -54,16 +61,8 @@ pub fn euler_number(world: World) -> Int {
 // Several corners of fields meet at each *post*. This gives the post of each corner, counting from
 // 0. A corner has the number of the edge that ends at it, going clockwise.
 pub fn posts(world: World) -> List<Int> {
-  claim stay_put(world, result)
-
-  // Two corners share a post only if they have to.
-  claim every labels: List<Int> {
-    if stay_put(world, labels) {
-      every i in 0..result.size {
-        every j in 0..result.size { result[i] != result[j] or labels[i] == labels[j] }
-      }
-    }
-  }
+  claim never panics
+  claim are_the_posts(world, result)
 
   // No number is skipped.
   claim every post in result {
@@ -79,6 +78,11 @@ pub fn posts(world: World) -> List<Int> {
     walking_finds_the_touching_corners(world, pairs, labels)
   }
 
+  prove every join in world.chart.joins() {
+    counting.are_below(world.field_count() * 4, touching_corners(join))
+  }
+
+  prove counting.are_below(world.field_count() * 4, pairs)
   found = leaders(world.field_count() * 4, pairs)
   distinct = Set.of(found).keys()
   numbered = found.map(leader => distinct.find(leader) else panic("every leader is in the set"))
@@ -90,11 +94,23 @@ pub fn posts(world: World) -> List<Int> {
 }
 
 pub fn post_count(world: World) -> Int {
+  claim never panics
   claim every post: Int { posts(world).has(post) == (0 <= post < result) }
 
   numbered = posts(world)
   proof a_range_has_its_size(numbered, (numbered.max() else -1) + 1)
   Set.of(numbered).size
+}
+
+// Two corners have the same number if walking shows that they touch, and only if they have to.
+pub spec fn are_the_posts(world: World, numbered: [Int]) -> Bool {
+  stay_put(world, numbered) and every labels: List<Int> {
+    if stay_put(world, labels) {
+      every i in 0..numbered.size {
+        every j in 0..numbered.size { numbered[i] != numbered[j] or labels[i] == labels[j] }
+      }
+    }
+  }
 }
 
 // Whether these labels for the corners agree with walking. The post that's ahead and to your right
@@ -131,6 +147,8 @@ fn start_of(edge: Edge) -> Int { Edge { ..edge, side: edge.side.anticlockwise() 
 // Think of each field as a sheet with a front and a back. The world has two sides if the village's
 // front isn't connected to its back.
 pub fn is_two_sided(world: World) -> Bool {
+  claim never panics
+
   sheets = face_leaders(world)
   sheets[face(0, false)] != sheets[face(0, true)]
 }
@@ -149,19 +167,23 @@ fn face_leaders(world: World) -> List<Int> {
     }
   }
 
-  // No faces are connected needlessly.
-  claim every labels: List<Int> {
-    if agree_across_joins(world, labels) {
-      every i in 0..result.size {
-        0 <= result[i] < result.size and labels[result[i]] == labels[i]
-      }
-    }
-  }
+  claim are_the_sheets(world, result)
 
   all = edges(world.field_count())
   fronts = all.map(edge => faces_across(world, edge, false))
   backs = all.map(edge => faces_across(world, edge, true))
   leaders(world.field_count() * 2, fronts + backs)
+}
+
+// No faces are connected needlessly.
+spec fn are_the_sheets(world: World, sheets: [Int]) -> Bool {
+  agree_across_joins(world, sheets) and every labels: List<Int> {
+    if agree_across_joins(world, labels) {
+      every i in 0..sheets.size {
+        0 <= sheets[i] < sheets.size and labels[sheets[i]] == labels[i]
+      }
+    }
+  }
 }
 
 spec fn agree_across_joins(world: World, labels: [Int]) -> Bool {
@@ -203,7 +225,7 @@ pub fn mirroring_walk(world: World) -> List<Side>? {
   routes = world.routes()
   for pose, route in routes {
     if pose.is_home_mirrored() {
-      proof if is_two_sided(world) { two_sides_never_mirror(world, route) }
+      proof stays_on_one_side(world, route)
       return route
     }
   }

@@ -19,6 +19,24 @@ pub table Village | title: Str      | is_guided: Bool | teaser: Str {
 Village is Json
 
 pub fn Village.world(self) -> World {
+  claim never panics
+  claim result.can_be_toured()
+
+  built[Int(self)].world
+}
+
+type Connected { world: World }
+  claim @world.can_be_toured()
+
+// The build lays the villages out, and fails if one has a loose edge or a field that's cut off.
+const built: List<Connected> = Village.all.map(connected)
+
+fn connected(village: Village) -> Connected {
+  world = village.layout()
+  if world.is_connected() { Connected { world } } else { panic("a village has to be in one piece") }
+}
+
+fn Village.layout(self) -> World {
   match self {
     :hitherby => laid_out(2, "0r-1l 0t-1t 0l-1r 0b-1b")
     :contrary => laid_out(1, "0t-0b 0r~0l")
@@ -50,6 +68,8 @@ fn read_edge(text: Str) -> Edge {
 
 // The same seed always gives the same world, in which every field can be reached.
 pub fn uncharted(field_count: FieldCount, seed: Int) -> World {
+  claim result.field_count() == field_count and result.can_be_toured()
+
   var rng = random.new(seed)
 
   // Nearly every world would be one-sided if all of them were allowed twists.
