@@ -1,6 +1,6 @@
 // Says what's wrong with a map that was turned down. It uses only what the player has seen, so that
 // it never gives the answer away.
-import ./chart { Edge }
+import ./chart { Edge, Link }
 import ./evidence { evidence_in }
 import ./outing { Entry }
 import ./world { World }
@@ -15,6 +15,26 @@ pub type Fault =
   | unexplored
 
 pub fn find_fault(map: World, notebook: [Entry]) -> Fault {
+  // A clue names a crossing that really disagrees with the map, in the way that it says.
+  claim if result is :wrong_partner(crossing, edge) {
+    any seen in evidence_in(notebook) {
+      seen.crossing == crossing and seen.join.from == edge and map.link(edge).to != seen.join.to
+    }
+  }
+
+  claim if result is :wrong_twist(crossing, edge) {
+    any seen in evidence_in(notebook) {
+      seen.crossing == crossing
+        and seen.join.from == edge
+        and map.link(edge) == Link { to: seen.join.to, is_twisted: not seen.join.is_twisted }
+    }
+  }
+
+  // There's such a clue whenever any crossing disagrees.
+  claim (result is :in_pieces | :unexplored)
+    == every seen in evidence_in(notebook) { map.chart.has(seen.join) }
+  claim if result is :in_pieces | :unexplored { (result == :unexplored) == map.can_be_toured() }
+
   for evidence in evidence_in(notebook) {
     (crossing, join) = (evidence.crossing, evidence.join)
     drawn = map.link(join.from)
