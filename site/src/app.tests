@@ -1,5 +1,5 @@
 import test_tabs { css, wait }
-import ./helpers { color_in_field, draw, go_to, open_page, text_of, corners_of_r, walk }
+import ./helpers { color_in_field, draw, go_to, is_slate, open_page, text_of, corners_of_r, walk }
 
 with test_tabs
 
@@ -106,8 +106,6 @@ test "the next field is hidden until the map is right, and then it's there, mirr
   wait(500ms)
   expect corners_of_r(tab) == [(87, -133)]
 }
-
-fn is_slate(color: test_tabs.TestColor) -> Bool { color.b > color.g and color.b < 150 }
 
 test "the page fits a phone, and going on to the next village scrolls back up to it" {
   set_time_limit(2m)

@@ -1,5 +1,6 @@
 import test_tabs { css, wait }
 import ./helpers { corners_of_r, draw, go_to, open_page, text_of, walk }
+import ./rules/villages { Village }
 
 with test_tabs
 
@@ -68,4 +69,16 @@ test "two tabs share one game" {
     expect text_of(tab, "#sighting") == "The village. The R is upside down."
     expect text_of(tab, ".ends") == "R top F top | R left F right"
   }
+}
+
+test "no village is named before it has been mapped, even after a wrong map" {
+  set_time_limit(2m)
+  tab = open_page()
+  go_to(tab, "Much Contrary")
+  draw(tab, "R top-R bottom, R right-R left")
+  tab.click("Check my map")
+  wait(500ms)
+  expect not tab.has_text(css("body"), "Klein") and corners_of_r(tab) == [(87, -133)]
+  tab.click("Villages")
+  expect tab.texts(css(".teaser")) == Village.all.map(village => Text(village.teaser))
 }

@@ -49,6 +49,8 @@ pub fn corners_of_r(tab: BrowserTab) -> List<(Int, Int)> {
   })
 }
 
+pub fn is_slate(color: TestColor) -> Bool { color.b > color.g and color.b < 150 }
+
 pub fn text_of(tab: BrowserTab, selector: Str) -> Text { tab.texts(css(selector)).join(" | ") }
 
 // Draws joins such as "R top-F left, R left~F top", where the second has a twist.

@@ -1,5 +1,6 @@
 import test_tabs { css }
-import ../helpers { draw, open_page, text_of }
+import ../helpers { draw, go_to, open_page, text_of }
+import ../scene/art
 
 with test_tabs
 
@@ -95,4 +96,18 @@ test "the map shows which square you're in, but only if it has a sign" {
   tab.click("Plant sign F")
   expect tab.attribute(css(".here"), "transform") == "translate(270.0 104.0)"
   expect tab.count(css(".unplanted")) == 0
+}
+
+// A join that's read from the notebook is only true of a map whose squares lie like this.
+test "each square of the map has its own letter upright, wherever the walker is" {
+  set_time_limit(2m)
+  tab = open_page()
+  go_to(tab, "Wits End")
+  tab.click("Walk down")
+  expect text_of(tab, "#sighting").contains("mirrored")
+  for letter in 0..4 {
+    sketch = ".drawing .square:nth-child({letter + 1}) .sketch"
+    expect tab.attribute(css(sketch), "transform") == "rotate(0) scale(1 1)"
+    expect tab.attribute(css("{sketch} > :last-child path"), "d") == art.letter(letter).path
+  }
 }

@@ -2,7 +2,7 @@
 // facings.
 import json
 import test_tabs { BrowserTab, TestColor, css, wait }
-import ../helpers { color_in_field, colors_in_field, open_page, text_of }
+import ../helpers { color_in_field, colors_in_field, is_slate, open_page, text_of }
 import ../rules/chart { Field }
 import ./vector { toward }
 import ../rules/facing { Side }
@@ -107,6 +107,10 @@ test "each letter lies as the caption and the notebook say, in all eight facings
     captions.add(caption)
     (letter, look) = letter_and_look(caption)
     expect letters.filter(other => is_painted(tab, "The {other} is {look}.")) == [letter]
+
+    // The church's slate roof goes with the R, and is in no meadow.
+    roof = as_told(look, -80.0, -92.0).0
+    expect is_slate(color_in_field(tab, roof.x, roof.y)) == (letter == "R")
     note = ".notebook li:last-child .tile"
     expect tab.name_of(css(note)) == caption
     expect tab.attribute(css("{note} .sketch"), "transform") == as_told(look, 0.0, 0.0).1
