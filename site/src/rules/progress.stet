@@ -116,13 +116,10 @@ fn Progress.redraw(edit self, map: Chart) {
     joins.first_where(join => join.from == drawn.from and join.to == drawn.to)
   })
 
-  for at, join in joins {
-    invariant self == Progress { ..old self, threads: @threads }
+  for join in joins {
     invariant every thread in @threads {
       if thread is some(drawn) { map.lists(drawn) }
     }
-
-    invariant every done in joins[..at] { @threads.has(done) }
 
     if @threads.has(join) { continue }
     if @threads.find(none) is some(gap) { @threads[gap] = join } else { @threads.push(join) }

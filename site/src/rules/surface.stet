@@ -50,8 +50,9 @@ pub fn surface_of(world: World) -> Surface {
 }
 
 pub fn euler_number(world: World) -> Int {
-  // Each field has four edges, and each join takes two.
   claim never panics
+
+  // Each field has four edges, and each join takes two.
   claim result == post_count(world) - 2 * world.field_count() + world.field_count()
 
   proof two_joins_a_field(world)
@@ -82,14 +83,10 @@ pub fn posts(world: World) -> List<Int> {
     counting.are_below(world.field_count() * 4, touching_corners(join))
   }
 
-  prove counting.are_below(world.field_count() * 4, pairs)
   found = leaders(world.field_count() * 4, pairs)
   distinct = Set.of(found).keys()
   numbered = found.map(leader => distinct.find(leader) else panic("every leader is in the set"))
-  prove every post in 0..distinct.size { numbered.has(post) } by {
-    if found.find(distinct[post]) is some(corner) { prove numbered[corner] == post }
-  }
-
+  prove every post in 0..distinct.size { numbered.has(post) }
   numbered
 }
 

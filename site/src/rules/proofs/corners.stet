@@ -36,17 +36,6 @@ proof fn a_crossing_passes_a_tip(world: World, pose: Pose, ahead: Side) {
   claim corner_between(pose, ahead, ahead.clockwise()) == tip.corner()
   claim corner_between(world.cross(pose, ahead), ahead.opposite(), ahead.clockwise())
     == tip.across(world).corner()
-
-  corners_of_the_edge(pose, ahead)
-  corners_of_the_edge(world.cross(pose, ahead), ahead.opposite())
-}
-
-proof fn corners_of_the_edge(pose: Pose, ahead: Side) {
-  spec edge = pose.edge_at(ahead)
-  claim corner_between(pose, ahead, ahead.clockwise())
-    == Tip { edge, is_end: not pose.facing.is_mirrored }.corner()
-  claim corner_between(pose, ahead, ahead.anticlockwise())
-    == Tip { edge, is_end: pose.facing.is_mirrored }.corner()
 }
 
 proof fn walking_passes_every_tip(world: World, labels: [Int]) {
@@ -58,7 +47,6 @@ proof fn walking_passes_every_tip(world: World, labels: [Int]) {
     } by {
       pose = Pose { field: tip.edge.field, facing: Facing { is_mirrored: not tip.is_end } }
       ahead = pose.facing.shows(tip.edge.side)
-      prove tip_ahead(pose, ahead) == tip
       a_crossing_passes_a_tip(world, pose, ahead)
     }
   } else if agree_at_tips(world, labels) {

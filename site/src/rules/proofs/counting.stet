@@ -51,9 +51,6 @@ pub proof fn a_group_shares_its_label(pairs: [(Int, Int)], label: fn(Int) -> Int
 pub proof fn they_stay_together(pairs: [(Int, Int)], coarser: [(Int, Int)], a: Int, b: Int) {
   require are_kept_by(pairs, coarser)
   claim if are_together(pairs, a, b) { are_together(coarser, a, b) }
-
-  a_group_shares_its_label(pairs, number => head(coarser, number), a)
-  a_group_shares_its_label(pairs, number => head(coarser, number), b)
 }
 
 pub proof fn a_head_is_in_its_group(size: Int, pairs: [(Int, Int)], number: Int) {
@@ -61,8 +58,6 @@ pub proof fn a_head_is_in_its_group(size: Int, pairs: [(Int, Int)], number: Int)
   claim 0 <= head(pairs, number) < size and are_together(pairs, head(pairs, number), number)
   claim heads_of(size, pairs).has(head(pairs, number))
 
-  pairs_are_together(pairs)
-  a_group_shares_its_label(pairs, other => head(pairs, other), number)
   a_head_is_below(size, pairs, number)
   prove range_list(0, size)[head(pairs, number)] == head(pairs, number)
 }
@@ -83,7 +78,6 @@ pub proof fn a_new_pair_merges_two_groups(size: Int, pairs: [(Int, Int)], a: Int
     == group_count(size, pairs) - Int(not are_together(pairs, a, b))
 
   more = pairs + [(a, b)]
-  prove more[..more.size - 1] == pairs
   a_head_is_in_its_group(size, pairs, a)
   a_head_is_in_its_group(size, pairs, b)
   count_differs_at(
@@ -146,7 +140,6 @@ pub proof fn labels_count_the_groups(
   prove every number in 0..size { heads.map(label).has(label(number)) } by {
     a_head_is_in_its_group(size, pairs, number)
     a_group_shares_its_label(pairs, label, number)
-    prove heads.has(head(pairs, number))
   }
 
   pigeonhole(range_list(0, count), used => used, heads.map(label))

@@ -65,12 +65,6 @@ spec fn lie_flat(faces: [(Int, Int)], one: Tip, other: Tip) -> Bool {
     and counting.are_together(faces, one.other_end().face(), other.face())
 }
 
-proof fn a_corner_has_two_tips(tip: Tip) {
-  claim every other: Tip {
-    (other.corner() == tip.corner()) == (other == tip or other == tip.neighbor())
-  }
-}
-
 proof fn a_fan_has_two_ends(fields: Int, stitches: [Stitch], faces: [(Int, Int)], tip: Tip) {
   require are_neat(fields, stitches) and is_loose(fields, stitches, tip)
   require every stitch in stitches { lie_flat(faces, stitch.from, stitch.to) }
@@ -94,13 +88,10 @@ proof fn a_fan_has_two_ends(fields: Int, stitches: [Stitch], faces: [(Int, Int)]
     a_fan_has_two_ends(fields, earlier, faces, tip)
     if earlier.any(stitch => stitch.has(last.from) or stitch.has(last.to)) {
       counting.pairs_are_together(corner_pairs(earlier))
-      prove share_a_fan(earlier, last.from, last.to)
     } else {
       a_fan_has_two_ends(fields, earlier, faces, last.from)
       a_fan_has_two_ends(fields, earlier, faces, last.to)
     }
-  } else {
-    a_corner_has_two_tips(tip)
   }
 }
 
@@ -286,29 +277,20 @@ proof fn a_seam_adds_at_most_one(
   (b, d) = (a.other_end(), c.other_end())
   (faces, joined) = (face_pairs(before), face_pairs(after))
   a_fan_has_two_ends(fields, rest, faces, a)
-  a_fan_has_two_ends(fields, rest, faces, b)
-  a_fan_has_two_ends(fields, rest, faces, c)
   two_stitches_join_fans(fields, rest, before, a, b, c, d)
   two_stitches_join_fans(fields, rest, after, a, d, b, c)
   a_seam_joins_sheets(fields, rest, before, after, a, c)
-  prove every field in 0..fields {
-    if counting.are_together(faces, field * 2, field * 2 + 1) {
-      counting.are_together(joined, field * 2, field * 2 + 1)
-    }
-  } by {
-    counting.they_stay_together(faces, joined, field * 2, field * 2 + 1)
-  }
 
   far = far_tip(rest, a)
   if far == b {
-    prove far_tip(rest, c) == d
+    // Two loops merge.
     prove gained == -1
   } else if far == d {
-    prove far_tip(rest, b) == c
+    // One loop splits.
     prove gained == 1
   } else {
-    prove far == c and far_tip(rest, b) == d
-    prove gained == 0
+    // One loop is rejoined with a twist.
+    prove far == c and gained == 0
     counting.they_stay_together(faces, joined, b.face(), c.face())
     prove counting.are_together(joined, a.edge.field * 2, a.edge.field * 2 + 1)
   }

@@ -23,18 +23,6 @@ spec fn stage(world: World, sewn: Int) -> [Stitch] {
   tips(world.field_count()).map(tip => Stitch { from: tip, to: partner(world, sewn, tip) })
 }
 
-proof fn partners_agree(world: World, sewn: Int, tip: Tip) {
-  require tip.edge.field < world.field_count()
-
-  spec other = partner(world, sewn, tip)
-  claim other != tip
-    and other.edge.field < world.field_count()
-    and partner(world, sewn, other) == tip
-  claim partner(world, sewn, tip.other_end()) == other.other_end()
-
-  prove world.chart.link(tip.edge) == world.link(tip.edge)
-}
-
 proof fn a_stage_has_each_tip(world: World, sewn: Int) {
   claim every stitch: Stitch {
     stage(world, sewn).has(stitch)
@@ -43,10 +31,6 @@ proof fn a_stage_has_each_tip(world: World, sewn: Int) {
   }
 
   claim are_within(world.field_count(), stage(world, sewn))
-
-  prove every stitch in stage(world, sewn) { stitch.to.edge.field < world.field_count() } by {
-    partners_agree(world, sewn, stitch.from)
-  }
 }
 
 proof fn a_stage_lies_flat(world: World, sewn: Int, tip: Tip) {
@@ -55,8 +39,6 @@ proof fn a_stage_lies_flat(world: World, sewn: Int, tip: Tip) {
   claim share_a_fan(stage(world, sewn), tip, partner(world, sewn, tip))
 
   other = partner(world, sewn, tip)
-  a_stage_has_each_tip(world, sewn)
-  partners_agree(world, sewn, tip)
   stitches_hold(stage(world, sewn), Stitch { from: tip, to: other })
   stitches_hold(stage(world, sewn), Stitch { from: tip.other_end(), to: other.other_end() })
 }
@@ -73,11 +55,6 @@ proof fn a_turn_sews_one_join(world: World, edge: Edge, tip: Tip) {
   } else {
     before == after
       and (not world.chart.starts_a_join(edge) or (before.edge != edge and before.edge != far))
-  }
-
-  prove world.chart.link(tip.edge) == world.link(tip.edge)
-  prove every one: Edge {
-    every other: Edge { (one.number() == other.number()) == (one == other) }
   }
 }
 
@@ -143,9 +120,6 @@ proof fn unpicking_frees_two_edges(world: World, edge: Edge, rest: [Stitch]) {
       and stitch.to.edge != far
       and partner(world, sewn, stitch.from) == stitch.to
       and partner(world, sewn, stitch.to) == stitch.from
-  } by {
-    partners_agree(world, sewn, stitch.from)
-    a_turn_sews_one_join(world, edge, stitch.from)
   }
 
   prove every tip: Tip {
@@ -164,7 +138,6 @@ proof fn loose_fields(world: World) {
     and sheet_count(fields, stage(world, 0)) == fields * 2
 
   start = stage(world, 0)
-  a_stage_has_each_tip(world, 0)
   pairs_are_in_range(fields, start)
   prove every stitch in start { stitch.to == stitch.from.other_end() }
   prove every corner in 0..fields * 4 {
@@ -199,12 +172,6 @@ proof fn sewing_keeps_the_bound(world: World, sewn: Int) {
     if world.chart.starts_a_join(edge) {
       a_join_adds_at_most_one(world, edge)
     } else {
-      prove every tip in tips(fields) {
-        partner(world, sewn, tip) == partner(world, sewn - 1, tip)
-      } by {
-        a_turn_sews_one_join(world, edge, tip)
-      }
-
       prove stage(world, sewn) == stage(world, sewn - 1)
     }
   }
@@ -220,7 +187,6 @@ proof fn the_last_loops_are_the_posts(world: World, numbered: [Int], count: Int)
 
   size = world.field_count() * 4
   pairs = corner_pairs(sewn_up(world))
-  a_stage_has_each_tip(world, size)
   pairs_are_in_range(world.field_count(), sewn_up(world))
   heads = List.filled_by(size, corner => counting.head(pairs, corner))
   prove every tip: Tip {
@@ -263,7 +229,6 @@ proof fn the_last_sheets_are_the_sides(world: World, sheets: [Int]) {
   }
 
   faces = face_pairs(sewn_up(world))
-  a_stage_has_each_tip(world, fields * 4)
   pairs_are_in_range(fields, sewn_up(world))
   prove every steps: List<Side> { is_on_both_sheets(faces, world.walk(Pose {}, steps).field) } by {
     a_walk_keeps_to_its_sheet(world, steps)
@@ -272,8 +237,6 @@ proof fn the_last_sheets_are_the_sides(world: World, sheets: [Int]) {
   prove every field in 0..fields { is_on_both_sheets(faces, field) }
   prove every number in 0..fields * 2 {
     counting.are_together(faces, 0, number) or counting.are_together(faces, 1, number)
-  } by {
-    prove is_on_both_sheets(faces, number / 2)
   }
 
   if sheets[0] != sheets[1] {
@@ -307,11 +270,7 @@ proof fn the_last_sheets_are_the_sides(world: World, sheets: [Int]) {
     }
 
     prove agree_across_joins(world, heads)
-    prove heads[sheets[0]] == heads[0] and heads[sheets[1]] == heads[1]
-    prove counting.are_together(faces, 0, 1)
-    members = [0]
-    prove every number in 0..fields * 2 { counting.are_together(faces, members[0], number) }
-    counting.members_outnumber_groups(fields * 2, faces, members)
+    counting.members_outnumber_groups(fields * 2, faces, [0])
   }
 }
 
@@ -328,7 +287,6 @@ proof fn the_count_is_one_of_a_few(world: World) {
   claim if is_two_sided(world) { euler == 2 or euler == 0 or euler == -2 } else { -3 <= euler <= 1 }
 
   sewing_keeps_the_bound(world, world.field_count() * 4)
-  two_joins_a_field(world)
   the_last_loops_are_the_posts(world, posts(world), post_count(world))
   the_last_sheets_are_the_sides(world, face_leaders(world))
 }
