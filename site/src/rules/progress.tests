@@ -1,4 +1,7 @@
-import ./villages { Village }
+import random
+import ./chart { FieldCount }
+import ./facing { Side }
+import ./villages { Village, uncharted }
 
 const contrary = Village.contrary.world()
 const upright = Join { from: Edge { field: 0, side: :top }, to: Edge { field: 0, side: :bottom } }
@@ -64,4 +67,20 @@ test "walking on once the fog has lifted costs no star" {
   for deed in first_day + [:sleep] { progress.do(contrary, deed) }
   progress.check(contrary)
   expect progress.score == Score { days: 1, crossings: 0, wrong_maps: 0 }
+}
+
+test "a long walk is rebuilt from its saved text just as it was taken" (
+  count: FieldCount,
+  seed: Int,
+) {
+  world = uncharted(count, seed)
+  deeds = Side.all.map(side => Deed.cross(side)) + [:plant, :sleep]
+  var progress = Progress {}, outing = Outing(world), rng = random.new(seed)
+  while outing.day < 8 {
+    deed = deeds[rng.below(deeds.size)]
+    progress.do(world, deed)
+    outing.do(deed)
+  }
+
+  expect json.decode<Progress>(json.encode(progress)).outing(world) == outing
 }
