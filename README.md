@@ -30,29 +30,65 @@ places, but no walk could show it to be wrong, so it's accepted.
 
 ## The rules, and how they're checked
 
-These are proved, for every world of up to four fields:
+These are proved, for every world of up to four fields.
 
-- **Every edge of a world joins exactly one other,** which joins it back with the same twist. On
-  your map, an edge has at most one partner.
+**Walking**
+
+- **Every edge of a world joins exactly one other,** which joins it back with the same twist. Every
+  field of a village or a parish can be reached. For that, the build checks each village, and a
+  random parish is dealt again until it passes.
 - **Retracing any walk restores your field, your bearing and your handedness.** A crossing changes
   your handedness just when its join is twisted.
-- **A finished map is accepted if and only if** it's the world with its fields renamed, turned or
-  turned over. Any walk that's traced on such a map ends where the real one does.
 - **Each crossing spends one measure of daylight,** and there's no crossing in the dark. Sleeping at
-  night always brings you home with daylight. A sign never moves, and no field has two.
-- **If a world is called two-sided, no walk brings you home mirrored.**
-- **No two of the page's surfaces have the same count and the same number of sides.** The name is
-  looked up by those two facts, which are worked out from the world's joins.
+  night always brings you home with daylight, and nothing else begins a new day.
+- **Planting leaves the next letter upright in your field.** A sign never moves, and no field has
+  two. However you come back, each side of its letter points at the same hedge as before.
+- **The notebook tells of your real walk,** and each join that's read from it is a true join of the
+  world.
+
+**The map**
+
+- **The map that gets checked is the one that you drew.** A join pairs its two edges and frees their
+  old partners, rubbing out frees one pair, and nothing else changes. After either, the threads are
+  just that map's joins. An edge has at most one partner.
+- **A finished map is accepted if and only if** it's the world with its fields renamed, turned or
+  turned over. So one that has only joins from the notebook is accepted. Any walk that's traced on
+  an accepted map ends where the real one does.
+- **A clue names a crossing that disagrees with your map,** in the way that it says, and there's
+  such a clue whenever one does.
+- **An accepted map and its score can't change,** unless you start afresh. The score has the days,
+  crossings and different wrong maps up to then, and the stars follow from it. A place's stars are
+  never lost, but a parish is forgotten when a new one replaces it.
+
+**The surface**
+
+- **The count (the Euler number) is right.** Two corners share a post just when walking through
+  hedges brings them together, and there are two joins for each field.
+- **A world is called one-sided if and only if some walk brings you home mirrored,** and the walk
+  that's offered does so.
+- **Every connected world has exactly one name,** which has its count and its number of sides.
+  Naming one can't panic, and the page never tries to name a map that's in pieces.
+
+The proofs stop at the values in rules/. They don't cover what's drawn or worded, or that a click
+reaches the right rule. Apart from naming a surface, they say nothing of a call that panics or never
+ends. That a count and a number of sides settle a surface is the textbook's theorem, and is taken on
+trust.
 
 These are only tested:
 
-- That the count (the Euler number) is right, that a one-sided world has a walk that mirrors you, and that every
-  connected world has a name. They're compared with what walking finds, in every connected world of
-  two fields and in random ones of one to four. The names are compared with textbook examples.
-- That every field of a village can be reached, and that someone who maps what they see is accepted.
-- The guide, the clues, the stars and saving.
-- What the page draws, and its controls. Tests read back the words, the map and some pixels of each
-  canvas. The model shows the kind of surface, and its patchwork isn't your own fields.
+- **A sign is painted as the caption and the notebook say.** Tests read the canvas back, for all
+  four letters in all eight facings.
+- **In fog, a meadow with no sign gives away neither which one it is nor how it lies.** Tests
+  compare 221 pixels, for three meadows in all eight facings. That's with the walker at rest, and
+  not in mid-stride.
+- **The fog stays down, and the surface unnamed, until the map is right.**
+- That a walk is rebuilt from what was saved, that each place keeps its own progress, and that each
+  surface has its textbook title.
+- The wording of the guide and the clues, the lines of sight, the paper map's picture and the
+  controls. The model shows the kind of surface, and its patchwork isn't your own fields.
+
+A save is checked for its form as it's read, and one that can't be read starts a new game. Its score
+is believed, so someone who edits it can lift the fog.
 
 ## The code
 
@@ -61,6 +97,7 @@ It's all in site/src.
 | | |
 |-|-|
 | rules/ | The rules and their claims, with no vars or views. Read facing, chart and world first |
+| rules/proofs/ | The longer lemmas. naming.stet says why every connected world has a name |
 | game.stet | The state. It saves what the player has done, and the rest is rebuilt by the rules |
 | scene/ | The canvas: the ground, the buildings, the fog and the lines of sight |
 | paper/ | The map, its threads, and the explanation |
