@@ -78,3 +78,14 @@ test "a game that the first release saved still opens, with its map in ink" {
   expect tab.count(css(".edge:disabled")) == 4 and tab.count(css(".joins")) == 0
   expect text_of(tab, ".edge") == "1 | 2 | 1 | 2" and tab.count(css(".twist")) == 1
 }
+
+test "starting afresh in a tab that's behind doesn't clear the village that another tab went on to" {
+  set_time_limit(2m)
+  tab = open_page()
+  walked = `{"place": {"village": "askew"}, "visits": {"askew": {"deeds": [{"cross": "top"}]}}}`
+  tab.store(:local, "journey", walked, is_heard: false)
+  tab.click("Start afresh")
+  expect text_of(tab, "dialog").starts_with("Start Hitherby afresh?")
+  tab.click("Clear it all")
+  expect text_of(tab, ".paper h2, #daylight") == "Day 1 · 8 crossings left | A map of Nether Askew"
+}
