@@ -5,6 +5,7 @@ import ./rules/chart { Edge, FieldCount, Join }
 import ./rules/facing { Side }
 import ./rules/journey { Journey, Place }
 import ./rules/outing { Deed }
+import ./rules/progress { Progress }
 import ./rules/world { World }
 import ./scene/vector { Vector, toward }
 
@@ -36,24 +37,16 @@ pub fn explore(field_count: FieldCount) { travel(:uncharted(field_count, 1 + Ran
 
 pub fn start_afresh() {
   halt()
-  @saved.change(it => it.update((progress, _) => progress.start_afresh()))
+  update((progress, _) => progress.start_afresh())
 }
 
-pub fn join(drawn: Join) {
-  @saved.change(it => it.update((progress, world) => progress.join(world, drawn)))
-}
+pub fn join(drawn: Join) { update((progress, world) => progress.join(world, drawn)) }
 
-pub fn erase(edge: Edge) {
-  @saved.change(it => it.update((progress, world) => progress.erase(world, edge)))
-}
+pub fn erase(edge: Edge) { update((progress, world) => progress.erase(world, edge)) }
 
-pub fn check() {
-  @saved.change(it => it.update((progress, world) => progress.check(world)))
-}
+pub fn check() { update((progress, world) => progress.check(world)) }
 
-pub fn set_guided(is_wanted: Bool) {
-  @saved.change(it => it.update((progress, _) => progress.wants_guide = is_wanted))
-}
+pub fn set_guided(is_wanted: Bool) { update((progress, _) => progress.wants_guide = is_wanted) }
 
 // Deeds wait their turn, so a key that's pressed in the middle of a stride isn't lost.
 pub action perform(deed: Deed) {
@@ -73,9 +66,13 @@ fn halt() {
   @eye = Vector {}
 }
 
-fn record(deed: Deed) {
-  @saved.change(it => it.update((progress, world) => progress.do(world, deed)))
+// The save may be newer than the screen, if this tab has missed another's change.
+fn update(change: pure fn(edit Progress, World)) {
+  shown = @place
+  @saved.change(it => it.update(shown, change))
 }
+
+fn record(deed: Deed) { update((progress, world) => progress.do(world, deed)) }
 
 // The crossing counts at the hedge, where the walker's own field becomes the next one.
 fn stride(direction: Side) {

@@ -1,6 +1,8 @@
+import json
 import random
 import test_tabs { BrowserTab, css }
 import ./helpers { draw, go_to, open_page, text_of }
+import ./rules/villages { Village, laid_out }
 import ./words { way }
 
 with test_tabs
@@ -88,4 +90,34 @@ test "starting afresh in a tab that's behind doesn't clear the village that anot
   expect text_of(tab, "dialog").starts_with("Start Hitherby afresh?")
   tab.click("Clear it all")
   expect text_of(tab, ".paper h2, #daylight") == "Day 1 · 8 crossings left | A map of Nether Askew"
+}
+
+// The player is in a meadow of a village of two fields, with a wrong map that's ready to check.
+fn partway_through(village: Village) -> Journey {
+  var begun = Journey { place: :village(village) }
+  begun.update(:village(village), (it, its_world) => {
+    it.do(its_world, :cross(:left))
+    for join in laid_out(2, "0t~0b 0r-0l 1t-1b 1r-1l").chart.joins() { it.join(its_world, join) }
+  })
+
+  begun
+}
+
+test "no control in a tab that's behind changes the village that another tab went on to" {
+  set_time_limit(2m)
+  tab = open_page()
+  elsewhere = partway_through(:askew)
+  changed_by = [
+    "Walk up", "Plant sign F", "R top, F top", "Twist join 1", "Rub out join 1", "Check my map",
+    "Spell out each crossing", "Start afresh, Clear it all",
+  ].filter(clicks => {
+    tab.store(:local, "journey", json.encode(partway_through(:hitherby)))
+    expect text_of(tab, ".paper h2") == "A map of Hitherby"
+    tab.store(:local, "journey", json.encode(elsewhere), is_heard: false)
+    for control in clicks.split_text(", ") { tab.click(control) }
+    expect text_of(tab, ".paper h2") == "A map of Nether Askew"
+    json.decode<Journey>(tab.stored(:local, "journey") else "") != elsewhere
+  })
+
+  expect changed_by == []
 }

@@ -55,11 +55,13 @@ pub fn Journey.progress_in(self, place: Place) -> Progress {
   @visits.get(place.key()) else Progress()
 }
 
-// Changes the progress in the place where the player is.
-pub fn Journey.update(edit self, change: fn(edit Progress, World)) {
-  claim @place == old @place
+// Changes the progress in the place that's on the player's screen.
+pub fn Journey.update(edit self, shown: Place, change: fn(edit Progress, World)) {
+  claim @place == old @place and @uncharted == old @uncharted
+
+  // What the player does in one place never touches another.
   claim every key: Text {
-    key == @place.key() or @visits.get(key) == (old @visits).get(key)
+    key == shown.key() or @visits.get(key) == (old @visits).get(key)
   }
 
   change(edit @visits.get_or_insert(@place.key(), Progress()), @place.world())
