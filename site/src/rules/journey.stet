@@ -55,7 +55,8 @@ pub fn Journey.progress_in(self, place: Place) -> Progress {
   @visits.get(place.key()) else Progress()
 }
 
-// Changes the progress in the place that's on the player's screen.
+// Changes the progress in the place that's on the player's screen. If another tab has gone
+// elsewhere since that was drawn, nothing changes.
 pub fn Journey.update(edit self, shown: Place, change: fn(edit Progress, World)) {
   claim @place == old @place and @uncharted == old @uncharted
 
@@ -64,6 +65,7 @@ pub fn Journey.update(edit self, shown: Place, change: fn(edit Progress, World))
     key == shown.key() or @visits.get(key) == (old @visits).get(key)
   }
 
+  if shown != @place { return }
   change(edit @visits.get_or_insert(@place.key(), Progress()), @place.world())
 }
 
