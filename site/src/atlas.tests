@@ -82,3 +82,20 @@ test "no village is named before it has been mapped, even after a wrong map" {
   tab.click("Villages")
   expect tab.texts(css(".teaser")) == Village.all.map(village => Text(village.teaser))
 }
+
+test "going on from Wits End doesn't throw away a half-mapped parish without asking" {
+  set_time_limit(2m)
+  tab = open_page()
+  go_to(tab, "3 fields")
+  title = text_of(tab, ".paper h2").replace("A map of ", "")
+  walk(tab, "up")
+  draw(tab, "R top-F top")
+  go_to(tab, "Wits End")
+  draw(tab, "R right-F left, R top-G bottom, R bottom~R left, F top-J bottom")
+  draw(tab, "F right-G top, F bottom~J right, G left-J top, G right-J left")
+  tab.click("Check my map")
+  tab.click("On to an uncharted parish")
+  tab.press("escape")
+  go_to(tab, title)
+  expect text_of(tab, "#daylight, .ends") == "Day 1 · 11 crossings left | R top F top"
+}
