@@ -11,7 +11,7 @@ import ./scene/vector { Vector, toward }
 
 const half_stride_ms = 420.0
 
-live saved = storage.slot("journey", Journey {}, on.outside_change: halt())
+live saved = storage.slot("journey", Journey(), on.outside_change: halt())
 
 pub live journey = @saved.value
 pub live place = @journey.place

@@ -94,7 +94,8 @@ test "starting afresh in a tab that's behind doesn't clear the village that anot
 
 // The player is in a meadow of a village of two fields, with a wrong map that's ready to check.
 fn partway_through(village: Village) -> Journey {
-  var begun = Journey { place: :village(village) }
+  var begun = Journey()
+  begun.travel(:village(village))
   begun.update(:village(village), (it, its_world) => {
     it.do(its_world, :cross(:left))
     for join in laid_out(2, "0t~0b 0r-0l 1t-1b 1r-1l").chart.joins() { it.join(its_world, join) }

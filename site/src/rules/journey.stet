@@ -35,14 +35,24 @@ pub fn Place.next_village(self) -> Village? {
   Village.all.get(Int(village) + 1)
 }
 
-pub data Journey {
-  place: Place = :village(:hitherby),
+pub type Journey {
+  pub readonly place: Place = :village(:hitherby),
   visits: Map<Text, Progress> = Map(),
   // Only the latest uncharted parish is kept, so that what's saved doesn't grow for ever.
-  uncharted: Place? = none,
+  pub readonly uncharted: Place? = none,
 }
+  // Only what the player does in a place can cost them a walk or a map that they haven't finished.
+  claim every method except [update] {
+    every key, progress in old @visits {
+      if progress.score is none and progress.deeds.size + progress.threads.size > 0 {
+        @visits.get(key) == progress
+      }
+    }
+  }
 
-Journey is Json
+pub Journey is Json
+
+pub fn Journey.new() -> Journey { Journey {} }
 
 pub fn Place.key(self) -> Text {
   match self {

@@ -17,7 +17,8 @@ const wits_end = Village.wits_end.world()
 
 // Puts a game in the tab, as another tab's save would.
 fn load(tab: BrowserTab, deeds: [Deed], is_solved: Bool = false) {
-  var journey = Journey { place: :village(:wits_end) }
+  var journey = Journey()
+  journey.travel(:village(:wits_end))
   journey.update(:village(:wits_end), (progress, world) => {
     for deed in deeds { progress.do(world, deed) }
     if is_solved {
