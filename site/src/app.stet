@@ -8,6 +8,10 @@ import ./notebook { Notebook }
 import ./paper/paper { Paper }
 import ./stage { Caption, Stage }
 
+// Whichever control leads there, nobody's work is cleared until they've said so.
+claim before game.start_afresh() { dialog.confirm returned true }
+claim before game.give_up(_) { dialog.confirm returned true }
+
 view Page() {
   var is_choosing = false
   var is_helping = false

@@ -27,8 +27,10 @@ pub view Atlas(on.close) {
       for size in uncharted_sizes {
         <button
           on.click={
-            game.explore(size)
-            on.close()
+            if await make_way_for_a_parish() {
+              game.explore(size)
+              await on.close()
+            }
           }
         >
           "{size} fields"
@@ -36,6 +38,21 @@ pub view Atlas(on.close) {
       }
     </div>
   </dialog.Dialog>
+}
+
+// Only one parish is kept. This is false if the player would rather keep the one that they've
+// begun.
+pub fn make_way_for_a_parish() -> Bool {
+  parish = game.journey.unfinished_parish() else return true
+  is_sure = await dialog.confirm(
+    "Give up {parish.title()}?",
+    detail: "You haven't mapped it yet. A new parish takes its place, and your signs, your notebook and your map will go.",
+    accept: "Give it up",
+    is_destructive: true,
+  )
+
+  if is_sure { game.give_up(parish) }
+  is_sure
 }
 
 view Destination(place: Place, teaser: Str, on.go) {

@@ -99,3 +99,20 @@ test "going on from Wits End doesn't throw away a half-mapped parish without ask
   go_to(tab, title)
   expect text_of(tab, "#daylight, .ends") == "Day 1 · 11 crossings left | R top F top"
 }
+
+test "a new parish only replaces one that has been begun if the player gives that up" {
+  set_time_limit(2m)
+  tab = open_page()
+  go_to(tab, "2 fields")
+  go_to(tab, "3 fields")
+  title = text_of(tab, ".paper h2").replace("A map of ", "")
+  walk(tab, "up")
+  go_to(tab, "4 fields")
+  expect text_of(tab, "dialog.confirm").starts_with("Give up {title}?")
+  tab.click("Cancel")
+  expect text_of(tab, "#daylight, #tally") == "Day 1 · 11 crossings left | 0 of 6 joins"
+  tab.click("4 fields")
+  tab.click("Give it up")
+  expect text_of(tab, "#daylight, #tally") == "Day 1 · 15 crossings left | 0 of 8 joins"
+  expect tab.count(css("dialog[open]")) == 0
+}

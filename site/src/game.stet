@@ -35,6 +35,8 @@ pub fn travel(destination: Place) {
 
 pub fn explore(field_count: FieldCount) { travel(:uncharted(field_count, 1 + Random.below(9999))) }
 
+pub fn give_up(parish: Place) { @saved.change(it => it.give_up(parish)) }
+
 pub fn start_afresh() {
   halt()
   update((progress, _) => progress.start_afresh())

@@ -1,5 +1,6 @@
 // What the page shows once the map has been accepted.
 import icons { Icon }
+import ../atlas
 import ../game
 import ../model/model { Model }
 import ../rules/progress { Score }
@@ -33,6 +34,8 @@ view Onward() {
   live next = game.place.next_village()
 
   fn go_on() {
+    if @next is none and not await atlas.make_way_for_a_parish() { return }
+
     // On a phone, the fields are above the map and out of sight.
     Window.scroll_into_view("scenery")
     if @next is some(village) {
@@ -42,7 +45,7 @@ view Onward() {
     }
   }
 
-  <button class="primary" on.click={go_on()}>
+  <button class="primary" on.click={await go_on()}>
     "On to {@next?.title else "an uncharted parish"}"
     <Icon name={icons.arrow_right}/>
   </button>

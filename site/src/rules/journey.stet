@@ -41,8 +41,8 @@ pub type Journey {
   // Only the latest uncharted parish is kept, so that what's saved doesn't grow for ever.
   pub readonly uncharted: Place? = none,
 }
-  // Only what the player does in a place can cost them a walk or a map that they haven't finished.
-  claim every method except [update] {
+  // An unfinished walk or map is kept until the player changes it, or gives it up.
+  claim every method except [update, give_up] {
     every key, progress in old @visits {
       if progress.score is none and progress.deeds.size + progress.threads.size > 0 {
         @visits.get(key) == progress
@@ -79,18 +79,45 @@ pub fn Journey.update(edit self, shown: Place, change: fn(edit Progress, World))
   change(edit @visits.get_or_insert(@place.key(), Progress()), @place.world())
 }
 
+// The last parish, if the player has begun it and hasn't mapped it.
+pub fn Journey.unfinished_parish(self) -> Place? {
+  parish = try @uncharted
+  progress = @progress_in(parish)
+  is_begun = not progress.deeds.is_empty() or not progress.threads.is_empty()
+  if is_begun and progress.score is none { parish } else { none }
+}
+
+// Forgets an unfinished parish's walk and map, so that a new one can replace it.
+pub fn Journey.give_up(edit self, parish: Place) {
+  claim @place == old @place and @uncharted == old @uncharted
+  claim @unfinished_parish() != parish
+  claim every key: Text {
+    key == parish.key() or @visits.get(key) == (old @visits).get(key)
+  }
+
+  if @unfinished_parish() == parish { _ = @visits.swap_remove(parish.key()) }
+}
+
+// A new parish has to wait until the last has been mapped or given up.
 pub fn Journey.travel(edit self, place: Place) {
-  claim @place == place
+  spec is_new = place is :uncharted(_, _) and old @uncharted != place
+  claim if is_new and (old self).unfinished_parish() is not none {
+    identical(self, old self)
+  } else {
+    @place == place and @uncharted == if is_new { some(place) } else { old @uncharted }
+  }
 
   // Traveling forgets nothing but the uncharted parish that a new one replaces.
   claim every key: Text {
-    is_replaced =
-      place is :uncharted(_, _) and old @uncharted != place and old @uncharted?.key() == key
+    is_replaced = is_new and old @uncharted?.key() == key
     is_replaced or @visits.get(key) == (old @visits).get(key)
   }
 
+  if place is :uncharted(_, _) and @uncharted != place {
+    if @unfinished_parish() is not none { return }
+    if @uncharted is some(last) { _ = @visits.swap_remove(last.key()) }
+    @uncharted = place
+  }
+
   @place = place
-  if place is :village(_) or @uncharted == place { return }
-  if @uncharted is some(last) { _ = @visits.swap_remove(last.key()) }
-  @uncharted = place
 }
