@@ -32,6 +32,7 @@ pub view Help(on.close) {
       "It doesn't matter which square you use for which field, or if you draw one turned round or turned over."
     </p>
     <shortcuts.Sheet commands={keys.commands}/>
+    <p>"If you Tab to the notebook or to the model of a surface, the arrows move that instead."</p>
   </dialog.Dialog>
 }
 

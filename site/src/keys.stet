@@ -20,3 +20,13 @@ var listener = shortcuts.Listener()
 pub fn press(event: KeyEvent) {
   if @listener.press(event, commands) is some(deed) and not event.repeat { game.perform(deed) }
 }
+
+// Takes an arrow key for the element that has the focus, so that the walker stays put. Such an
+// element prevents on.mousedown, so that only Tab gives it the focus.
+pub fn take_arrow(event: KeyEvent) -> Side? {
+  pressed = try shortcuts.keys_of(event)
+  direction = try Side.all.first_where(side => words.way(side) == pressed)
+  event.prevent_default()
+  event.stop_propagation()
+  direction
+}

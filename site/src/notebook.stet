@@ -1,13 +1,33 @@
 // The notebook is a strip of the fields that the walker has been in, each as it looked then.
+import browser
 import icons { Icon }
 import ./game
+import ./keys
 import ./paper/sketch { FieldSketch }
 import ./rules/outing { Entry }
+import ./scene/vector { toward }
 import ./words
 
+// An arrow key scrolls by about two notes.
+const scroll_step = 144.0
+
+fn leaf_through(event: KeyEvent) {
+  way = keys.take_arrow(event) else return
+  strip = document.get_element_by_id("notebook") else panic("the notebook heard the key")
+  strip.scroll_by(toward(way).x * scroll_step, 0)
+}
+
 pub view Notebook() {
-  <div class="notebook">
-    <ol aria-label="Notebook">
+  <div
+    id="notebook"
+    class="notebook"
+    role="group"
+    aria-label="Notebook"
+    tabindex="0"
+    on.mousedown={event.prevent_default()}
+    on.keydown={leaf_through(event)}
+  >
+    <ol>
       for i, entry in game.outing.notebook key i {
         // Each day begins with an entry that isn't a crossing.
         <Note entry={entry} crossing={i + 1 - entry.day}/>

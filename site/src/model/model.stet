@@ -1,9 +1,11 @@
-// A model of a surface, which rocks to a stop when it appears, and can be turned by dragging.
+// A model of a surface, which rocks to a stop when it appears, and can be turned by dragging or
+// with the arrow keys.
 import browser
+import ../keys
 import ../motion
 import ../rules/surface { Surface }
 import ../scene/scenery { fit }
-import ../scene/vector { Vector }
+import ../scene/vector { Vector, toward }
 import ./mesh { Patch, Point }
 
 // Each crop's hue, saturation and lightness.
@@ -12,7 +14,7 @@ const crops = [(96, 34, 56), (46, 66, 66), (128, 26, 45), (74, 42, 64), (22, 52,
 const sun = Point { x: -0.42, y: 0.57, z: 0.7 }
 
 pub view Model(surface: Surface) {
-  // These are the angles that dragging has added, across and down.
+  // These are the angles that the player has added, across and down.
   var turn = Vector {}
   var is_dragging = false
 
@@ -35,7 +37,10 @@ pub view Model(surface: Surface) {
     role="img"
     title="Drag to turn it"
     aria-label="A model of {surface.title}"
+    tabindex="0"
     on.mount={await animate(element)}
+    on.keydown={if keys.take_arrow(event) is some(way) { @turn += toward(way) * 0.25 }}
+    on.mousedown={event.prevent_default()}
     on.pointerdown={@is_dragging = event.button == 0}
     on.pointermove={if @is_dragging { @turn += Vector { x: event.dx, y: event.dy } * 0.015 }}
     on.pointerup={@is_dragging = false}
