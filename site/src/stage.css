@@ -31,6 +31,8 @@
   display: flex;
   align-items: center;
   gap: 9px;
+  /* It stops short of the arrow for walking up. */
+  max-width: calc(50% - 34px);
   padding: 7px 12px 9px 10px;
   border-radius: 10px;
   font-size: 1.3rem;
@@ -38,6 +40,7 @@
   background: #1c2827e0;
 }
 .daylight p { margin: 0 0 3px; font-size: 0.85rem; color: var(--cream) }
+.daylight p span { white-space: nowrap }
 .measures { display: flex; gap: 2px }
 .measures span { flex: 1; height: 5px; border-radius: 2px; background: var(--gold); transition: background 0.5s }
 .measures .spent { background: #ffffff30 }
@@ -49,10 +52,13 @@
 #sighting { font: 1.2rem/1.3 var(--serif) }
 #advice { font-size: 0.95rem; line-height: 1.35; color: var(--gold) }
 
+@container (max-width: 520px) or (max-height: 320px) {
+  .daylight { top: 4px; left: 4px; gap: 5px; max-width: calc(50% - 28px); padding: 3px 7px 6px 5px; font-size: 0.9rem }
+  .daylight p { font-size: 0.68rem; line-height: 1.25 }
+}
+
 @media (max-width: 820px) {
   .stage { flex: none; height: min(100vw - 16px, max(52dvh, 280px)) }
-  .daylight { top: 4px; left: 4px; gap: 5px; padding: 3px 7px 6px 5px; font-size: 0.9rem }
-  .daylight p { font-size: 0.68rem }
   .caption { flex-wrap: wrap; min-height: 84px }
   .caption > div { min-width: 180px }
   #sighting { font-size: 1.05rem }

@@ -32,7 +32,9 @@ view Daylight() {
   <div class="daylight">
     <Icon name={if @left == 0 { icons.moon } else { icons.sun }}/>
     <div>
-      <p id="daylight">"Day {game.outing.day} · {@left.with_noun("crossing", "crossings")} left"</p>
+      <p id="daylight">
+        "Day {game.outing.day} · " <span>"{@left.with_noun("crossing", "crossings")} left"</span>
+      </p>
       <div class="measures">
         for measure in 0..full_daylight(game.world.field_count()) {
           <span class.spent={measure >= @left}></span>
