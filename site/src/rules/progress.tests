@@ -1,7 +1,7 @@
 import random
 import ./chart { FieldCount }
 import ./facing { Side }
-import ./villages { Village, uncharted }
+import ./villages { Village, laid_out, uncharted }
 
 const contrary = Village.contrary.world()
 const upright = Join { from: Edge { field: 0, side: :top }, to: Edge { field: 0, side: :bottom } }
@@ -83,4 +83,18 @@ test "a long walk is rebuilt from its saved text just as it was taken" (
   }
 
   expect json.decode<Progress>(json.encode(progress)).outing(world) == outing
+}
+
+fn draw_and_check(edit progress: Progress, world: World, map: Chart) {
+  for join in map.joins() { progress.join(world, join) }
+  progress.check(world)
+}
+
+test "a wrong map that's drawn again sideways is still one wrong map" {
+  var progress = Progress {}
+  for layout in ["0t-0r 0b-0l", "0r-0b 0l-0t", "0t-0b 0r~0l"] {
+    draw_and_check(edit progress, contrary, laid_out(1, layout).chart)
+  }
+
+  expect progress.score?.wrong_maps == 1
 }
