@@ -1,6 +1,6 @@
 import random
-import ./chart { FieldCount, Join }
-import ./facing { Facing }
+import ./chart { FieldCount }
+import ./helpers { redrawn }
 import ./villages { laid_out, uncharted }
 
 fn is_same(field_count: FieldCount, world: Str, map: Str) -> Bool {
@@ -30,17 +30,5 @@ test "an unfinished map matches nothing" {
 test "a world matches itself with its fields shuffled and turned" (count: FieldCount, seed: Int) {
   world = uncharted(count, seed)
   var rng = random.new(seed)
-  var placing = List.filled_by(count, field => Pose { field, facing: facings[rng.below(8)] })
-  rng.shuffle(edit placing)
-  joins = world.chart.joins().map(join => {
-    (here, there) = (placing[join.from.field], placing[join.to.field])
-    flips = [join.is_twisted, here.facing.is_mirrored, there.facing.is_mirrored].count(it => it)
-    Join {
-      from: here.draws(join.from.side),
-      to: there.draws(join.to.side),
-      is_twisted: flips % 2 == 1,
-    }
-  })
-
-  expect find_placing(world, Chart.of(count, joins)) is not none
+  expect find_placing(world, redrawn(world, edit rng)) is not none
 }

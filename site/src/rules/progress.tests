@@ -1,6 +1,8 @@
 import random
 import ./chart { FieldCount }
 import ./facing { Side }
+import ./helpers { redrawn }
+import ./surface { Surface, surface_of }
 import ./villages { Village, laid_out, uncharted }
 
 const contrary = Village.contrary.world()
@@ -97,4 +99,32 @@ test "a wrong map that's drawn again sideways is still one wrong map" {
   }
 
   expect progress.score?.wrong_maps == 1
+}
+
+// Maps of different surfaces can't be the same map, so this needs no other way to compare them.
+test "the score counts each wrong map once, however its fields were turned and named" (
+  count: FieldCount,
+  seed: Int,
+) {
+  var rng = random.new(seed), progress = Progress {}, mistakes = Map<Surface, World>()
+  world = uncharted(count, seed)
+  for _ in 0..5 {
+    guess = uncharted(count, rng.below(9999))
+    if surface_of(guess) == surface_of(world) { continue }
+    mistake = copy mistakes.get_or_insert(surface_of(guess), guess)
+    draw_and_check(edit progress, world, redrawn(mistake, edit rng))
+  }
+
+  draw_and_check(edit progress, world, redrawn(world, edit rng))
+  expect progress.score?.wrong_maps == mistakes.size
+}
+
+test "two different wrong maps both count, even if they're of one surface" {
+  (world, doughnut) = (Village.hitherby.world(), "0r-1l 0l-1r 0t-0b 1t-1b")
+  var progress = Progress {}
+  for map in [laid_out(2, doughnut), Village.roundabout.world(), world] {
+    draw_and_check(edit progress, world, map.chart)
+  }
+
+  expect progress.score?.wrong_maps == 2
 }
