@@ -2,7 +2,7 @@
 //
 // Turning a field over counts as turning it. An empty field has no front or back, so someone who
 // first meets one through a twist has no way to tell, and will fairly draw it the other way round.
-import ./chart { Chart, Edge, Link, edges }
+import ./chart { Chart, Edge, FieldCount, Join, Link, edges }
 import ./facing { Side, facings }
 import ./world { Pose, World }
 
@@ -78,6 +78,35 @@ fn fits_so_far(world: World, map: Chart, begun: [Pose]) -> Bool {
     map.link(here.draws(edge.side))
       == Link { to: there.draws(link.to.side), is_twisted: link.is_twisted != is_flipped }
   })
+}
+
+// Keeps the first of any finished maps that differ only in how their fields are turned and named.
+pub fn different_maps(count: FieldCount, maps: [List<Join>]) -> List<List<Join>> {
+  claim every map in result { maps.has(map) }
+  claim every map in maps {
+    result.has(map) or any kept in result { is_same_map(count, kept, map) }
+  }
+
+  claim every later in 0..result.size {
+    every earlier in 0..later { not is_same_map(count, result[earlier], result[later]) }
+  }
+
+  var found = List<List<Join>>()
+  for map in maps {
+    if not found.any(kept => is_same_map(count, kept, map)) { found.push(map) }
+  }
+
+  found
+}
+
+fn is_same_map(count: FieldCount, one: [Join], other: [Join]) -> Bool {
+  claim result == (
+    World.of(Chart.of(count, one)) is some(world)
+      and any placing: List<Pose> { is_drawn_as(world, Chart.of(count, other), placing) }
+  )
+
+  World.of(Chart.of(count, one)) is some(world)
+    and find_placing(world, Chart.of(count, other)) is not none
 }
 
 // Where a walker is on the map.

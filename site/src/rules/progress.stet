@@ -2,7 +2,7 @@
 // rebuilt from it by their own rules, so whatever was saved, those rules hold.
 import json { Json }
 import ./chart { Chart, Edge, Join }
-import ./likeness { find_placing, is_drawn_as }
+import ./likeness { different_maps, find_placing, is_drawn_as }
 import ./outing { Deed, Outing, full_daylight }
 import ./world { Pose, World }
 
@@ -137,11 +137,11 @@ pub fn Progress.check(edit self, world: World) {
 
   claim @threads == old @threads and @deeds == old @deeds and @best_stars >= old @best_stars
 
-  // The score is that of the walk so far, and of the maps that were turned down.
+  // The score is that of the walk so far, and of the different maps that were turned down.
   claim if old @score is none and @score is some(score) {
     score.days == (old self).outing(world).day
       and score.crossings == (old self).outing(world).crossings()
-      and score.wrong_maps == old @wrong_maps.size
+      and score.wrong_maps == different_maps(world.field_count(), old @wrong_maps).size
       and @best_stars == max(old @best_stars, score.stars())
   } else {
     @best_stars == old @best_stars
@@ -152,7 +152,12 @@ pub fn Progress.check(edit self, world: World) {
     score.crossings <= full_daylight(world.field_count())
   }
 
-  // A map is counted as wrong just when it's turned down for the first time.
+  // The star for being right the first time goes to just those who were.
+  claim if old @score is none and @score is some(score) {
+    (score.wrong_maps == 0) == @wrong_maps.is_empty()
+  }
+
+  // A map is noted as wrong just when it's turned down for the first time.
   spec drawn = (old self).map(world)
   claim if @score is none and drawn.is_complete() and not (old @wrong_maps).has(drawn.joins()) {
     @wrong_maps == old @wrong_maps + [drawn.joins()]
@@ -168,7 +173,8 @@ pub fn Progress.check(edit self, world: World) {
   }
 
   outing = @outing(world)
-  score = Score { days: outing.day, crossings: outing.crossings(), wrong_maps: @wrong_maps.size }
+  wrong_maps = different_maps(world.field_count(), @wrong_maps).size
+  score = Score { days: outing.day, crossings: outing.crossings(), wrong_maps }
   @score = score
   @best_stars = max(@best_stars, score.stars())
 }
