@@ -1,5 +1,5 @@
 import test_tabs { css }
-import ./helpers { draw, open_page, text_of, walk }
+import ./helpers { draw, go_to, open_page, text_of, walk }
 
 with test_tabs
 
@@ -22,4 +22,14 @@ test "the guide spells out a crossing until it's on the map, and can be turned o
     .starts_with("You left F by its right edge and came into R by its right.")
   tab.click("Spell out each crossing")
   expect text_of(tab, "#advice").starts_with("Which edge") and tab.count(css(".hinted")) == 0
+}
+
+test "the guide doesn't ask for a lane that isn't on the map, when every lane is" {
+  set_time_limit(2m)
+  tab = open_page()
+  go_to(tab, "Much Contrary")
+  walk(tab, "up")
+  draw(tab, "R top-R bottom, R right-R left")
+  tab.click("Check my map")
+  expect text_of(tab, "#advice").starts_with("Your map has a mistake in it.")
 }
