@@ -27,7 +27,15 @@ pub fn advice(outing: Outing, progress: Progress, is_guided: Bool) -> Text {
     return "Take any lane out of the village, with the arrows here or on your keyboard."
   }
 
+  if is_guided and map.is_complete() {
+    return "Your map has a mistake in it. Walk its lanes, and see which one disagrees."
+  }
+
   if is_guided { return "Try a lane that isn't on your map yet." }
+  if latest_join(outing.notebook) is none {
+    return "The last meadow had no sign, so there's no telling which edge you left it by."
+  }
+
   "Which edge of the last letter did you leave by, and which edge of this one is behind you?"
 }
 
