@@ -98,6 +98,10 @@ test "going on from Wits End doesn't throw away a half-mapped parish without ask
   tab.press("escape")
   go_to(tab, title)
   expect text_of(tab, "#daylight, .ends") == "Day 1 · 11 crossings left | R top F top"
+  go_to(tab, "Wits End")
+  tab.click("On to an uncharted parish")
+  tab.click("Give it up")
+  expect text_of(tab, "#daylight, #tally") == "Day 1 · 15 crossings left | 0 of 8 joins"
 }
 
 test "a new parish only replaces one that has been begun if the player gives that up" {

@@ -61,6 +61,12 @@ pub fn Place.key(self) -> Text {
   }
 }
 
+// The claims below are about keys, and this makes them about places.
+pub proof fn each_place_has_its_own_key(one: Place, other: Place) {
+  require one.key() == other.key()
+  claim one == other
+}
+
 pub fn Journey.progress_in(self, place: Place) -> Progress {
   @visits.get(place.key()) else Progress()
 }

@@ -100,10 +100,9 @@ pub fn different_maps(count: FieldCount, maps: [List<Join>]) -> List<List<Join>>
 }
 
 fn is_same_map(count: FieldCount, one: [Join], other: [Join]) -> Bool {
-  claim result == (
-    World.of(Chart.of(count, one)) is some(world)
-      and any placing: List<Pose> { is_drawn_as(world, Chart.of(count, other), placing) }
-  )
+  claim result
+    == (World.of(Chart.of(count, one)) is some(world)
+      and any placing: List<Pose> { is_drawn_as(world, Chart.of(count, other), placing) })
 
   World.of(Chart.of(count, one)) is some(world)
     and find_placing(world, Chart.of(count, other)) is not none

@@ -1,6 +1,7 @@
 import random
 import ./chart { FieldCount }
 import ./helpers { redrawn }
+import ./surface { post_count, surface_of }
 import ./villages { laid_out, uncharted }
 
 fn is_same(field_count: FieldCount, world: Str, map: Str) -> Bool {
@@ -31,4 +32,13 @@ test "a world matches itself with its fields shuffled and turned" (count: FieldC
   world = uncharted(count, seed)
   var rng = random.new(seed)
   expect find_placing(world, redrawn(world, edit rng)) is not none
+}
+
+// The explanation counts the world's posts, and letters those of the map.
+test "an accepted map has the world's surface and its posts" (count: FieldCount, seed: Int) {
+  world = uncharted(count, seed)
+  var rng = random.new(seed)
+  map = World.of(redrawn(world, edit rng)) else panic("it has every join")
+  expect map.is_connected() and post_count(map) == post_count(world)
+  if map.is_connected() { expect surface_of(map) == surface_of(world) }
 }

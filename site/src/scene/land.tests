@@ -206,6 +206,32 @@ test "in fog, a meadow with no sign gives away neither which one it is nor how i
   }
 }
 
+// What's painted in the three frames of a stride to the right, which are before, at and after the
+// hedge. The page is loaded afresh, so that the fog has always drifted as far.
+fn stride_from(start: Pose, tab: BrowserTab) -> List<List<TestColor>> {
+  load(tab, crossing(equal_walks()[start]))
+  tab.reload()
+  wait(1s)
+  tab.press("right")
+  List.filled_by(3, _ => {
+    wait(250ms)
+    colors_in_field(tab, grid.filter(spot => spot.y.abs() == 120.0).map(spot => (spot.x, spot.y)))
+  })
+}
+
+test "in fog, a stride between meadows with no sign gives nothing away either" {
+  set_time_limit(5m)
+  tab = open_page(is_animated: true)
+  tab.resize(1400, 600)
+  starts = wits_end.routes()
+    .keys()
+    .filter(pose => pose.field > 0 and wits_end.cross(pose, :right).field > 0)
+  expect starts.size == 20
+  frames = stride_from(starts[0], tab)
+  expect frames[0] != frames[1] and frames[1] != frames[2]
+  expect starts.filter(start => stride_from(start, tab) != frames) == []
+}
+
 test "in fog, a sign is all that a meadow gains, and the others stay blank" {
   set_time_limit(5m)
   tab = open_page()
