@@ -8,25 +8,40 @@ two to four fields.
 - **Walk** with the arrows on the picture or on your keyboard. Each crossing spends daylight. At
   night you sleep (Z), and wake in the village.
 - **Plant a sign** (P) in each meadow, since they all look alike. The notebook shows how each letter
-  lay when you passed it.
+  lay when you passed it. Tab to it, and the arrow keys scroll it.
 - **Join two edges** on the map by clicking both or by dragging, and press Twist if the lane swapped
   your left and right. "Spell out each crossing" tells you what to draw.
 - **Check your map.** If it's wrong, you get a clue from your own notebook.
 
-Your progress is kept in the browser. The page is written in Stet, whose pages are experimental, and
-it has only been tried in Chromium.
+Your progress is kept in the browser, for every village and for your latest parish. The page is
+written in Stet, whose pages are experimental, and it has only been tried in Chromium.
 
     stet run --watch    # serves it at http://127.0.0.1:8080
     stet prove          # proves the claims
     stet test           # runs the tests, which need Node 22.15 or later, and Chromium
     stet release        # writes the site to site/dist
 
-## A question about the brief
+## Questions for the owner
 
-The brief says that maps which differ only by turning or renaming fields are the same. Here,
-**turning a field over counts as turning it.** Someone who first meets an empty meadow through a
-twist can't tell, and plants their sign back to front. Their map then has its twists in other
-places, but no walk could show it to be wrong, so it's accepted.
+1. **Does turning a field over count as turning it?** Here it does. Someone who first meets an empty
+   meadow through a twist can't tell, and plants their sign back to front. Their map then has its
+   twists in other places, but no walk could show it to be wrong. The price is that Hitherby, which
+   has no twist, can be won with F turned over and a twist on every join. A stricter rule would have
+   to tell the player which way up each meadow is.
+2. **Should the clues allow for a map whose fields are turned or renamed?** Such a map is accepted,
+   but the guide, the clues and the square that's lit all go by the printed letters, and the help
+   says so. So if it has a mistake, the clue may blame a join that's right in the player's own
+   terms. Going by the closest fit would do the same to some players who kept to the letters.
+3. **Should a mapped parish be kept?** A new one replaces it without asking, stars and all. The
+   alternative is a list of past parishes, which grows for ever.
+4. **Should a save be trusted?** It's only checked for its form, so someone who edits its score can
+   lift the fog with no map. A score could be checked against its map, but the stars that outlast a
+   fresh start couldn't.
+5. **Should the player be told if their save can't be read?** A new game starts without a word, and
+   the old text is kept in the browser as "journey.unread". The page could say so, or keep the
+   villages that it can read.
+6. **Should signs still be planted once the fog has lifted?** They can be, and the meadow's sheep,
+   haystacks or trees then swing round to make room.
 
 ## The rules, and how they're checked
 
@@ -52,13 +67,22 @@ These are proved, for every world of up to four fields.
   old partners, rubbing out frees one pair, and nothing else changes. After either, the threads are
   just that map's joins. An edge has at most one partner.
 - **A finished map is accepted if and only if** it's the world with its fields renamed, turned or
-  turned over. So one that has only joins from the notebook is accepted. Any walk that's traced on
-  an accepted map ends where the real one does.
-- **A clue names a crossing that disagrees with your map,** in the way that it says, and there's
-  such a clue whenever one does.
+  turned over. So one that has only joins from the notebook is accepted. Once its squares are
+  matched up with the fields in that way, any walk that's traced on it ends where the real one does.
+- **A clue names a crossing that disagrees with your map,** read by its printed letters, in the way
+  that it says. There's such a clue whenever one does.
 - **An accepted map and its score can't change,** unless you start afresh. The score has the days,
-  crossings and different wrong maps up to then, and the stars follow from it. A place's stars are
-  never lost, but a parish is forgotten when a new one replaces it.
+  crossings and wrong maps up to then, and the stars follow from it. Wrong maps that differ only by
+  turning or renaming count once. A place's stars are never lost, but a parish is forgotten when a
+  new one replaces it.
+
+**Your work**
+
+- **What you do in one place never changes another,** even in a tab that has missed another's save.
+- **Going elsewhere never loses an unfinished walk or map.** A new parish waits until the last is
+  mapped or given up, if you've begun it.
+- **The page only starts afresh, or gives up a parish, after you've said yes.** That the question
+  names the right place is only tested.
 
 **The surface**
 
@@ -69,26 +93,27 @@ These are proved, for every world of up to four fields.
 - **Every connected world has exactly one name,** which has its count and its number of sides.
   Naming one can't panic, and the page never tries to name a map that's in pieces.
 
-The proofs stop at the values in rules/. They don't cover what's drawn or worded, or that a click
-reaches the right rule. Apart from naming a surface, they say nothing of a call that panics or never
-ends. That a count and a number of sides settle a surface is the textbook's theorem, and is taken on
-trust.
+But for that yes, the proofs stop at the values in rules/. They don't cover what's drawn or worded,
+or that a click reaches the right rule with the right place. Apart from naming a surface, they say
+nothing of a call that panics or never ends. That a count and a number of sides settle a surface is
+the textbook's theorem, and is taken on trust.
 
 These are only tested:
 
 - **A sign is painted as the caption and the notebook say.** Tests read the canvas back, for all
   four letters in all eight facings.
 - **In fog, a meadow with no sign gives away neither which one it is nor how it lies.** Tests
-  compare 221 pixels, for three meadows in all eight facings. That's with the walker at rest, and
-  not in mid-stride.
+  compare 221 pixels, for three meadows in all eight facings. In mid-stride they compare 34,
+  in three frames of each step to the right from one meadow to another.
 - **The fog stays down, and the surface unnamed, until the map is right.**
-- That a walk is rebuilt from what was saved, that each place keeps its own progress, and that each
-  surface has its textbook title.
+- That what you do is saved, that a walk is rebuilt from it, and that a parish's number always
+  deals the same world.
+- That an accepted map has the world's surface and as many posts, and that each surface has its
+  textbook title.
+- That the advice can always be followed, that the keyboard can scroll the notebook and turn the
+  model, and that nothing covers an arrow or a sign, in windows from 320 pixels wide.
 - The wording of the guide and the clues, the lines of sight, the paper map's picture and the
   controls. The model shows the kind of surface, and its patchwork isn't your own fields.
-
-A save is checked for its form as it's read, and one that can't be read starts a new game. Its score
-is believed, so someone who edits it can lift the fog.
 
 ## The code
 

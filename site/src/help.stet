@@ -29,7 +29,8 @@ pub view Help(on.close) {
     <p>
       "Each crossing spends some daylight. You win one star for a true map, one for finishing on the first day, "
       "and one for being right the first time that you check. "
-      "It doesn't matter which square you use for which field, or if you draw one turned round or turned over."
+      "It doesn't matter which square you use for which field, or if you draw one turned round or turned over. "
+      "But the guide and the clues go by the letters, as they're printed on the squares."
     </p>
     <shortcuts.Sheet commands={keys.commands}/>
     <p>"If you Tab to the notebook or to the model of a surface, the arrows move that instead."</p>
