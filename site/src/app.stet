@@ -6,11 +6,13 @@ import ./help { Help }
 import ./keys
 import ./notebook { Notebook }
 import ./paper/paper { Paper }
+import ./rules/journey { Journey }
+import ./rules/progress { Progress }
 import ./stage { Caption, Stage }
 
 // Whichever control leads there, nobody's work is cleared until they've said so.
-claim before game.start_afresh() { dialog.confirm returned true }
-claim before game.give_up(_) { dialog.confirm returned true }
+claim before Progress.start_afresh(_) { dialog.confirm returned true }
+claim before Journey.give_up(_, _) { dialog.confirm returned true }
 
 view Page() {
   var is_choosing = false
