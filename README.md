@@ -21,27 +21,25 @@ written in Stet, whose pages are experimental, and it has only been tried in Chr
     stet test           # runs the tests, which need Node 22.15 or later, and Chromium
     stet release        # writes the site to site/dist
 
-## Questions for the owner
+## What the owner has settled
 
-1. **Does turning a field over count as turning it?** Here it does. Someone who first meets an empty
-   meadow through a twist can't tell, and plants their sign back to front. Their map then has its
-   twists in other places, but no walk could show it to be wrong. The price is that Hitherby, which
-   has no twist, can be won with F turned over and a twist on every join. A stricter rule would have
-   to tell the player which way up each meadow is.
-2. **Should the clues allow for a map whose fields are turned or renamed?** Such a map is accepted,
-   but the guide, the clues and the square that's lit all go by the printed letters, and the help
-   says so. So if it has a mistake, the clue may blame a join that's right in the player's own
-   terms. Going by the closest fit would do the same to some players who kept to the letters.
-3. **Should a mapped parish be kept?** A new one replaces it without asking, stars and all. The
-   alternative is a list of past parishes, which grows for ever.
-4. **Should a save be trusted?** It's only checked for its form, so someone who edits its score can
-   lift the fog with no map. A score could be checked against its map, but the stars that outlast a
-   fresh start couldn't.
-5. **Should the player be told if their save can't be read?** A new game starts without a word, and
-   the old text is kept in the browser as "journey.unread". The page could say so, or keep the
-   villages that it can read.
-6. **Should signs still be planted once the fog has lifted?** They can be, and the meadow's sheep,
-   haystacks or trees then swing round to make room.
+These must always hold:
+
+- Everything that the rules let you do takes effect, and is there when you come back, in any place
+  and after any length of walk.
+- Until your map is right, the picture never tells one unsigned meadow from another.
+- You can see every twist that you've drawn.
+
+And these are the rules where the brief is silent:
+
+- **Turning a field over counts as turning it.** So Hitherby, which has no twist, can be won with F
+  turned over and a twist on every join.
+- **The guide, the clues and the lit square go by the printed letters,** since nobody can tell how a
+  wrong map was meant. That's a limit: if you've turned or renamed your fields and made a mistake,
+  a clue may blame a join that's right in your own terms. A clue that names a crossing says what it
+  goes by.
+- **A new parish replaces a mapped one without asking,** stars and all.
+- **A save that can be read is trusted,** even if it was edited.
 
 ## The rules, and how they're checked
 
