@@ -12,9 +12,10 @@ pub fn objection(map: World, notebook: [Entry]) -> Text {
 }
 
 fn clue(fault: Fault) -> Text {
+  by_letters = "This goes by the letters as they're printed on your map."
   match fault {
-    :wrong_partner(crossing, edge) => "Look again at crossing {crossing}, which left {letters[edge.field]} by its {edge.side.name} edge and came out somewhere else."
-    :wrong_twist(crossing, edge) => "Look again at crossing {crossing}, which shows that the twist is wrong at {words.edge_name(edge)}."
+    :wrong_partner(crossing, edge) => "Look again at crossing {crossing}, which left {letters[edge.field]} by its {edge.side.name} edge and came out somewhere else. {by_letters}"
+    :wrong_twist(crossing, edge) => "Look again at crossing {crossing}, which shows that the twist is wrong at {words.edge_name(edge)}. {by_letters}"
     :in_pieces => "It falls into separate pieces, and every field here can be reached on foot."
     :unexplored => "The mistake is on a lane that you haven't yet walked from one sign to another."
   }

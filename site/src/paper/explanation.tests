@@ -15,7 +15,7 @@ test "a slow survey loses a star for its days and one for its wrong maps" {
 test "a wrong partner is named by the edge that was left" {
   outing = Outing.after(Village.contrary.world(), [:cross(:bottom)])
   expect objection(laid_out(1, "0t-0r 0b-0l"), outing.notebook).ends_with(
-    "a sphere. Look again at crossing 1, which left R by its bottom edge and came out somewhere else."
+    "a sphere. Look again at crossing 1, which left R by its bottom edge and came out somewhere else. This goes by the letters as they're printed on your map."
   )
 }
 

@@ -41,7 +41,7 @@ test "a missing twist is pointed out, and mending it finds a Klein bottle" {
   walk(tab, "up right")
   expect text_of(tab, "#advice").ends_with("so press Twist on its join.")
   expect text_of(tab, "#objection")
-    == "That map isn't this world. It would fold up into a doughnut. Look again at crossing 2, which shows that the twist is wrong at R right."
+    == "That map isn't this world. It would fold up into a doughnut. Look again at crossing 2, which shows that the twist is wrong at R right. This goes by the letters as they're printed on your map."
   tab.click("Twist join 2")
   expect text_of(tab, "#objection") == ""
   tab.click("Check my map")
@@ -60,7 +60,22 @@ test "a map in two pieces is turned down without being named" {
   draw(tab, "R top-R bottom, R right-R left, F top-F bottom, F right-F left")
   tab.click("Check my map")
   expect text_of(tab, "#objection")
-    .starts_with("That map isn't this world. It falls into separate pieces")
+    == "That map isn't this world. It falls into separate pieces, and every field here can be reached on foot."
+}
+
+test "a clue says that it goes by the letters, since it may blame a turned field's right join" {
+  set_time_limit(2m)
+  tab = open_page()
+  walk(tab, "right")
+  tab.click("Plant sign F")
+  walk(tab, "up up left up")
+  draw(tab, "R top-F bottom, R right-F right, R bottom~F top, R left-F left")
+  tab.click("Check my map")
+  expect text_of(tab, "#objection")
+    == "That map isn't this world. It would fold up into a projective plane. Look again at crossing 1, which left R by its right edge and came out somewhere else. This goes by the letters as they're printed on your map."
+  tab.click("Twist join 3")
+  tab.click("Check my map")
+  expect text_of(tab, "#discovery") == "You've been walking on a sphere"
 }
 
 test "a map that's finished on the second day wins two stars, here and in the list of villages" {
