@@ -40,6 +40,17 @@ test "a second click or Escape lets go of an edge" {
   expect text_of(tab, ".ends") == "F top F right"
 }
 
+test "starting afresh lets go of an edge" {
+  set_time_limit(2m)
+  tab = open_page()
+  for control in ["Walk right", "R top", "Start afresh", "Clear it all", "F left"] {
+    tab.click(control)
+  }
+
+  expect text_of(tab, "#tally") == "0 of 4 joins"
+  expect tab.name_of(css(".edge[aria-pressed=true]")) == "F left"
+}
+
 test "a thread can be dragged, and one that's dropped on bare paper does nothing" {
   set_time_limit(2m)
   tab = open_page()
