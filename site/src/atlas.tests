@@ -1,4 +1,4 @@
-import test_tabs { css, wait }
+import test_tabs { BrowserTab, css, wait }
 import ./helpers { corners_of_r, draw, go_to, open_page, text_of, walk }
 import ./rules/villages { Village }
 
@@ -56,6 +56,42 @@ test "starting afresh asks first, and the arrow keys rest while it does" {
   tab.click("Start afresh")
   tab.click("Clear it all")
   expect text_of(tab, "#daylight, #tally") == "Day 1 · 9 crossings left | 0 of 4 joins"
+}
+
+fn click_all(tab: BrowserTab, controls: Str) {
+  for control in controls.split_text(", ") { tab.click(control) }
+}
+
+test "whatever was under way, a fresh start leaves the page as it was on the first visit" {
+  set_time_limit(2m)
+  tab = open_page(is_animated: true)
+  first_visit = tab.screen()
+  leftovers = [
+    "R top",
+    "Walk up, Walk up, Walk up, F left",
+    "R top, F top, Twist join 1, R top",
+    "R top, F top, Rub out join 1, F right",
+    "Spell out each crossing, R left",
+    "R top, R left, R right, R bottom, F top, F left, F right, F bottom, Check my map, F top",
+  ].filter(clicks => {
+    tab.reload()
+    click_all(tab, "{clicks}, Start afresh, Clear it all")
+    wait(3s)
+    tab.screen() != first_visit
+  })
+
+  expect leftovers == []
+}
+
+test "an edge stays selected while another tab walks, but not when it starts afresh" {
+  set_time_limit(2m)
+  (first, second) = (open_page(), open_page())
+  first_visit = first.screen()
+  first.click("R top")
+  walk(second, "up")
+  expect first.attribute("R top", "aria-pressed") == "true"
+  click_all(second, "Start afresh, Clear it all")
+  expect first.screen() == first_visit
 }
 
 test "two tabs share one game" {
