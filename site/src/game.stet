@@ -11,7 +11,7 @@ import ./scene/vector { Vector, toward }
 
 const half_stride_ms = 420.0
 
-live saved = storage.slot("journey", Journey(), on.outside_change: halt())
+live saved = storage.slot("journey", Journey(), on.outside_change: catch_up())
 
 pub live journey = @saved.value
 pub live place = @journey.place
@@ -28,6 +28,9 @@ pub live wrong_map = if @progress.wrong_maps.has(@map.joins()) { World.of(@map) 
 // Where the walker is, in fields from the middle of their own.
 pub var eye = Vector {}
 
+// A view that keeps something of its own has this as its key, so that it starts afresh too.
+pub var fresh_starts = 0
+
 pub fn travel(destination: Place) {
   halt()
   @saved.change(it => it.travel(destination))
@@ -39,6 +42,7 @@ pub fn give_up(parish: Place) { @saved.change(it => it.give_up(parish)) }
 
 pub fn start_afresh() {
   halt()
+  @fresh_starts += 1
   update((progress, _) => progress.start_afresh())
 }
 
@@ -66,6 +70,12 @@ pub action perform(deed: Deed) {
 fn halt() {
   perform.stop()
   @eye = Vector {}
+}
+
+// Another tab has saved. If that left this place bare, it may have started afresh.
+fn catch_up() {
+  halt()
+  if not @progress.is_begun() { @fresh_starts += 1 }
 }
 
 // The save may be newer than the screen, if this tab has missed another's change.

@@ -23,7 +23,7 @@ view Draft() {
     if game.is_solved { Window.focus("discovery") }
   }
 
-  <Drawing/>
+  <Drawing key={game.fresh_starts}/>
   if game.progress.threads.is_empty() {
     <p class="tip">"To join two edges, click their dots, or drag from one to the other."</p>
   }

@@ -89,8 +89,7 @@ pub fn Journey.update(edit self, shown: Place, change: fn(edit Progress, World))
 pub fn Journey.unfinished_parish(self) -> Place? {
   parish = try @uncharted
   progress = @progress_in(parish)
-  is_begun = not progress.deeds.is_empty() or not progress.threads.is_empty()
-  if is_begun and progress.score is none { parish } else { none }
+  if progress.is_begun() and progress.score is none { parish } else { none }
 }
 
 // Forgets an unfinished parish's walk and map, so that a new one can replace it.

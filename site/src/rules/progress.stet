@@ -40,6 +40,8 @@ pub Progress is Json
 
 pub fn Progress.new() -> Progress { Progress {} }
 
+pub fn Progress.is_begun(self) -> Bool { not @deeds.is_empty() or not @threads.is_empty() }
+
 pub fn Progress.outing(self, world: World) -> Outing { Outing.after(world, @deeds) }
 
 pub fn Progress.map(self, world: World) -> Chart {
