@@ -122,3 +122,33 @@ test "no control in a tab that's behind changes the village that another tab wen
 
   expect changed_by == []
 }
+
+test "a walk of thirty days is all there after a reload" {
+  set_time_limit(5m)
+  tab = open_page()
+  go_to(tab, "Much Contrary")
+  for _ in 0..30 {
+    for _ in 0..6 { tab.press("right") }
+    tab.press("z")
+  }
+
+  tab.press("right")
+  tab.reload()
+  expect text_of(tab, "#daylight") == "Day 31 · 5 crossings left"
+  expect text_of(tab, "#sighting") == "The village. The R is mirrored and upside down."
+}
+
+test "a walk of a year goes on, and its notebook has every line" {
+  set_time_limit(5m)
+  tab = open_page()
+  day = (List.filled(6, Deed.cross(:right)) + [:sleep]).map(deed => json.encode(deed)).join(",")
+  year = List.filled(365, day).join(",")
+  save = `{"place": {"village": "contrary"}, "visits": {"contrary": {"deeds": [YEAR]}}}`
+  tab.store(:local, "journey", save.replace("YEAR", year))
+  tab.press("right")
+  tab.reload()
+  expect text_of(tab, "#daylight") == "Day 366 · 5 crossings left"
+  expect text_of(tab, "#sighting") == "The village. The R is mirrored and upside down."
+  expect tab.count(css(".notebook li")) == 365 * 7 + 2
+  expect text_of(tab, ".notebook li:last-child") == "2191"
+}

@@ -73,9 +73,27 @@ pub fn Outing.new(world: World) -> Outing {
 pub fn Outing.after(world: World, deeds: [Deed]) -> Outing {
   claim result.world == world
 
+  // A walk is all of its deeds, in order.
+  claim identical(result, replayed(world, deeds))
+
   var outing = Outing(world)
-  for deed in deeds { outing.do(deed) }
+  for at, deed in deeds {
+    invariant identical(outing, replayed(world, deeds[..at]))
+    outing.do(deed)
+  }
   outing
+}
+
+spec fn replayed(world: World, deeds: [Deed]) -> Outing {
+  last = deeds.last() else return Outing(world)
+  replayed(world, deeds[..deeds.size - 1]).then(last)
+}
+
+// `do`, in a form that a claim can call.
+pub fn Outing.then(self, deed: Deed) -> Outing {
+  var next = copy self
+  next.do(deed)
+  next
 }
 
 // How the sign looks to someone in this pose, if their field has one. The answer is also their

@@ -57,6 +57,9 @@ pub fn Progress.do(edit self, world: World, deed: Deed) {
   claim @deeds == if (old self).outing(world).can(deed) { old @deeds + [deed] } else { old @deeds }
   claim self == Progress { ..old self, deeds: @deeds }
 
+  // However long the walk has been, the one that's rebuilt from the save has gone on by this deed.
+  claim identical(@outing(world), (old self).outing(world).then(deed))
+
   if @outing(world).can(deed) { @deeds.push(deed) }
 }
 
