@@ -3,7 +3,7 @@ import random
 import test_tabs { BrowserTab, css }
 import ./helpers { draw, go_to, open_page, text_of }
 import ./rules/villages { Village, laid_out }
-import ./words { way }
+import ./words { edge_name, sighting, way }
 
 with test_tabs
 
@@ -117,7 +117,7 @@ test "no control in a tab that's behind changes the village that another tab wen
     tab.store(:local, "journey", json.encode(elsewhere), is_heard: false)
     for control in clicks.split_text(", ") { tab.click(control) }
     expect text_of(tab, ".paper h2") == "A map of Nether Askew"
-    json.decode<Journey>(tab.stored(:local, "journey") else "") != elsewhere
+    saved_in(tab) != elsewhere
   })
 
   expect changed_by == []
@@ -151,4 +151,83 @@ test "a walk of a year goes on, and its notebook has every line" {
   expect text_of(tab, "#sighting") == "The village. The R is mirrored and upside down."
   expect tab.count(css(".notebook li")) == 365 * 7 + 2
   expect text_of(tab, ".notebook li:last-child") == "2191"
+}
+
+test "a walk and a join in a parish of two fields are there after a reload" {
+  set_time_limit(2m)
+  tab = open_page()
+  go_to(tab, "2 fields")
+  tab.click("Walk up")
+  draw(tab, "R top-F top")
+  tab.reload()
+  expect text_of(tab, "#daylight, #tally") == "Day 1 · 8 crossings left | 1 of 4 joins"
+}
+
+const destinations: List<Text> =
+  Village.all.map(village => Text(village.title)) + ["2 fields", "3 fields", "4 fields"]
+
+fn saved_in(tab: BrowserTab) -> Journey {
+  json.decode<Journey>(tab.stored(:local, "journey") else "")
+}
+
+fn written(join: Join) -> Text {
+  "{edge_name(join.from)}{if join.is_twisted { "~" } else { "-" }}{edge_name(join.to)}"
+}
+
+// The page has to show this progress, and show just the same after a reload.
+fn expect_kept(tab: BrowserTab, expected: Progress) {
+  (shown, kept) = (tab.screen(), saved_in(tab))
+  expect kept.progress_in(kept.place) == expected
+  walked = expected.outing(kept.place.world())
+  expect text_of(tab, "#daylight").starts_with("Day {walked.day} · {walked.daylight} crossing")
+  expect text_of(tab, "#sighting") == sighting(walked.seen())
+  expect text_of(tab, "#tally").starts_with("{expected.threads.count(it => it is not none)} of ")
+  expect tab.is_visible(css("#discovery")) == (expected.score is not none)
+  tab.reload()
+  expect tab.screen() == shown
+}
+
+test "every control takes effect in every village and size of parish, and lasts" {
+  set_time_limit(10m)
+  tab = open_page()
+  go_to(tab, each(destinations))
+  here = saved_in(tab).place
+  truth = here.world()
+  var expected = Progress(), rng = random.new(1)
+  while not expected.outing(truth).is_dark() {
+    direction = Side.all[rng.below(4)]
+    tab.press(way(direction))
+    expected.do(truth, :cross(direction))
+    if expected.outing(truth).can(:plant) {
+      tab.press("p")
+      expected.do(truth, :plant)
+    }
+  }
+
+  expect expected.deeds.has(:plant) == (truth.field_count() > 1)
+  tab.press("z")
+  expected.do(truth, :sleep)
+  tab.click("Spell out each crossing")
+  expected.wants_guide = not here.is_guided()
+  for join in truth.chart.joins() {
+    draw(tab, written(join))
+    expected.join(truth, join)
+  }
+
+  first = truth.chart.joins()[0]
+  tab.click("Rub out join 1")
+  expected.erase(truth, first.from)
+  expect_kept(tab, expected)
+
+  draw(tab, written(first))
+  expected.join(truth, first)
+  tab.click("Check my map")
+  expected.check(truth)
+  expect expected.score?.days == 2
+  expect_kept(tab, expected)
+
+  tab.click("Start afresh")
+  tab.click("Clear it all")
+  expected.start_afresh()
+  expect_kept(tab, expected)
 }

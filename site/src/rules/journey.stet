@@ -76,6 +76,11 @@ pub fn Journey.progress_in(self, place: Place) -> Progress {
 pub fn Journey.update(edit self, shown: Place, change: fn(edit Progress, World)) {
   claim @place == old @place and @uncharted == old @uncharted
 
+  // What the player does takes effect, wherever they are.
+  claim if shown == @place {
+    @progress_in(shown) == changed((old self).progress_in(shown), shown.world(), change)
+  }
+
   // What the player does in one place never touches another.
   claim every key: Text {
     key == shown.key() or @visits.get(key) == (old @visits).get(key)
@@ -83,6 +88,12 @@ pub fn Journey.update(edit self, shown: Place, change: fn(edit Progress, World))
 
   if shown != @place { return }
   change(edit @visits.get_or_insert(@place.key(), Progress()), @place.world())
+}
+
+// `change`, in a form that a claim can call.
+fn changed(take progress: Progress, world: World, change: fn(edit Progress, World)) -> Progress {
+  change(edit progress, world)
+  progress
 }
 
 // The last parish, if the player has begun it and hasn't mapped it.
