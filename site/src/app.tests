@@ -1,5 +1,7 @@
 import test_tabs { css, wait }
-import ./helpers { color_in_field, draw, go_to, is_slate, open_page, text_of, corners_of_r, walk }
+import ./helpers {
+  color_in_field, colors_in_field, draw, go_to, is_slate, open_page, text_of, corners_of_r, walk,
+}
 
 with test_tabs
 
@@ -37,6 +39,27 @@ test "a sign is upright when it's planted, and upside down from the other lane" 
   expect text_of(tab, "#sighting") == "A meadow. The F is upside down."
   expect is_blue(color_in_field(tab, -89.0, 133.0))
     and not is_blue(color_in_field(tab, 89.0, -133.0))
+}
+
+test "once the fog has lifted no sign can be planted, and the sheep stay where they are" {
+  set_time_limit(2m)
+  tab = open_page()
+  draw(tab, "R right-F left, R top-F top, R left-F right, R bottom-F bottom")
+  tab.click("Check my map")
+  walk(tab, "up")
+
+  // The meadow is upside down from here, so its sheep are in all but the bottom left corner.
+  corners = [(-105.0, -100.0), (100.0, -105.0), (-105.0, 100.0), (110.0, 100.0)]
+  flock = colors_in_field(tab, corners, share: 0.32)
+  expect flock.map(color => color.b > 200) == [true, true, false, true]
+  expect not tab.is_visible("Plant sign F")
+  tab.press("p")
+  wait(500ms)
+  expect text_of(tab, "#sighting") == "A meadow with no sign."
+  expect colors_in_field(tab, corners, share: 0.32) == flock
+
+  for control in ["Start afresh", "Clear it all", "Walk up"] { tab.click(control) }
+  expect tab.is_visible("Plant sign F")
 }
 
 fn is_blue(color: test_tabs.TestColor) -> Bool { color.b > color.r + 40 }
