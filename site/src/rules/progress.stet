@@ -33,6 +33,14 @@ pub type Progress {
   claim every method except [start_afresh] {
     if old @score is not none { @threads == old @threads and @score == old @score }
   }
+  // Nor can the signs, which each meadow's sheep, haystacks or trees are laid out from.
+  claim every method except [start_afresh] {
+    every world: World {
+      if old @score is not none {
+        Outing.after(world, @deeds).signs == Outing.after(world, old @deeds).signs
+      }
+    }
+  }
   // Stars are never lost.
   claim every method { @best_stars >= old @best_stars }
 

@@ -71,6 +71,20 @@ test "walking on once the fog has lifted costs no star" {
   expect progress.score == Score { days: 1, crossings: 0, wrong_maps: 0 }
 }
 
+test "after an accepted map, the walk goes on as before but the signs don't change" (
+  count: FieldCount,
+  seed: Int,
+  earlier: List<Deed>,
+  later: List<Deed>,
+) {
+  world = uncharted(count, seed)
+  var progress = Progress { deeds: earlier }
+  draw_and_check(edit progress, world, world.chart)
+  for deed in later { progress.do(world, deed) }
+  expect progress.outing(world).signs == Outing.after(world, earlier).signs
+  expect progress.outing(world) == Outing.after(world, earlier + later.filter(it => it != :plant))
+}
+
 test "a long walk is rebuilt from its saved text just as it was taken" (
   count: FieldCount,
   seed: Int,
