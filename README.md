@@ -38,6 +38,8 @@ And these are the rules where the brief is silent:
   wrong map was meant. That's a limit: if you've turned or renamed your fields and made a mistake,
   a clue may blame a join that's right in your own terms. A clue that names a crossing says what it
   goes by.
+- **No sign is planted while a place's map stands accepted.** Walking and sleeping go on, and the
+  signs in a save all stay, however late they were planted.
 - **Starting afresh leaves no edge selected.**
 - **A new parish replaces a mapped one without asking,** stars and all.
 - **A save that can be read is trusted,** even if it was edited.

@@ -54,11 +54,13 @@ pub fn check() { update((progress, world) => progress.check(world)) }
 
 pub fn set_guided(is_wanted: Bool) { update((progress, _) => progress.wants_guide = is_wanted) }
 
+pub fn can(deed: Deed) -> Bool { @progress.allows(deed) and @outing.can(deed) }
+
 // Deeds wait their turn, so a key that's pressed in the middle of a stride isn't lost.
 pub action perform(deed: Deed) {
   queue if running
 
-  if not @outing.can(deed) { return }
+  if not can(deed) { return }
   if deed is :cross(direction) and not motion.is_reduced() {
     await stride(direction)
   } else {

@@ -1,7 +1,7 @@
 import json
 import random
 import test_tabs { BrowserTab, css }
-import ./helpers { draw, go_to, open_page, text_of }
+import ./helpers { draw, go_to, open_page, text_of, walk }
 import ./rules/villages { Village, laid_out }
 import ./words { edge_name, sighting, way }
 
@@ -79,6 +79,27 @@ test "a game that the first release saved still opens, with its map in ink" {
   expect text_of(tab, "#daylight") == "Day 1 · 5 crossings left"
   expect tab.count(css(".edge:disabled")) == 4 and tab.count(css(".joins")) == 0
   expect text_of(tab, ".edge") == "1 | 2 | 1 | 2" and tab.count(css(".twist")) == 1
+}
+
+test "a sign that an earlier release let you plant after the fog had lifted still stands" {
+  set_time_limit(2m)
+  tab = open_page()
+  tab.store(
+    :local,
+    "journey",
+    """
+      \{"visits": \{"hitherby": \{
+        "deeds": [\{"cross": "top"}, "plant"],
+        "threads": JOINS,
+        "score": \{"days": 1, "crossings": 0, "wrong_maps": 0}, "best_stars": 3
+      }}}
+      """.replace("JOINS", json.encode(Village.hitherby.world().chart.joins())),
+  )
+  tab.reload()
+  expect text_of(tab, "#discovery") == "You've been walking on a sphere"
+  expect text_of(tab, "#sighting") == "A meadow. The F is upright."
+  walk(tab, "down right")
+  expect text_of(tab, "#sighting") == "A meadow. The F is upside down."
 }
 
 test "starting afresh in a tab that's behind doesn't clear the village that another tab went on to" {

@@ -51,13 +51,13 @@ pub view Caption() {
       <p id="sighting">{words.sighting(game.outing.seen())}</p>
       <p id="advice">{guide.advice(game.outing, game.progress, game.is_guided)}</p>
     </div>
-    if game.outing.can(:plant) {
+    if game.can(:plant) {
       <button class="primary" on.click={game.perform(:plant)}>
         <Icon name={icons.signpost}/>
         "Plant sign {letters[game.outing.signs.size]}"
       </button>
     }
-    if game.outing.can(:sleep) {
+    if game.can(:sleep) {
       <button class="primary" on.click={game.perform(:sleep)}>
         <Icon name={icons.bed}/>"Sleep till morning"
       </button>

@@ -76,6 +76,11 @@ pub fn Outing.after(world: World, deeds: [Deed]) -> Outing {
   // A walk is all of its deeds, in order.
   claim identical(result, replayed(world, deeds))
 
+  // Only planting changes the signs.
+  claim if deeds.last() is some(last) and last != :plant {
+    result.signs == replayed(world, deeds[..deeds.size - 1]).signs
+  }
+
   var outing = Outing(world)
   for at, deed in deeds {
     invariant identical(outing, replayed(world, deeds[..at]))

@@ -61,14 +61,20 @@ pub fn Progress.thread_at(self, edge: Edge) -> Int? {
   @threads.find_where(thread => thread is some(join) and (join.from == edge or join.to == edge))
 }
 
+// Signs have done their work once the map is accepted. This isn't a rule of the outing, so that a
+// sign which a save already has still stands, however late it was planted.
+pub fn Progress.allows(self, deed: Deed) -> Bool { deed != :plant or @score is none }
+
 pub fn Progress.do(edit self, world: World, deed: Deed) {
-  claim @deeds == if (old self).outing(world).can(deed) { old @deeds + [deed] } else { old @deeds }
+  spec walk = (old self).outing(world)
+  spec is_too_late = deed == :plant and old @score is not none
+  claim @deeds == if walk.can(deed) and not is_too_late { old @deeds + [deed] } else { old @deeds }
   claim self == Progress { ..old self, deeds: @deeds }
 
   // However long the walk has been, the one that's rebuilt from the save has gone on by this deed.
-  claim identical(@outing(world), (old self).outing(world).then(deed))
+  claim if not is_too_late { identical(@outing(world), walk.then(deed)) }
 
-  if @outing(world).can(deed) { @deeds.push(deed) }
+  if @allows(deed) and @outing(world).can(deed) { @deeds.push(deed) }
 }
 
 pub fn Progress.join(edit self, world: World, join: Join) {
