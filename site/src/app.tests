@@ -1,4 +1,4 @@
-import test_tabs { css, wait }
+import test_tabs { BrowserTab, css, open_blank_tab, wait }
 import ./helpers {
   color_in_field, colors_in_field, draw, go_to, is_slate, open_page, text_of, corners_of_r, walk,
 }
@@ -142,4 +142,32 @@ test "the page fits a phone, and going on to the next village scrolls back up to
   tab.click("On to Much Contrary")
   wait(1s)
   expect tab.bounding_box(css("#scenery")).y > -1.0
+}
+
+const notice = "Your saved game couldn't be read, so a new one has begun."
+
+fn open_with_save(text: Str, width: Int = 960, height: Int = 600) -> BrowserTab {
+  tab = open_blank_tab()
+  tab.resize(width, height)
+  tab.set_frame_rate(4)
+  tab.set_reduced_motion(true)
+  tab.store(:local, "journey", text)
+  tab.visit("/")
+  wait(1s)
+  tab
+}
+
+test "a save that can't be read gets a notice, which stays until it's dismissed" {
+  set_time_limit(2m)
+  tab = open_with_save("not json")
+  expect text_of(tab, ".paper h2") == "A map of Hitherby" and tab.is_visible(notice)
+  walk(tab, "up")
+  wait(1m)
+  expect text_of(tab, "#daylight") == "Day 1 · 8 crossings left" and tab.is_visible(notice)
+  expect tab.stored(:local, "journey.unread") == "not json"
+  tab.click("Dismiss")
+  expect not tab.is_visible(notice)
+  tab.reload()
+  wait(1s)
+  expect text_of(tab, "#daylight") == "Day 1 · 8 crossings left" and not tab.is_visible(notice)
 }
