@@ -171,3 +171,66 @@ test "a save that can't be read gets a notice, which stays until it's dismissed"
   wait(1s)
   expect text_of(tab, "#daylight") == "Day 1 · 8 crossings left" and not tab.is_visible(notice)
 }
+
+const unreadable_saves: List<Text> = [
+  "",
+  "null",
+  `{"place": {"village": "ask`,
+  `{"place": {"village": "atlantis"}}`,
+  `{"place": {"uncharted": [5, 7]}}`,
+  `{"visits": {"hitherby": {"deeds": ["fly"]}}}`,
+]
+
+test "whatever is wrong with a save, a screen reader is told once, and the text is kept" {
+  set_time_limit(2m)
+  text = each(unreadable_saves)
+  tab = open_with_save(text)
+  walk(tab, "up")
+  expect tab.count(css("[role=alert] *", text: notice)) == 1
+  expect text_of(tab, "#daylight, .paper h2") == "Day 1 · 8 crossings left | A map of Hitherby"
+  expect tab.stored(:local, "journey.unread") == text
+}
+
+test "there's no notice on a first visit, or for a save that can be read, even an edited one" {
+  set_time_limit(2m)
+  tab = open_page()
+  expect not tab.is_visible(notice)
+  edited = `{"visits": {"hitherby": {"score": {"days": 1, "crossings": 0, "wrong_maps": 0}}}}`
+  tab.store(:local, "journey", edited)
+  tab.reload()
+  wait(1s)
+  expect text_of(tab, "#discovery") == "You've been walking on a sphere"
+  expect not tab.is_visible(notice)
+}
+
+test "a tab that's open keeps its game if the save is spoiled, and so has no notice" {
+  set_time_limit(2m)
+  tab = open_with_save(`{"place": {"village": "thrice"}}`)
+  tab.store(:local, "journey", "not json", is_heard: each(true, false))
+  walk(tab, "up")
+  expect not tab.is_visible(notice)
+  tab.reload()
+  expect text_of(tab, "#daylight, .paper h2") == "Day 1 · 11 crossings left | A map of Thrice Lost"
+}
+
+test "in any window the notice is in sight, and the whole game can be played beside it" {
+  set_time_limit(2m)
+  (width, height) = each((320, 568), (390, 844), (844, 390), (1280, 800))
+  tab = open_with_save("not json", width: width, height: height)
+  expect_in_sight(tab, width, height)
+  walk(tab, "up down left right right")
+  tab.click("Plant sign F")
+  draw(tab, "R right-F left, R top-F top, R left-F right, R bottom-F bottom")
+  tab.click("Spell out each crossing")
+  tab.click("Check my map")
+  expect_in_sight(tab, width, height)
+  go_to(tab, "4 fields")
+  expect text_of(tab, "#tally") == "0 of 8 joins"
+  expect_in_sight(tab, width, height)
+}
+
+fn expect_in_sight(tab: BrowserTab, width: Int, height: Int) {
+  box = tab.bounding_box(css("*", text: notice))
+  expect box.x >= 0.0 and box.x + box.width <= F64(width)
+  expect box.y >= 0.0 and box.y + box.height <= F64(height)
+}
