@@ -43,6 +43,10 @@ And these are the rules where the brief is silent:
 - **Starting afresh leaves no edge selected.**
 - **A new parish replaces a mapped one without asking,** stars and all.
 - **A save that can be read is trusted,** even if it was edited.
+- **A save that can't be read starts a new game, with a notice** that stays until it's dismissed.
+  The old text stays in the browser, and moves to "journey.unread" at the next save, or to
+  "journey.unread.2" and so on if that's taken. A tab that already has your game open keeps it, and
+  so gives no notice.
 
 ## The rules, and how they're checked
 
@@ -129,5 +133,5 @@ It's all in site/src.
 | paper/ | The map, its threads, and the explanation |
 | model/ | The model of the surface |
 
-The page uses Stet's look, dialogs, shortcuts and icons. It leaves extra/undo, since walking back
+The page uses Stet's look, dialogs, toasts, shortcuts and icons. It leaves extra/undo, since walking back
 has to cost daylight, and a join is undone by one click on its cross.

@@ -11,7 +11,12 @@
   --faded-ink: #6b5c47;
   --gold: #f2c261;
   --radius: 8px;
+  --notice-room: 0px;
 }
+
+/* A notice may stay for a whole game, so the paper and the dialogs end above it. */
+:root:has(.toast) { --notice-room: 72px; scroll-padding-bottom: var(--notice-room) }
+:root:has(.toast) dialog { bottom: var(--notice-room); max-height: calc(100dvh - 24px - var(--notice-room)) }
 
 body { background: var(--night) }
 

@@ -1,5 +1,6 @@
 import icons { Icon }
 import widgets/dialog
+import widgets/toasts
 import ./atlas { Atlas }
 import ./game
 import ./help { Help }
@@ -36,6 +37,8 @@ view Page() {
     if @is_choosing { <Atlas on.close={@is_choosing = false}/> }
     if @is_helping { <Help on.close={@is_helping = false}/> }
     <dialog.ConfirmDialog/>
+    // A screen reader may skip a notice that comes with the page, unless it's an alert.
+    <toasts.ToastList role="alert"/>
   </div>
 }
 

@@ -221,7 +221,9 @@ test "in any window the notice is in sight, and the whole game can be played bes
   walk(tab, "up down left right right")
   tab.click("Plant sign F")
   draw(tab, "R right-F left, R top-F top, R left-F right, R bottom-F bottom")
-  tab.click("Spell out each crossing")
+  tab.scroll_by(css(".joins"), 0.0, 2000.0)
+  wait(1s)
+  expect not tab.bounding_box(css(".paper footer")).overlaps(tab.bounding_box(css(".toast")))
   tab.click("Check my map")
   expect_in_sight(tab, width, height)
   go_to(tab, "4 fields")

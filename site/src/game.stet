@@ -1,5 +1,6 @@
 // The page's state. All that lasts is in one saved value, and the rest is worked out from it.
 import storage
+import widgets/toasts
 import ./motion
 import ./rules/chart { Edge, FieldCount, Join }
 import ./rules/facing { Side }
@@ -30,6 +31,14 @@ pub var eye = Vector {}
 
 // A view that keeps something of its own has this as its key, so that it starts afresh too.
 pub var fresh_starts = 0
+
+// A tab that has already found a game keeps it if the save is spoiled, and so has nothing to report.
+task report_lost_game {
+  run while @saved.is_unreadable and @saved.found is none
+
+  notice = "Your saved game couldn't be read, so a new one has begun."
+  toasts.show(notice, kind: :warning, duration: 0s)
+}
 
 pub fn travel(destination: Place) {
   halt()

@@ -2,7 +2,8 @@
   display: flex;
   flex-direction: column;
   gap: 10px;
-  min-height: calc(100dvh - 80px);
+  min-height: calc(100dvh - 80px - var(--notice-room));
+  margin-bottom: var(--notice-room);
   padding: 18px 20px;
   border-radius: 4px;
   color: var(--ink);
