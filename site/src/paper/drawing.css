@@ -11,6 +11,7 @@ svg { display: block; width: 100%; overflow: visible }
 path { fill: none; stroke: var(--thread); stroke-width: 2.2; stroke-linecap: round; stroke-linejoin: round }
 .halo { stroke: var(--cream); stroke-width: 5; stroke-linecap: butt }
 .arrows { stroke-width: 2.6 }
+.twists { position: absolute; top: 0; left: 0; pointer-events: none }
 .twist { fill: var(--cream) }
 .loose { stroke: var(--ink); stroke-width: 1.5; stroke-dasharray: 2 5 }
 

@@ -8,6 +8,7 @@ import ../scene/vector { Vector, toward }
 import ../words
 import ./layout { coordinates }
 import ./sketch { FieldSketch }
+import ./twists
 
 pub view Drawing() {
   // `held` has been clicked, and is waiting for its partner.
@@ -72,6 +73,8 @@ pub view Drawing() {
         if number is some(index) { "{index + 1}" }
       </button>
     }
+    // This comes last, so that nothing is painted over a twist.
+    <svg class="twists" viewBox="0 0 {@size.x} {@size.y}" aria-hidden="true"><Twists/></svg>
   </div>
 }
 
@@ -106,15 +109,21 @@ view Thread(join: Join, number: Int) {
     <path class="halo" d={layout.rounded(@points)}/>
     <path class="line" d={layout.rounded(@points)}/>
     <path class="arrows" d={arrowed(join.from, true) + arrowed(join.to, join.is_twisted)}/>
-    if join.is_twisted {
-      (spot, is_across) = layout.twist_spot(@points)
+  </g>
+}
+
+view Twists() {
+  live marks = twists.marks(game.world.field_count(), game.progress.threads)
+
+  for number, mark in @marks key number {
+    <g class="thread ink-{number}">
       <path
         class="twist"
         d="M-10 -7L10 7V-7L-10 7z"
-        transform="translate({coordinates(spot)}) rotate({if is_across { 0 } else { 90 }})"
+        transform="translate({coordinates(mark.spot)}) rotate({if mark.is_across { 0 } else { 90 }})"
       />
-    }
-  </g>
+    </g>
+  }
 }
 
 // An edge with two arrowheads on it. Joined edges are glued so that their arrows agree.

@@ -86,10 +86,3 @@ fn ease(corner: Vector, next: Vector, is_end: Bool) -> Vector {
 }
 
 pub fn coordinates(point: Vector) -> Text { "{point.x.to_fixed(1)} {point.y.to_fixed(1)}" }
-
-// The middle of a route's longest straight, and whether that runs across the page.
-pub fn twist_spot(points: [Vector]) -> (Vector, Bool) {
-  straights = List.filled_by(points.size - 1, i => (points[i], points[i + 1]))
-  (from, to) = straights.max_by(((a, b)) => (b - a).length()) else panic("a route has two ends")
-  ((from + to) * 0.5, from.y == to.y)
-}
