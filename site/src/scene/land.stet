@@ -22,6 +22,9 @@ pub data Scene {
 
 // The pen's origin is at the walker, and `reach` is how many fields show on each side of them.
 pub fn paint(pen: CanvasRenderingContext2D, grass: CanvasPattern, scene: Scene, reach: Vector) {
+  // In fog, no frame has anything that's only for once it has lifted.
+  claim if scene.clearness == 0.0 { paint_secrets never called and paint_seams never called }
+
   pen.save()
   pen.translate(-scene.eye.x * field_size, -scene.eye.y * field_size)
   paint_ground(pen, grass, reach)
@@ -52,6 +55,10 @@ fn paint_ground(pen: CanvasRenderingContext2D, grass: CanvasPattern, reach: Vect
 }
 
 fn paint_glimpse(pen: CanvasRenderingContext2D, scene: Scene, glimpse: Glimpse) {
+  // In fog, nothing at all is painted for a meadow with no sign, so it's just the common ground.
+  spec is_unsigned = every sign in scene.outing.signs { sign.field != glimpse.pose.field }
+  claim if scene.clearness == 0.0 and is_unsigned { paint_shapes never called }
+
   // In fog, nothing shows in the next field until the walker is on their way there.
   distance = (glimpse.middle - scene.eye).length()
   opacity = max(scene.clearness, ((0.85 - distance) / 0.3).clamp(0.0, 1.0))

@@ -6,10 +6,11 @@ import ../helpers { color_in_field, colors_in_field, is_slate, open_page, text_o
 import ../rules/chart { Field }
 import ./vector { toward }
 import ../rules/facing { Side }
-import ../rules/journey { Journey }
+import ../rules/journey { Journey, Place }
 import ../rules/outing { Deed, letters }
 import ../rules/villages { Village }
 import ../rules/world { Pose }
+import ../words
 
 with test_tabs
 
@@ -206,30 +207,94 @@ test "in fog, a meadow with no sign gives away neither which one it is nor how i
   }
 }
 
-// What's painted in the three frames of a stride to the right, which are before, at and after the
-// hedge. The page is loaded afresh, so that the fog has always drifted as far.
-fn stride_from(start: Pose, tab: BrowserTab) -> List<List<TestColor>> {
-  load(tab, crossing(equal_walks()[start]))
-  tab.reload()
-  wait(1s)
-  tab.press("right")
+// What's painted in the three frames of a stride, which are before, at and after the hedge. The
+// spots are on each side of the lane.
+fn film_stride(tab: BrowserTab, direction: Side) -> List<List<TestColor>> {
+  spots =
+    grid.filter(spot => (if direction is :left | :right { spot.y } else { spot.x }).abs() == 120.0)
+  tab.press(words.way(direction))
   List.filled_by(3, _ => {
     wait(250ms)
-    colors_in_field(tab, grid.filter(spot => spot.y.abs() == 120.0).map(spot => (spot.x, spot.y)))
+    colors_in_field(tab, spots.map(spot => (spot.x, spot.y)))
   })
 }
 
-test "in fog, a stride between meadows with no sign gives nothing away either" {
-  set_time_limit(5m)
-  tab = open_page(is_animated: true)
+// The page is loaded afresh, so that the fog has always drifted as far.
+fn stride_from(start: Pose, direction: Side, tab: BrowserTab) -> List<List<TestColor>> {
+  load(tab, crossing(equal_walks()[start]))
+  tab.reload()
+  wait(1s)
+  film_stride(tab, direction)
+}
+
+test "in fog, a stride any way between meadows with no sign gives nothing away either" {
+  set_time_limit(10m)
+  (tab, direction) = (open_page(is_animated: true), each(Side.all))
   tab.resize(1400, 600)
   starts = wits_end.routes()
     .keys()
-    .filter(pose => pose.field > 0 and wits_end.cross(pose, :right).field > 0)
+    .filter(pose => pose.field > 0 and wits_end.cross(pose, direction).field > 0)
   expect starts.size == 20
-  frames = stride_from(starts[0], tab)
+  frames = stride_from(starts[0], direction, tab)
   expect frames[0] != frames[1] and frames[1] != frames[2]
-  expect starts.filter(start => stride_from(start, tab) != frames) == []
+  expect starts.filter(start => stride_from(start, direction, tab) != frames) == []
+}
+
+fn film_walk(tab: BrowserTab, place: Place, deeds: [Deed]) -> List<List<TestColor>> {
+  var journey = Journey(), frames = List<List<TestColor>>()
+  journey.travel(place)
+  tab.store(:local, "journey", json.encode(journey))
+  tab.reload()
+  wait(1s)
+  for deed in deeds {
+    if deed is :cross(direction) { frames += film_stride(tab, direction) } else { tab.press("p") }
+    wait(500ms)
+  }
+
+  frames
+}
+
+// Takes this walk in a village, and in a parish where it fills the notebook in just the same way
+// but never comes to the same meadow. If either showed what it keeps there, they'd differ.
+fn expect_alike_in_fog(village: Village, deeds: [Deed]) {
+  (world, steps) =
+    (village.world(), deeds.filter_map(deed => if deed is :cross(way) { some(way) } else { none }))
+  twin = List
+    .filled_by(2000, seed => Place.uncharted(world.field_count(), seed))
+    .first_where(place => {
+      other = place.world()
+      Outing.after(other, deeds).notebook == Outing.after(world, deeds).notebook
+        and List.filled_by(steps.size, at => steps[..=at]).all(walked => {
+          (here, there) = (world.walk(Pose {}, walked), other.walk(Pose {}, walked))
+          here.field == 0 or here.field != there.field
+        })
+    })
+
+  tab = open_page(is_animated: true)
+  tab.resize(1400, 600)
+  frames = film_walk(tab, :village(village), deeds)
+  expect frames[0] != frames[1]
+  expect film_walk(tab, twin else panic("no parish is like it"), deeds) == frames
+}
+
+test "in fog, no frame of a walk right, up and down shows a sheep, a haystack or a tree" {
+  set_time_limit(5m)
+  expect_alike_in_fog(:wits_end, crossing([:right, :top, :bottom]))
+}
+
+test "in fog, nor does a stride any way between the village and a meadow with no sign" {
+  set_time_limit(5m)
+  direction = each(Side.all)
+  expect_alike_in_fog(:thrice, crossing([direction, direction.opposite()]))
+}
+
+test "in fog, nor does a stride any way between a meadow with a sign and one with none" {
+  set_time_limit(5m)
+  (first, direction) =
+    each<(Side, Side)>((:right, :top), (:right, :right), (:right, :bottom), (:top, :left))
+  there = crossing([first]) + [:plant, :cross(direction)]
+  expect Outing.after(wits_end, there).seen() is none
+  expect_alike_in_fog(:wits_end, there + [:cross(direction.opposite())])
 }
 
 test "in fog, a sign is all that a meadow gains, and the others stay blank" {
