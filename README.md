@@ -63,6 +63,8 @@ These are proved, for every world of up to four fields.
   night always brings you home with daylight, and nothing else begins a new day.
 - **Planting leaves the next letter upright in your field.** A sign never moves, and no field has
   two. However you come back, each side of its letter points at the same hedge as before.
+- **A walk is all of its deeds, in order,** however long it is. Each deed that the rules allow is
+  added to it, and takes effect.
 - **The notebook tells of your real walk,** and each join that's read from it is a true join of the
   world.
 
@@ -76,14 +78,16 @@ These are proved, for every world of up to four fields.
   matched up with the fields in that way, any walk that's traced on it ends where the real one does.
 - **A clue names a crossing that disagrees with your map,** read by its printed letters, in the way
   that it says. There's such a clue whenever one does.
-- **An accepted map and its score can't change,** unless you start afresh. The score has the days,
-  crossings and wrong maps up to then, and the stars follow from it. Wrong maps that differ only by
-  turning or renaming count once. A place's stars are never lost, but a parish is forgotten when a
-  new one replaces it.
+- **An accepted map, its score and its place's signs can't change,** unless you start afresh. The
+  score has the days, crossings and wrong maps up to then, and the stars follow from it. Wrong maps
+  that differ only by turning or renaming count once. A place's stars are never lost, but a parish
+  is forgotten when a new one replaces it.
 
 **Your work**
 
+- **What you do takes effect in the place that you're in,** whichever village or parish that is.
 - **What you do in one place never changes another,** even in a tab that has missed another's save.
+  If the other tab has gone elsewhere, that one click is dropped.
 - **Going elsewhere never loses an unfinished walk or map.** A new parish waits until the last is
   mapped or given up, if you've begun it.
 - **The page only starts afresh, or gives up a parish, after you've said yes.** That the question
@@ -98,21 +102,34 @@ These are proved, for every world of up to four fields.
 - **Every connected world has exactly one name,** which has its count and its number of sides.
   Naming one can't panic, and the page never tries to name a map that's in pieces.
 
-But for that yes, the proofs stop at the values in rules/. They don't cover what's drawn or worded,
-or that a click reaches the right rule with the right place. Apart from naming a surface, they say
-nothing of a call that panics or never ends. That a count and a number of sides settle a surface is
-the textbook's theorem, and is taken on trust.
+**The fog**
+
+- **While the fog is fully down, no frame paints a sheep, a haystack or a tree,** or any other of
+  the game's drawings in a meadow with no sign. That the ground and the weather give nothing away,
+  and that the fog is down when it should be, are only tested.
+
+But for that yes and the fog, the proofs stop at the values in rules/. They don't cover what's drawn
+or worded, or that a click reaches the right rule with the right place. Apart from naming a surface,
+they say nothing of a call that panics or never ends. That a count and a number of sides settle a
+surface is the textbook's theorem, and is taken on trust.
 
 These are only tested:
 
 - **A sign is painted as the caption and the notebook say.** Tests read the canvas back, for all
   four letters in all eight facings.
 - **In fog, a meadow with no sign gives away neither which one it is nor how it lies.** Tests
-  compare 221 pixels, for three meadows in all eight facings. In mid-stride they compare 34,
-  in three frames of each step to the right from one meadow to another.
+  compare 221 pixels, for three meadows in all eight facings. In mid-stride they compare 26 or 34,
+  in three frames of each step any way from one such meadow to another, and of a step each way to
+  and from the village or a sign.
+- **Each twist's mark shows whole, on its own thread.** The marks are painted over everything else.
+  Each has a place kept for it, and only leaves it for a free one. A test tries every two threads
+  that can share a map, and their kept places never meet. The rest is tested on random maps. Where
+  an alley is crowded, another thread may pass under a mark.
 - **The fog stays down, and the surface unnamed, until the map is right.**
-- That what you do is saved, that a walk is rebuilt from it, and that a parish's number always
-  deals the same world.
+- That each control reaches its rule, and that what it did is there after a reload, in every village
+  and each size of parish, and after a walk of a year. That a parish's number always deals the same
+  world.
+- That a save which can't be read gets its notice, and that a fresh start leaves nothing selected.
 - That an accepted map has the world's surface and as many posts, and that each surface has its
   textbook title.
 - That the advice can always be followed, that the keyboard can scroll the notebook and turn the
@@ -130,7 +147,7 @@ It's all in site/src.
 | rules/proofs/ | The longer lemmas. naming.stet says why every connected world has a name |
 | game.stet | The state. It saves what the player has done, and the rest is rebuilt by the rules |
 | scene/ | The canvas: the ground, the buildings, the fog and the lines of sight |
-| paper/ | The map, its threads, and the explanation |
+| paper/ | The map, its threads and their twists, and the explanation |
 | model/ | The model of the surface |
 
 The page uses Stet's look, dialogs, toasts, shortcuts and icons. It leaves extra/undo, since walking back
