@@ -104,9 +104,9 @@ These are proved, for every world of up to four fields.
 
 **The fog**
 
-- **While the fog is fully down, no frame paints a sheep, a haystack or a tree,** or any other of
-  the game's drawings in a meadow with no sign. That the ground and the weather give nothing away,
-  and that the fog is down when it should be, are only tested.
+- **While the fog is down, painting a meadow with no sign puts no sheep, haystack, tree or other
+  drawing in it,** at any point of a stride. That the rest of the picture gives nothing away, and
+  that the fog is down when it should be, are only tested.
 
 But for that yes and the fog, the proofs stop at the values in rules/. They don't cover what's drawn
 or worded, or that a click reaches the right rule with the right place. Apart from naming a surface,
