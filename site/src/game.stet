@@ -32,7 +32,7 @@ pub var eye = Vector {}
 // A view that keeps something of its own has this as its key, so that it starts afresh too.
 pub var fresh_starts = 0
 
-// A tab that has already found a game keeps it if the save is spoiled, and so has nothing to report.
+// A tab that has already found a game keeps it if the save is spoiled, so it reports nothing.
 task report_lost_game {
   run while @saved.is_unreadable and @saved.found is none
 

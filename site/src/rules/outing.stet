@@ -84,8 +84,10 @@ pub fn Outing.after(world: World, deeds: [Deed]) -> Outing {
   var outing = Outing(world)
   for at, deed in deeds {
     invariant identical(outing, replayed(world, deeds[..at]))
+
     outing.do(deed)
   }
+
   outing
 }
 
