@@ -11,10 +11,16 @@ two to four fields.
   lay when you passed it. Tab to it, and the arrow keys scroll it.
 - **Join two edges** on the map by clicking both or by dragging, and press Twist if the lane swapped
   your left and right. "Spell out each crossing" tells you what to draw.
-- **Check your map.** If it's wrong, you get a clue from your own notebook.
+- **Check your map.** If it's wrong, you get a clue from your own notebook, which turns to the
+  crossing that the clue names and marks it.
+- **Make a world,** under Villages, on a board of one to four squares. The board says what surface
+  your joins would make. Name it and walk in it, and it's kept under "Your worlds".
+- **Send this world** copies a link to one of your worlds or to a parish. Whoever opens it starts
+  there, in fog.
 
-Your progress is kept in the browser, for every village and for your latest parish. The page is
-written in Stet, whose pages are experimental, and it has only been tried in Chromium.
+Your progress is kept in the browser, for every village, each of your worlds and your latest parish,
+and so is the board. The page is written in Stet, whose pages are experimental, and it has only been
+tried in Chromium.
 
     stet run --watch    # serves it at http://127.0.0.1:8080
     stet prove          # proves the claims
@@ -29,6 +35,10 @@ These must always hold:
   and after any length of walk.
 - Until your map is right, the picture never tells one unsigned meadow from another.
 - You can see every twist that you've drawn.
+- Whoever opens your link walks in exactly the world that you sent. A link that's cut short, or has
+  one character wrong, never opens a different one.
+- However a world arrives, every edge joins exactly one other, and every field can be reached.
+- Making, opening or removing a world never costs you work anywhere else, even with two tabs open.
 
 And these are the rules where the brief is silent:
 
@@ -47,6 +57,19 @@ And these are the rules where the brief is silent:
   The old text stays in the browser, and moves to "journey.unread" at the next save, or to
   "journey.unread.2" and so on if that's taken. A tab that already has your game open keeps it, and
   so gives no notice.
+- **A world's name is trimmed, and has 1 to 30 Unicode code points.** "Walk in it" waits, and says
+  why, until the name is good and the world is whole and in one piece.
+- **Choosing fewer squares rubs out just the joins that touch the lost ones.** Nothing that's done
+  on the board touches any walk or map.
+- **The same name with the same joins and twists is the same world,** and you resume it. Anything
+  else is a new entry, even a turned copy, and none replaces a village, your parish or another
+  entry. The list names a world's surface only once it has stars.
+- **"Remove" asks first, and then forgets a world, stars and all.** If you were in it, you go to
+  Hitherby.
+- **Opening a link does what "Walk in it" does,** and a parish arrives as one of your worlds. A
+  damaged link changes nothing, and gets a notice that stays until it's dismissed. Either way, what
+  follows "#" then leaves the address.
+- **At 1280 by 800, a clue never pushes "Check my map" out of the window.**
 
 ## The rules, and how they're checked
 
