@@ -4,6 +4,7 @@ import widgets/toasts
 import ./motion
 import ./rules/chart { Edge, FieldCount, Join }
 import ./rules/facing { Side }
+import ./rules/fault { find_fault }
 import ./rules/journey { Journey, Place }
 import ./rules/outing { Deed }
 import ./rules/progress { Progress }
@@ -25,6 +26,10 @@ pub live is_guided = @progress.wants_guide else @place.is_guided()
 
 // This is the map that's on the paper, if it has been checked and turned down.
 pub live wrong_map = if @progress.wrong_maps.has(@map.joins()) { World.of(@map) } else { none }
+
+// The crossing that the clue names, while there's such a clue.
+pub live blamed_crossing =
+  if @wrong_map is some(wrong) { find_fault(wrong, @outing.notebook).crossing() } else { none }
 
 // Where the walker is, in fields from the middle of their own.
 pub var eye = Vector {}

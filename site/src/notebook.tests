@@ -1,5 +1,5 @@
-import test_tabs { css }
-import ./helpers { open_page, text_of, walk }
+import test_tabs { BrowserTab, css, wait }
+import ./helpers { draw, go_to, open_page, text_of, walk }
 
 with test_tabs
 
@@ -25,4 +25,64 @@ test "the keyboard can go back to the notebook's first page, without spending da
   for _ in 0..8 { tab.press("left") }
   expect text_of(tab, "#daylight") == "Day 1 · 1 crossing left"
   expect tab.bounding_box(first_page).x > tab.bounding_box(css(".notebook")).x
+}
+
+const marked = ".notebook [aria-current=true]"
+
+fn is_in_sight(tab: BrowserTab, selector: Str) -> Bool {
+  (note, pane) = (tab.bounding_box(css(selector)), tab.bounding_box(css(".notebook")))
+  note.x >= pane.x and note.x + note.width <= pane.x + pane.width
+}
+
+// The walk is too long for the notebook to show, and its first crossing disagrees with the map.
+fn get_a_clue(width: Int, height: Int) -> BrowserTab {
+  tab = open_page()
+  tab.resize(width, height)
+  go_to(tab, "Wits End")
+  walk(tab, "right")
+  tab.click("Plant sign F")
+  walk(tab, "left right ".repeat(7))
+  draw(tab, "R top~G top, R right~J left, R bottom~R left, F top~J top")
+  draw(tab, "F right-G left, F bottom~G right, F left-J bottom, G bottom-J right")
+  expect tab.count(css(marked)) == 0 and not is_in_sight(tab, ".notebook li:nth-child(2)")
+  tab.click("Check my map")
+  wait(1s)
+  tab
+}
+
+test "the crossing that a clue names is marked and in sight, until the clue goes" {
+  set_time_limit(2m)
+  tab = get_a_clue(1280, 800)
+  expect text_of(tab, "#objection").contains("crossing 1,")
+  expect text_of(tab, marked) == "1" and is_in_sight(tab, marked)
+  expect tab.name_of(css("{marked} .step")) == "Crossing 1, right, which the clue names"
+  tab.reload()
+  wait(1s)
+  expect text_of(tab, marked) == "1" and is_in_sight(tab, marked)
+  tab.click("Rub out join 2")
+  expect text_of(tab, "#objection") == "" and tab.count(css(marked)) == 0
+  expect tab.name_of(css("li:nth-child(2) .step")) == "Crossing 1, right"
+}
+
+test "on a phone the clue stays in the window, and walking on turns the notebook to its end" {
+  set_time_limit(2m)
+  tab = get_a_clue(360, 640)
+  expect is_in_sight(tab, marked)
+  expect 0.0 < tab.bounding_box(css("#objection")).y < 600.0
+  tab.press("z")
+  wait(1s)
+  expect text_of(tab, marked) == "1" and is_in_sight(tab, ".notebook li:last-child")
+}
+
+test "the mark is on the crossing and not on the morning after, and only if a clue names one" {
+  set_time_limit(2m)
+  tab = open_page()
+  go_to(tab, "Much Contrary")
+  draw(tab, "R top-R bottom, R right-R left")
+  tab.click("Check my map")
+  walk(tab, "up up up up up")
+  expect tab.is_visible(css("#objection")) and tab.count(css(marked)) == 0
+  walk(tab, "right")
+  tab.press("z")
+  expect text_of(tab, "#objection").contains("crossing 6,") and text_of(tab, marked) == "6"
 }

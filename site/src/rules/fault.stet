@@ -14,6 +14,13 @@ pub type Fault =
   // The map agrees with all that the notebook shows.
   | unexplored
 
+pub fn Fault.crossing(self) -> Int? {
+  match self {
+    :wrong_partner(crossing, _) | :wrong_twist(crossing, _) => crossing
+    :in_pieces | :unexplored => none
+  }
+}
+
 pub fn find_fault(map: World, notebook: [Entry]) -> Fault {
   // A clue names a crossing that really disagrees with the map, in the way that it says.
   claim if result is :wrong_partner(crossing, edge) {
