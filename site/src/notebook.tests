@@ -64,6 +64,14 @@ test "the crossing that a clue names is marked and in sight, until the clue goes
   expect tab.name_of(css("li:nth-child(2) .step")) == "Crossing 1, right"
 }
 
+test "at 1280 by 800 a clue leaves all of the button in the window, and covers no join" {
+  set_time_limit(2m)
+  tab = get_a_clue(1280, 800)
+  button = tab.bounding_box("Check my map")
+  expect button.y + button.height <= 800.0 and tab.bounding_box(css("h1")).y > 0.0
+  expect not tab.bounding_box(css(".paper footer")).overlaps(tab.bounding_box(css(".joins")))
+}
+
 test "on a phone the clue stays in the window, and walking on turns the notebook to its end" {
   set_time_limit(2m)
   tab = get_a_clue(360, 640)

@@ -1,6 +1,6 @@
 .drawing { position: relative; width: 100%; margin: 0 auto; user-select: none }
 .fields-1 { max-width: 290px }
-.fields-3, .fields-4 { max-width: clamp(330px, 100dvh - 410px, 460px) }
+.fields-3, .fields-4 { max-width: clamp(330px, 100dvh - 450px, 460px) }
 svg { display: block; width: 100%; overflow: visible }
 
 .square rect { fill: #fdf8ea; stroke: #8d7c62; stroke-width: 1.5; transition: fill 0.4s }
