@@ -1,8 +1,7 @@
-// The paper map's picture, on which edges are joined by clicking two of them or by dragging.
-import ../game
-import ../guide
-import ../rules/chart { Edge, Field, Join, edges }
+// The picture of some squares, on which edges are joined by clicking two of them or by dragging.
+import ../rules/chart { Edge, Field, FieldCount, Join, edges }
 import ../rules/surface
+import ../rules/threading
 import ../rules/world { Pose, World }
 import ../scene/vector { Vector, toward }
 import ../words
@@ -10,19 +9,28 @@ import ./layout { coordinates }
 import ./sketch { FieldSketch }
 import ./twists
 
-pub view Drawing() {
+// The first `signs` squares are drawn in full, and the rest faintly. The corners are lettered with
+// the posts of `glued`.
+pub view Drawing(
+  count: FieldCount,
+  threads: [Join?],
+  signs: Int,
+  here: Field? = none,
+  hint: Join? = none,
+  glued: World? = none,
+  is_in_ink: Bool = false,
+  on.join: Join,
+) {
   // `held` has been clicked, and is waiting for its partner.
   var held: Edge? = none
   var dragged: Edge? = none
   var pointer: Vector? = none
 
-  live count = game.world.field_count()
-  live size = layout.size(@count)
-  live hint = if game.is_guided { guide.unmapped_join(game.outing, game.map) } else { none }
+  live size = layout.size(count)
 
   fn join(from: Edge, to: Edge) {
     @held = none
-    if from != to { game.join(Join { from, to }) }
+    if from != to { on.join(Join { from, to }) }
   }
 
   fn on_paper(event: PointerEvent) -> Vector {
@@ -31,11 +39,11 @@ pub view Drawing() {
 
   fn drop(point: Vector) {
     from = @dragged.take() else return
-    if layout.edge_near(@count, point) is some(to) and to != from { join(from, to) }
+    if layout.edge_near(count, point) is some(to) and to != from { join(from, to) }
   }
 
   <div
-    class="drawing fields-{@count}"
+    class="drawing fields-{count}"
     on.pointermove={@pointer = on_paper(event)}
     on.pointerup={drop(on_paper(event))}
     on.pointerleave={
@@ -47,26 +55,28 @@ pub view Drawing() {
     on.keydown.escape={@held = none}
   >
     <svg viewBox="0 0 {@size.x} {@size.y}" aria-hidden="true">
-      for field in 0..@count { <Square field={field}/> }
-      for number, thread in game.progress.threads key number {
+      for field in 0..count {
+        <Square field={field} is_planted={field < signs} is_here={here == field}/>
+      }
+      for number, thread in threads key number {
         if thread is some(drawn) { <Thread join={drawn} number={number}/> }
       }
       if (if @dragged is none { @held } else { @dragged }) is some(from) and @pointer is some(end) {
         <path class="loose" d="M{coordinates(layout.gate(from))}L{coordinates(end)}"/>
       }
-      if game.is_solved and World.of(game.map) is some(map) { <Posts map={map}/> }
+      if glued is some(map) { <Posts map={map}/> }
     </svg>
-    for edge in edges(@count) key edge.number() {
-      number = game.progress.thread_at(edge)
+    for edge in edges(count) key edge.number() {
+      number = threading.thread_at(threads, edge)
       <button
         class="edge plain ink-{number else -1}"
         class.joined={number is not none}
-        class.hinted={@hint?.from == edge or @hint?.to == edge}
+        class.hinted={hint?.from == edge or hint?.to == edge}
         style.left="{100.0 * layout.gate(edge).x / @size.x}%"
         style.top="{100.0 * layout.gate(edge).y / @size.y}%"
         aria-label={words.edge_name(edge)}
         aria-pressed={@held == edge}
-        disabled={game.is_solved}
+        disabled={is_in_ink}
         on.pointerdown={if event.button == 0 { @dragged = edge }}
         on.click={if @held is some(from) { join(from, edge) } else { @held = edge }}
       >
@@ -74,15 +84,17 @@ pub view Drawing() {
       </button>
     }
     // This comes last, so that nothing is painted over a twist.
-    <svg class="twists" viewBox="0 0 {@size.x} {@size.y}" aria-hidden="true"><Twists/></svg>
+    <svg class="twists" viewBox="0 0 {@size.x} {@size.y}" aria-hidden="true">
+      <Twists count={count} threads={threads}/>
+    </svg>
   </div>
 }
 
-view Square(field: Field) {
+view Square(field: Field, is_planted: Bool, is_here: Bool) {
   <g
     class="square"
-    class.unplanted={field >= game.outing.signs.size}
-    class.here={game.outing.seen()?.field == field}
+    class.unplanted={not is_planted}
+    class.here={is_here}
     transform="translate({coordinates(layout.middle(field))})"
   >
     <rect x="-50" y="-50" width={layout.square} height={layout.square}/>
@@ -112,8 +124,8 @@ view Thread(join: Join, number: Int) {
   </g>
 }
 
-view Twists() {
-  live marks = twists.marks(game.world.field_count(), game.progress.threads)
+view Twists(count: FieldCount, threads: [Join?]) {
+  live marks = twists.marks(count, threads)
 
   for number, mark in @marks key number {
     <g class="thread ink-{number}">

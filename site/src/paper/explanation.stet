@@ -21,10 +21,10 @@ fn clue(fault: Fault) -> Text {
   }
 }
 
-pub fn counting(world: World) -> Text {
+pub fn counting(world: World, sheet: Str) -> Text {
   fields = world.field_count()
   posts = post_count(world)
-  "Glue the edges, and the {4 * fields} corners meet at {posts.with_noun("post", "posts")}, lettered on your map."
+  "Glue the edges, and the {4 * fields} corners meet at {posts.with_noun("post", "posts")}, lettered on {sheet}."
 }
 
 pub fn euler_sum(world: World) -> Text {

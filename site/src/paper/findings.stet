@@ -4,9 +4,11 @@ import ../atlas
 import ../game
 import ../model/model { Model }
 import ../rules/progress { Score }
+import ../rules/surface { Surface }
+import ../rules/world { World }
 import ../stars { Stars }
-import ./drawing { Drawing }
 import ./explanation
+import ./paper { MapDrawing }
 
 pub view Findings(score: Score) {
   live found = game.place.surface()
@@ -20,13 +22,18 @@ pub view Findings(score: Score) {
     </div>
   </div>
   <p class="portrait">{explanation.portrait(@found)}</p>
-  <Drawing/>
+  <MapDrawing/>
+  <Reasons world={game.world} found={@found} sheet="your map"/>
+}
+
+// `sheet` is what the posts are lettered on.
+pub view Reasons(world: World, found: Surface, sheet: Str) {
   <ol class="reasons" aria-label="How we know">
     <li>
-      "{explanation.counting(game.world)} " <strong>{explanation.euler_sum(game.world)}</strong>
+      "{explanation.counting(world, sheet)} " <strong>{explanation.euler_sum(world)}</strong>
     </li>
-    <li>{explanation.sidedness(game.world)}</li>
-    <li>{explanation.conclusion(@found)}</li>
+    <li>{explanation.sidedness(world)}</li>
+    <li>{explanation.conclusion(found)}</li>
   </ol>
 }
 

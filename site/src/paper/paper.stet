@@ -1,11 +1,11 @@
 // The sheet of paper: the map, the list of its joins, and what checking it found.
-import icons { Icon }
 import ../game
-import ../rules/chart { Join }
-import ../words
+import ../guide
+import ../rules/world { World }
 import ./drawing { Drawing }
 import ./explanation
 import ./findings { Findings }
+import ./joins { Joins }
 
 pub view Paper() {
   <section class="paper light" aria-label="Your map" tabindex="-1">
@@ -17,27 +17,27 @@ pub view Paper() {
   </section>
 }
 
+pub view MapDrawing() {
+  <Drawing
+    count={game.world.field_count()}
+    threads={game.progress.threads}
+    signs={game.outing.signs.size}
+    here={game.outing.seen()?.field}
+    hint={if game.is_guided { guide.unmapped_join(game.outing, game.map) } else { none }}
+    glued={if game.is_solved { World.of(game.map) } else { none }}
+    is_in_ink={game.is_solved}
+    on.join={game.join(value)}
+  />
+}
+
 view Draft() {
   fn check() {
     game.check()
     if game.is_solved { Window.focus("discovery") }
   }
 
-  <Drawing key={game.fresh_starts}/>
-  if game.progress.threads.is_empty() {
-    <p class="tip">"To join two edges, click their dots, or drag from one to the other."</p>
-  }
-  <ul class="joins" aria-label="Joins" tabindex="-1">
-    for number, thread in game.progress.threads key number {
-      // A gap stays where a join was rubbed out, so that a double click doesn't take the next one
-      // too.
-      if thread is some(join) {
-        <JoinRow join={join} number={number}/>
-      } else {
-        <li aria-hidden="true"></li>
-      }
-    }
-  </ul>
+  <MapDrawing key={game.fresh_starts}/>
+  <Joins threads={game.progress.threads} on.join={game.join(value)} on.erase={game.erase(value)}/>
   if game.place.is_guided() and game.wrong_map is none { <Primer/> }
   <footer>
     <div class="verdict" role="status">
@@ -75,28 +75,4 @@ view Primer() {
       <li><strong>"Twist"</strong>" the join if it swapped your left and right."</li>
     </ol>
   </div>
-}
-
-view JoinRow(join: Join, number: Int) {
-  <li class="ink-{number}">
-    <span class="bead">"{number + 1}"</span>
-    <span class="ends">
-      <span>{words.edge_name(join.from)}</span>" "<span>{words.edge_name(join.to)}</span>
-    </span>
-    <button
-      class="small toggle"
-      aria-label="Twist join {number + 1}"
-      aria-pressed={join.is_twisted}
-      on.click={game.join(Join { ..join, is_twisted: not join.is_twisted })}
-    >
-      "Twist"
-    </button>
-    <button
-      class="small ghost icon"
-      aria-label="Rub out join {number + 1}"
-      on.click={game.erase(join.from)}
-    >
-      <Icon name={icons.x}/>
-    </button>
-  </li>
 }

@@ -4,6 +4,7 @@ import json { Json }
 import ./chart { Chart, Edge, Join }
 import ./likeness { different_maps, find_placing, is_drawn_as }
 import ./outing { Deed, Outing, full_daylight }
+import ./threading { threads_give_the_map }
 import ./world { Pose, World }
 
 pub data Score { days: Int, crossings: Int, wrong_maps: Int }
@@ -20,7 +21,6 @@ pub fn Score.stars(self) -> Int {
 
 pub type Progress {
   pub readonly deeds: List<Deed> = [],
-  // A join keeps its place here, and so its number and its color, when others are rubbed out.
   pub readonly threads: List<Join?> = [],
   pub readonly wrong_maps: List<List<Join>> = [],
   // This is none until the map has been accepted.
@@ -53,12 +53,7 @@ pub fn Progress.is_begun(self) -> Bool { not @deeds.is_empty() or not @threads.i
 pub fn Progress.outing(self, world: World) -> Outing { Outing.after(world, @deeds) }
 
 pub fn Progress.map(self, world: World) -> Chart {
-  Chart.of(world.field_count(), @threads.filter_map(thread => thread))
-}
-
-// The place in `threads` of the join that has this edge.
-pub fn Progress.thread_at(self, edge: Edge) -> Int? {
-  @threads.find_where(thread => thread is some(join) and (join.from == edge or join.to == edge))
+  threading.chart_of(world.field_count(), @threads)
 }
 
 // Signs have done their work once the map is accepted. This isn't a rule of the outing, so that a
@@ -80,69 +75,34 @@ pub fn Progress.do(edit self, world: World, deed: Deed) {
 pub fn Progress.join(edit self, world: World, join: Join) {
   claim self == Progress { ..old self, threads: @threads }
   claim if @score is none {
-    @map(world).is_after_joining((old self).map(world), join) and @shows(@map(world))
+    @map(world).is_after_joining((old self).map(world), join)
+      and threading.show(@threads, @map(world))
   }
 
   var map = @map(world)
   map.join(join)
   @redraw(map)
-  proof if @score is none { threads_give_the_map(self, world, map) }
+  proof if @score is none { threads_give_the_map(@threads, map) }
 }
 
 pub fn Progress.erase(edit self, world: World, edge: Edge) {
   claim self == Progress { ..old self, threads: @threads }
   claim if @score is none {
-    @map(world).is_after_erasing((old self).map(world), edge) and @shows(@map(world))
+    @map(world).is_after_erasing((old self).map(world), edge)
+      and threading.show(@threads, @map(world))
   }
 
   var map = @map(world)
   map.erase(edge)
   @redraw(map)
-  proof if @score is none { threads_give_the_map(self, world, map) }
-}
-
-// Whether the threads that the player sees on the paper are just this map's joins.
-spec fn Progress.shows(self, map: Chart) -> Bool {
-  every join: Join { @threads.has(join) == map.lists(join) }
-}
-
-proof fn threads_give_the_map(progress: Progress, world: World, map: Chart) {
-  require progress.shows(map) and map.field_count == world.field_count()
-  claim every edge: Edge { progress.map(world).link(edge) == map.link(edge) }
-
-  drawn = progress.threads.filter_map(thread => thread)
-  prove every join in drawn { progress.threads.has(join) and map.has(join) }
-  prove every join in drawn { progress.map(world).has(join) }
-  prove every edge: Edge { progress.map(world).link(edge) == map.link(edge) } by {
-    if map.link(edge) is some(link) {
-      out = Join { from: edge, to: link.to, is_twisted: link.is_twisted }
-      back = Join { from: link.to, to: edge, is_twisted: link.is_twisted }
-      prove map.lists(out) or map.lists(back)
-      prove progress.threads.has(out) or progress.threads.has(back)
-      prove drawn.has(out) or drawn.has(back)
-    }
-  }
+  proof if @score is none { threads_give_the_map(@threads, map) }
 }
 
 fn Progress.redraw(edit self, map: Chart) {
   claim self == Progress { ..old self, threads: @threads }
-  claim if @score is none { @shows(map) } else { self == old self }
+  claim if @score is none { threading.show(@threads, map) } else { self == old self }
 
-  if @score is not none { return }
-  joins = map.joins()
-  @threads = @threads.map(thread => {
-    drawn = try thread
-    joins.first_where(join => join.from == drawn.from and join.to == drawn.to)
-  })
-
-  for join in joins {
-    invariant every thread in @threads {
-      if thread is some(drawn) { map.lists(drawn) }
-    }
-
-    if @threads.has(join) { continue }
-    if @threads.find(none) is some(gap) { @threads[gap] = join } else { @threads.push(join) }
-  }
+  if @score is none { @threads = threading.redrawn(@threads, map) }
 }
 
 // Checking an unfinished map, or the same wrong one again, costs nothing.

@@ -1,0 +1,60 @@
+// The joins that are drawn on a sheet are its threads. A join keeps its place among them, and so
+// its number and its color, when others are rubbed out.
+import ./chart { Chart, Edge, FieldCount, Join }
+
+pub fn chart_of(field_count: FieldCount, threads: [Join?]) -> Chart {
+  Chart.of(field_count, threads.filter_map(thread => thread))
+}
+
+// The place in `threads` of the join that has this edge.
+pub fn thread_at(threads: [Join?], edge: Edge) -> Int? {
+  threads.find_where(thread => thread is some(join) and (join.from == edge or join.to == edge))
+}
+
+// Whether the threads that the player sees are just this map's joins.
+pub spec fn show(threads: [Join?], map: Chart) -> Bool {
+  every join: Join { threads.has(join) == map.lists(join) }
+}
+
+pub proof fn threads_give_the_map(threads: [Join?], map: Chart) {
+  require show(threads, map)
+  claim every edge: Edge {
+    chart_of(map.field_count, threads).link(edge) == map.link(edge)
+  }
+
+  drawn = threads.filter_map(thread => thread)
+  prove every join in drawn { threads.has(join) and map.has(join) }
+  prove every join in drawn { chart_of(map.field_count, threads).has(join) }
+  prove every edge: Edge {
+    chart_of(map.field_count, threads).link(edge) == map.link(edge)
+  } by {
+    if map.link(edge) is some(link) {
+      out = Join { from: edge, to: link.to, is_twisted: link.is_twisted }
+      back = Join { from: link.to, to: edge, is_twisted: link.is_twisted }
+      prove map.lists(out) or map.lists(back)
+      prove threads.has(out) or threads.has(back)
+      prove drawn.has(out) or drawn.has(back)
+    }
+  }
+}
+
+pub fn redrawn(before: [Join?], map: Chart) -> List<Join?> {
+  claim show(result, map)
+
+  joins = map.joins()
+  var threads = before.map(thread => {
+    drawn = try thread
+    joins.first_where(join => join.from == drawn.from and join.to == drawn.to)
+  })
+
+  for join in joins {
+    invariant every thread in threads {
+      if thread is some(drawn) { map.lists(drawn) }
+    }
+
+    if threads.has(join) { continue }
+    if threads.find(none) is some(gap) { threads[gap] = join } else { threads.push(join) }
+  }
+
+  threads
+}
