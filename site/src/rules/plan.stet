@@ -1,0 +1,22 @@
+// A plan is a world that someone has made or been sent, with its name. Two are equal just when they
+// have the same name and the same joins, in whatever order those were drawn.
+import unicode
+import ./chart { Chart }
+import ./world { World }
+
+// This counts Unicode code points.
+pub const longest_name = 30
+
+pub type Name = Text where 1 <= it.char_count() <= longest_name and unicode.trim(it) == it
+
+pub type Plan { pub readonly name: Name, pub readonly world: World }
+  // However a world arrives, every field can be reached.
+  claim @world.can_be_toured()
+
+pub fn Plan.of(name: Name, chart: Chart) -> Plan? {
+  claim (result is not none) == (World.of(chart) is some(whole) and whole.can_be_toured())
+  claim if result is some(plan) { plan.name == name and identical(plan.world.chart, chart) }
+
+  world = try World.of(chart)
+  if world.is_connected() { Plan { name, world } } else { none }
+}
