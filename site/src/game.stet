@@ -28,8 +28,11 @@ pub live is_guided = @progress.wants_guide else @place.is_guided()
 pub live wrong_map = if @progress.wrong_maps.has(@map.joins()) { World.of(@map) } else { none }
 
 // The crossing that the clue names, while there's such a clue.
-pub live blamed_crossing =
-  if @wrong_map is some(wrong) { find_fault(wrong, @outing.notebook).crossing() } else { none }
+pub live blamed_crossing = if @wrong_map is some(wrong) {
+  find_fault(wrong, @outing.notebook).crossing()
+} else {
+  none
+}
 
 // Where the walker is, in fields from the middle of their own.
 pub var eye = Vector {}

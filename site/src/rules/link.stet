@@ -4,6 +4,7 @@ import codec
 import ./chart { Chart, Edge, FieldCount, Join, Link, edges }
 import ./plan { Name, Plan }
 import ./seal
+import ./world { World, equal_worlds_have_the_same_tours }
 
 const form = "w"
 
@@ -11,7 +12,9 @@ pub fn code_of(plan: Plan) -> Text {
   claim seal.is_sealed(result)
   claim every c in result { c is '-' | '0'..='9' | 'a'..='z' }
 
-  seal.sealed(form + codec.hex(masked(bytes_of(plan))))
+  bytes = masked(bytes_of(plan))
+  proof codec.hex_digits_match_bytes(bytes)
+  seal.sealed(form + codec.hex(bytes))
 }
 
 pub fn plan_in(code: Str) -> Plan? {
@@ -23,7 +26,26 @@ pub fn plan_in(code: Str) -> Plan? {
 }
 
 // Whoever opens a link walks in exactly the world that was sent, under the same name.
-pub proof fn a_link_opens_what_was_sent(sent: Plan) { claim plan_in(code_of(sent)) == sent }
+pub proof fn a_link_opens_what_was_sent(sent: Plan) {
+  claim if plan_in(code_of(sent)) returns opened { opened == sent }
+
+  bytes = bytes_of(sent)
+  prove masked(masked(bytes)) == bytes
+  prove code_of(sent)[form.size..code_of(sent).size - seal.size] == codec.hex(masked(bytes))
+  prove every opened: Plan {
+    if opened == sent { code_of(opened) == code_of(sent) }
+  } by {
+    if opened == sent { equal_plans_have_one_code(opened, sent) }
+  }
+}
+
+// The order in which the joins were drawn makes no difference.
+pub proof fn equal_plans_have_one_code(one: Plan, other: Plan) {
+  require one == other
+  claim code_of(one) == code_of(other)
+
+  prove bytes_of(one) == bytes_of(other)
+}
 
 pub proof fn a_link_cut_short_opens_nothing(sent: Plan, code: Str) {
   require code.is_prefix_of(code_of(sent)) and code != code_of(sent)
@@ -51,18 +73,79 @@ fn masked(bytes: [u8]) -> List<u8> {
   List.filled_by(bytes.size, i => bytes[i] ^ (u8.wrap(i) *% 157 +% 91))
 }
 
+// The number of fields, then where each edge leads, and then the name.
+spec fn spell(bytes: [u8], plan: Plan) -> Bool {
+  count = plan.world.field_count()
+  bytes.size == 1 + 4 * count + plan.name.size
+    and bytes[0] == count
+    and bytes[1 + 4 * count..] == plan.name
+    and spell_links(bytes[1..1 + 4 * count], plan.world)
+}
+
+spec fn spell_links(links: [u8], world: World) -> Bool {
+  links == edges(world.field_count()).map(edge => byte_of(world.link(edge)))
+}
+
 fn bytes_of(plan: Plan) -> List<u8> {
+  claim spell(result, plan)
+
   count = plan.world.field_count()
   concat([[u8(count)], edges(count).map(edge => byte_of(plan.world.link(edge))), plan.name])
 }
 
 fn plan_from(bytes: [u8]) -> Plan? {
+  claim every plan: Plan {
+    if spell(bytes, plan) { result == plan }
+  }
+
   count = try FieldCount.of(try bytes.first())
   name_at = 1 + 4 * count
   if bytes.size < name_at { return none }
   name = try Name.of(try bytes[name_at..].utf8())
-  joins = edges(count).filter_map(edge => join_from(edge, bytes[1 + edge.number()]))
-  Plan.of(name, Chart.of(count, joins))
+  drawn = chart_from(count, bytes[1..name_at])
+  prove every plan: Plan {
+    if spell(bytes, plan) { name == plan.name and drawn == plan.world.chart }
+  }
+
+  found = Plan.of(name, drawn)
+  prove every plan: Plan {
+    if spell(bytes, plan) { found is not none }
+  } by {
+    if spell(bytes, plan) {
+      prove drawn.is_complete()
+      if World.of(drawn) is some(world) { equal_worlds_have_the_same_tours(plan.world, world) }
+    }
+  }
+
+  found
+}
+
+fn chart_from(count: FieldCount, links: [u8]) -> Chart {
+  require links.size == 4 * count
+  claim every world: World {
+    if world.field_count() == count and spell_links(links, world) { result == world.chart }
+  }
+
+  joins = edges(count).filter_map(edge => join_from(edge, links[edge.number()]))
+  drawn = Chart.of(count, joins)
+  prove every world: World {
+    if world.field_count() == count and spell_links(links, world) { drawn == world.chart }
+  } by {
+    if world.field_count() == count and spell_links(links, world) {
+      prove every join in joins { world.chart.has(join) }
+      prove every edge in edges(count) {
+        joins.has(Join {
+          from: edge,
+          to: world.link(edge).to,
+          is_twisted: world.link(edge).is_twisted,
+        })
+      }
+
+      prove every edge: Edge { drawn.link(edge) == world.chart.link(edge) }
+    }
+  }
+
+  drawn
 }
 
 fn byte_of(link: Link) -> u8 {
@@ -70,5 +153,11 @@ fn byte_of(link: Link) -> u8 {
 }
 
 fn join_from(from: Edge, byte: u8) -> Join? {
+  claim every link: Link {
+    if byte == byte_of(link) {
+      result == Join { from, to: link.to, is_twisted: link.is_twisted }
+    }
+  }
+
   Join { from, to: try edges(chart.max_fields).get(byte / 2), is_twisted: byte % 2 == 1 }
 }

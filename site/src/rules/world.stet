@@ -157,3 +157,22 @@ pub spec fn World.can_be_toured(self) -> Bool {
     any steps: List<Side> { @walk(Pose {}, steps).field == field }
   }
 }
+
+// Equal charts may have had their joins drawn in different orders.
+pub proof fn equal_worlds_have_the_same_tours(one: World, other: World) {
+  require one == other and one.can_be_toured()
+  claim other.can_be_toured()
+
+  prove every steps: List<Side> { one.walk(Pose {}, steps) == other.walk(Pose {}, steps) } by {
+    equal_worlds_have_the_same_walks(one, other, steps)
+  }
+}
+
+proof fn equal_worlds_have_the_same_walks(one: World, other: World, steps: [Side]) {
+  require one == other
+  claim one.walk(Pose {}, steps) == other.walk(Pose {}, steps)
+
+  if steps.size > 0 {
+    equal_worlds_have_the_same_walks(one, other, steps[..steps.size - 1])
+  }
+}
