@@ -105,6 +105,21 @@ pub spec fn Chart.is_after_erasing(self, before: Chart, erased: Edge) -> Bool {
   }
 }
 
+pub fn Chart.resized(self, field_count: FieldCount) -> Chart {
+  claim result.field_count == field_count and result.is_after_resizing(self)
+
+  links = @links.filter((edge, link) => edge.field < field_count and link.to.field < field_count)
+  Chart { field_count, links }
+}
+
+// Just the joins that touched a lost square have gone.
+pub spec fn Chart.is_after_resizing(self, before: Chart) -> Bool {
+  every edge: Edge {
+    is_lost = before.link(edge) is some(link) and max(edge.field, link.to.field) >= @field_count
+    if is_lost { @link(edge) is none } else { @link(edge) == before.link(edge) }
+  }
+}
+
 pub fn Chart.is_complete(self) -> Bool {
   claim result == every edge: Edge { edge.field >= @field_count or @link(edge) is not none }
 
