@@ -10,6 +10,7 @@ import ./paper/paper { Paper }
 import ./rules/journey { Journey }
 import ./rules/progress { Progress }
 import ./stage { Caption, Stage }
+import ./workshop { Workshop }
 
 // Whichever control leads there, nobody's work is cleared until they've said so.
 claim before Progress.start_afresh(_) { dialog.confirm returned true }
@@ -35,6 +36,7 @@ view Page() {
       <Paper key={game.place.key()}/>
     </main>
     if @is_choosing { <Atlas on.close={@is_choosing = false}/> }
+    if workshop.is_open { <Workshop/> }
     if @is_helping { <Help on.close={@is_helping = false}/> }
     <dialog.ConfirmDialog/>
     // A screen reader may skip a notice that comes with the page, unless it's an alert.

@@ -20,6 +20,6 @@ strong { font: 1.2rem var(--serif) }
 .teaser, small { font-size: 0.85rem; line-height: 1.3; color: var(--faded-ink) }
 small { text-align: right }
 
-.uncharted { display: flex; flex-wrap: wrap; align-items: center; gap: 8px }
-.uncharted p { flex: 1 0 260px; margin: 0 }
-.uncharted button { border: 1px solid #8d7c6270; background: #fffaee }
+.offer { display: flex; flex-wrap: wrap; align-items: center; gap: 8px }
+.offer p { flex: 1 0 260px; margin: 0 }
+.offer button { border: 1px solid #8d7c6270; background: #fffaee }

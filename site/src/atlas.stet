@@ -5,6 +5,7 @@ import ./rules/chart { FieldCount }
 import ./rules/journey { Place }
 import ./rules/villages { Village }
 import ./stars { Stars }
+import ./workshop
 
 const uncharted_sizes: List<FieldCount> = [2, 3, 4]
 
@@ -22,7 +23,7 @@ pub view Atlas(on.close) {
         <Destination place={place} teaser="Nobody knows what shape it is." on.go={on.close()}/>
       }
     </ul>
-    <div class="uncharted">
+    <div class="offer">
       <p>"Or try a new uncharted parish, in place of your last:"</p>
       for size in uncharted_sizes {
         <button
@@ -36,6 +37,17 @@ pub view Atlas(on.close) {
           "{size} fields"
         </button>
       }
+    </div>
+    <div class="offer">
+      <p>"Or join up some fields of your own:"</p>
+      <button
+        on.click={
+          workshop.open()
+          on.close()
+        }
+      >
+        "Make a world"
+      </button>
     </div>
   </dialog.Dialog>
 }

@@ -60,7 +60,9 @@ pub fn draw(tab: BrowserTab, joins: Str) {
     tab.click(from)
     tab.click(to else panic("a join has two edges"))
     if join.has('~') {
-      tab.click("Twist join {text_of(tab, ".edge[aria-label='{from}']")}")
+      // The board, if it's open, comes after the map.
+      number = tab.texts(css(".edge[aria-label='{from}']")).last() else panic("it was clicked")
+      tab.click("Twist join {number}")
     }
   }
 }

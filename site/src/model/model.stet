@@ -13,7 +13,7 @@ const crops = [(96, 34, 56), (46, 66, 66), (128, 26, 45), (74, 42, 64), (22, 52,
 
 const sun = Point { x: -0.42, y: 0.57, z: 0.7 }
 
-pub view Model(surface: Surface) {
+pub view Model(surface: Surface, ...canvas) {
   // These are the angles that the player has added, across and down.
   var turn = Vector {}
   var is_dragging = false
@@ -33,7 +33,6 @@ pub view Model(surface: Surface) {
   }
 
   <canvas
-    id="model"
     role="img"
     title="Drag to turn it"
     aria-label="A model of {surface.title}"
@@ -45,6 +44,7 @@ pub view Model(surface: Surface) {
     on.pointermove={if @is_dragging { @turn += Vector { x: event.dx, y: event.dy } * 0.015 }}
     on.pointerup={@is_dragging = false}
     on.pointercancel={@is_dragging = false}
+    ...
   ></canvas>
 }
 

@@ -52,7 +52,11 @@ pub view Drawing(
     }
     // If some text is selected, the browser would drag that in place of the thread.
     on.dragstart={event.prevent_default()}
-    on.keydown.escape={@held = none}
+    on.keydown.escape={
+      // Otherwise the same key would close the board.
+      if @held is not none { event.prevent_default() }
+      @held = none
+    }
   >
     <svg viewBox="0 0 {@size.x} {@size.y}" aria-hidden="true">
       for field in 0..count {

@@ -14,7 +14,7 @@ pub view Findings(score: Score) {
   live found = game.place.surface()
 
   <div class="discovery">
-    <Model key={@found.name} surface={@found}/>
+    <Model key={@found.name} id="model" surface={@found}/>
     <div>
       <h3 id="discovery" tabindex="-1"><small>"You've been walking on "</small>{@found.title}</h3>
       <p id="feat"><Stars count={score.stars()}/>" {explanation.feat(score)}"</p>

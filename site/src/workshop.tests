@@ -1,0 +1,108 @@
+import test_tabs { BrowserTab, css, wait }
+import ./helpers { draw, go_to, open_page, text_of, walk }
+
+with test_tabs
+
+fn open_board() -> BrowserTab {
+  tab = open_page()
+  go_to(tab, "Make a world")
+  tab
+}
+
+test "the board names the surface after each change, and says why" {
+  set_time_limit(2m)
+  tab = open_board()
+  expect text_of(tab, ".segmented [aria-pressed=true], #outlook")
+    == "2 squares | 8 edges still need a partner."
+  tab.click("1 square")
+  draw(tab, "R top-R bottom")
+  expect text_of(tab, "#outlook") == "2 edges still need a partner."
+  expect tab.count(css("dialog :is(canvas, .post, .reasons)")) == 0
+  draw(tab, "R right-R left")
+  said = "#outlook, .reasons strong"
+  expect text_of(tab, said) == "This would be a doughnut. | 1 post − 2 joins + 1 field = 0"
+  tab.click("Twist join 2")
+  expect text_of(tab, said) == "This would be a Klein bottle. | 1 post − 2 joins + 1 field = 0"
+  expect text_of(tab, ".post") == "a | a | a | a"
+  tab.click("Twist join 1")
+  expect text_of(tab, "#outlook") == "This would be a projective plane."
+  expect tab.texts(css(".reasons li")) == [
+    "Glue the edges, and the 4 corners meet at 2 posts, lettered on the board. 2 posts − 2 joins + 1 field = 1",
+    "Start with the R upright and walk up. You come home mirrored, so the world has only one side.",
+    "The only closed surface with one side and a count of 1 is a projective plane.",
+  ]
+  expect text_of(tab, ".post") == "a | b | a | b" and tab.count(css(".twist")) == 2
+  expect tab.name_of(css("dialog canvas")) == "A model of a projective plane"
+  wait(1s)
+  expect tab.color_at(css("dialog canvas"), 100.0, 100.0).a == 255
+  tab.click("Rub out join 1")
+  expect text_of(tab, "#outlook, .ends") == "R right R left | 2 edges still need a partner."
+}
+
+test "nothing that's done on the board touches the game" {
+  set_time_limit(2m)
+  tab = open_page()
+  walk(tab, "right")
+  draw(tab, "R left-F left")
+  before = tab.stored(:local, "journey")
+  go_to(tab, "Make a world")
+  draw(tab, "R top~F top, R left-R right")
+  for key in ["up", "left", "p"] { tab.press(key) }
+  for control in ["Rub out join 1", "1 square", "Close"] { tab.click(control) }
+  expect tab.stored(:local, "journey") == before
+  expect text_of(tab, "#daylight, .ends") == "Day 1 · 8 crossings left | R left F left"
+}
+
+test "Escape lets go of an edge before it closes the board, and so does losing its square" {
+  set_time_limit(2m)
+  tab = open_board()
+  tab.click("R top")
+  tab.press("escape")
+  expect tab.count(css(".edge[aria-pressed=true]")) == 0 and tab.is_visible(css("#outlook"))
+  for control in ["F top", "1 square", "R top"] { tab.click(control) }
+  expect tab.name_of(css(".edge[aria-pressed=true]")) == "R top"
+  tab.press("escape")
+  tab.press("escape")
+  expect not tab.is_visible(css("#outlook"))
+}
+
+test "a thread that's dropped outside the board leaves it open" {
+  set_time_limit(2m)
+  tab = open_board()
+  tab.hover("R top")
+  tab.pointer_down()
+  tab.point_at(css("dialog"), -15.0, 300.0)
+  tab.pointer_up()
+  tab.drag("R top", "F left")
+  expect text_of(tab, ".ends") == "R top F left"
+}
+
+test "the board fits a phone, where a finger taps or drags its joins" {
+  set_time_limit(2m)
+  tab = open_board()
+  tab.resize(320, 568)
+  tab.click("4 squares")
+  for edge in ["J bottom", "G left"] { tab.tap(edge) }
+  dots = tab.bounding_boxes(css("dialog .edge"))
+  reach = dots[4].x - dots[0].x
+  tab.finger_down("R top", 14.0, 14.0)
+  tab.finger_move("R top", 14.0 + reach, 14.0)
+  tab.finger_up()
+  tab.tap("Twist join 2")
+  expect text_of(tab, ".ends") == "G left J bottom | R top F top" and tab.count(css(".twist")) == 1
+  expect not tab.overflows_horizontally(css("dialog"))
+}
+
+test "a board that can't be read is begun again, and says so, and the game is kept" {
+  set_time_limit(2m)
+  tab = open_page()
+  walk(tab, "right")
+  tab.store(:local, "board", `{"field_count": 5}`)
+  tab.reload()
+  go_to(tab, "Make a world")
+  notice = "Your saved board couldn't be read, so this is a new one."
+  expect tab.is_visible(notice)
+  tab.click("3 squares")
+  expect not tab.is_visible(notice) and tab.stored(:local, "board.unread") == `{"field_count": 5}`
+  expect text_of(tab, "#daylight") == "Day 1 · 8 crossings left"
+}
