@@ -1,12 +1,14 @@
-// Everything that's saved: where the player is, and their progress in each place.
+// The saved game: where the player is, their own worlds, and their progress in each place.
 import json { Json }
 import ./chart { FieldCount }
+import ./link { code_of }
+import ./plan { Plan }
 import ./progress { Progress }
 import ./surface { Surface, surface_of }
 import ./villages { Village }
 import ./world { World }
 
-pub type Place = village(Village) | uncharted(field_count: FieldCount, seed: Int)
+pub type Place = village(Village) | uncharted(field_count: FieldCount, seed: Int) | made(Plan)
 Place is Json
 
 pub fn Place.world(self) -> World {
@@ -16,6 +18,7 @@ pub fn Place.world(self) -> World {
   match self {
     :village(village) => village.world()
     :uncharted(field_count, seed) => villages.uncharted(field_count, seed)
+    :made(plan) => plan.world
   }
 }
 
@@ -25,6 +28,7 @@ pub fn Place.title(self) -> Text {
   match self {
     :village(village) => village.title
     :uncharted(_, seed) => "Uncharted parish no. {seed}"
+    :made(plan) => plan.name
   }
 }
 
@@ -40,14 +44,20 @@ pub type Journey {
   visits: Map<Text, Progress> = Map(),
   // Only the latest uncharted parish is kept, so that what's saved doesn't grow for ever.
   pub readonly uncharted: Place? = none,
+  // These were made here or opened from links, and the newest is first.
+  pub readonly worlds: List<Plan> = [],
 }
-  // An unfinished walk or map is kept until the player changes it, or gives it up.
-  claim every method except [update, give_up] {
+  // An unfinished walk or map is kept until the player changes it, gives it up or removes it.
+  claim every method except [update, give_up, remove] {
     every key, progress in old @visits {
       if progress.score is none and progress.deeds.size + progress.threads.size > 0 {
         @visits.get(key) == progress
       }
     }
+  }
+  // Nothing else takes a world off the list.
+  claim every method except [remove] {
+    every plan in old @worlds { @worlds.has(plan) }
   }
 
 pub Journey is Json
@@ -58,6 +68,7 @@ pub fn Place.key(self) -> Text {
   match self {
     :village(village) => village.name
     :uncharted(field_count, seed) => "uncharted-{field_count}-{seed}"
+    :made(plan) => "made-{code_of(plan)}"
   }
 }
 
@@ -87,7 +98,7 @@ pub fn Journey.update(edit self, shown: Place, change: fn(edit Progress, World))
   }
 
   if shown != @place { return }
-  change(edit @visits.get_or_insert(@place.key(), Progress()), @place.world())
+  change(edit @visits.get_or_insert(shown.key(), Progress()), shown.world())
 }
 
 // `change`, in a form that a claim can call.
@@ -129,6 +140,14 @@ pub fn Journey.travel(edit self, place: Place) {
     is_replaced or @visits.get(key) == (old @visits).get(key)
   }
 
+  // A world that isn't listed yet goes first, and replaces none.
+  claim if place is :made(plan) and not (old @worlds).has(plan) {
+    @worlds == [plan] + old @worlds
+  } else {
+    @worlds == old @worlds
+  }
+
+  if place is :made(plan) and not @worlds.has(plan) { @worlds.insert(0, plan) }
   if place is :uncharted(_, _) and @uncharted != place {
     if @unfinished_parish() is not none { return }
     if @uncharted is some(last) { _ = @visits.swap_remove(last.key()) }
@@ -136,4 +155,19 @@ pub fn Journey.travel(edit self, place: Place) {
   }
 
   @place = place
+}
+
+// Forgets one of the player's own worlds, stars and all.
+pub fn Journey.remove(edit self, plan: Plan) {
+  spec removed = Place.made(plan)
+  claim @worlds == (old @worlds).filter(other => other != plan) and @uncharted == old @uncharted
+  claim @place == if old @place == removed { Place.village(:hitherby) } else { old @place }
+  claim @progress_in(removed) == Progress()
+  claim every key: Text {
+    key == removed.key() or @visits.get(key) == (old @visits).get(key)
+  }
+
+  @worlds.retain(other => other != plan)
+  _ = @visits.swap_remove(Place.made(plan).key())
+  if @place == :made(plan) { @place = :village(:hitherby) }
 }
