@@ -51,3 +51,4 @@ dialog.light > header { display: flex; align-items: center; justify-content: spa
 dialog.light h2 { margin: 0; font: italic 1.6rem var(--serif) }
 dialog.light dl.shortcuts { display: block; columns: 230px; column-gap: 32px }
 dialog.light kbd { border-color: #8d7c62; color: var(--ink) }
+dialog.confirm { overflow-wrap: anywhere }

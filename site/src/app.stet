@@ -15,6 +15,7 @@ import ./workshop { Workshop }
 // Whichever control leads there, nobody's work is cleared until they've said so.
 claim before Progress.start_afresh(_) { dialog.confirm returned true }
 claim before Journey.give_up(_, _) { dialog.confirm returned true }
+claim before Journey.remove(_, _) { dialog.confirm returned true }
 
 view Page() {
   var is_choosing = false

@@ -16,10 +16,16 @@ li { display: grid; margin: 0 }
 }
 .destination:hover { background: white }
 .destination[aria-current="true"] { border-color: var(--ink); box-shadow: 0 0 0 1px var(--ink) }
-strong { font: 1.2rem var(--serif) }
+strong { font: 1.2rem var(--serif); white-space: pre-wrap; overflow-wrap: anywhere }
 .teaser, small { font-size: 0.85rem; line-height: 1.3; color: var(--faded-ink) }
 small { text-align: right }
 
 .offer { display: flex; flex-wrap: wrap; align-items: center; gap: 8px }
 .offer p { flex: 1 0 260px; margin: 0 }
 .offer button { border: 1px solid #8d7c6270; background: #fffaee }
+
+.own { justify-content: space-between; margin: 16px 0 8px; padding-top: 12px; border-top: 1px solid #8d7c6260 }
+h3 { margin: 0; font: italic 1.3rem var(--serif); outline: 0 }
+.none { margin: 0; font-size: 0.85rem; color: var(--faded-ink) }
+.worlds { grid-template-columns: minmax(0, 1fr); margin: 0 }
+.worlds li { grid-template-columns: minmax(0, 1fr) auto; align-items: center; gap: 6px }

@@ -3,6 +3,7 @@ import widgets/dialog
 import ./game
 import ./rules/chart { FieldCount }
 import ./rules/journey { Place }
+import ./rules/plan { Plan }
 import ./rules/villages { Village }
 import ./stars { Stars }
 import ./workshop
@@ -17,10 +18,12 @@ pub view Atlas(on.close) {
     </header>
     <ul>
       for village in Village.all key village.name {
-        <Destination place={:village(village)} teaser={village.teaser} on.go={on.close()}/>
+        <li><Destination place={:village(village)} teaser={village.teaser} on.go={on.close()}/></li>
       }
       if game.journey.uncharted is some(place) {
-        <Destination place={place} teaser="Nobody knows what shape it is." on.go={on.close()}/>
+        <li>
+          <Destination place={place} teaser="Nobody knows what shape it is." on.go={on.close()}/>
+        </li>
       }
     </ul>
     <div class="offer">
@@ -38,8 +41,8 @@ pub view Atlas(on.close) {
         </button>
       }
     </div>
-    <div class="offer">
-      <p>"Or join up some fields of your own:"</p>
+    <div class="offer own">
+      <h3 id="your-worlds" tabindex="-1">"Your worlds"</h3>
       <button
         on.click={
           workshop.open()
@@ -49,7 +52,45 @@ pub view Atlas(on.close) {
         "Make a world"
       </button>
     </div>
+    if game.journey.worlds.is_empty() {
+      <p class="none">"The worlds that you make, and those that you're sent, will be kept here."</p>
+    } else {
+      <ul class="worlds" aria-labelledby="your-worlds">
+        for plan in game.journey.worlds key Place.made(plan).key() {
+          <OwnWorld plan={plan} on.go={on.close()} on.remove={await offer_to_remove(plan)}/>
+        }
+      </ul>
+    }
   </dialog.Dialog>
+}
+
+view OwnWorld(plan: Plan, on.go, on.remove) {
+  live outing = game.journey.progress_in(:made(plan)).outing(plan.world)
+
+  <li>
+    // Two worlds can have one name, and this helps to tell them apart.
+    <Destination
+      place={:made(plan)}
+      teaser="Day {@outing.day} · {@outing.daylight.with_noun("crossing", "crossings")} left"
+      on.go={on.go()}
+    />
+    <button class="ghost small" aria-label="Remove {plan.name}" on.click={await on.remove()}>
+      "Remove"
+    </button>
+  </li>
+}
+
+fn offer_to_remove(plan: Plan) {
+  is_sure = await dialog.confirm(
+    "Remove {plan.name}?",
+    detail: "It will be forgotten, with its signs, its notebook, its map and its stars.",
+    accept: "Remove it",
+    is_destructive: true,
+  )
+
+  if not is_sure { return }
+  game.remove(plan)
+  Window.focus("your-worlds")
 }
 
 // Only one parish is kept. This is false if the player would rather keep the one that they've
@@ -71,22 +112,20 @@ view Destination(place: Place, teaser: Str, on.go) {
   live progress = game.journey.progress_in(place)
   live world = place.world()
 
-  <li>
-    <button
-      class="plain destination"
-      aria-label={place.title()}
-      aria-current={place == game.place}
-      on.click={
-        game.travel(place)
-        on.go()
-      }
-    >
-      <strong>{place.title()}</strong>
-      <Stars count={@progress.best_stars}/>
-      <span class="teaser">
-        if @progress.best_stars > 0 { "It's {place.surface().title}." } else { {teaser} }
-      </span>
-      <small>{@world.field_count().with_noun("field", "fields")}</small>
-    </button>
-  </li>
+  <button
+    class="plain destination"
+    aria-label={place.title()}
+    aria-current={place == game.place}
+    on.click={
+      game.travel(place)
+      on.go()
+    }
+  >
+    <strong>{place.title()}</strong>
+    <Stars count={@progress.best_stars}/>
+    <span class="teaser">
+      if @progress.best_stars > 0 { "It's {place.surface().title}." } else { {teaser} }
+    </span>
+    <small>{@world.field_count().with_noun("field", "fields")}</small>
+  </button>
 }

@@ -1,5 +1,5 @@
 import test_tabs { BrowserTab, css, wait }
-import ./helpers { corners_of_r, draw, go_to, open_page, text_of, walk }
+import ./helpers { corners_of_r, draw, go_to, make, open_page, own_worlds, text_of, walk }
 import ./rules/villages { Village }
 
 with test_tabs
@@ -155,4 +155,56 @@ test "a new parish only replaces one that has been begun if the player gives tha
   tab.click("Give it up")
   expect text_of(tab, "#daylight, #tally") == "Day 1 · 15 crossings left | 0 of 8 joins"
   expect tab.count(css("dialog[open]")) == 0
+}
+
+const doughnut = "R top-R bottom, R right-R left"
+
+test "removing a world asks first, and forgets its stars, but only moves you if you were in it" {
+  set_time_limit(2m)
+  tab = open_page()
+  make(tab, "One", 1, doughnut)
+  draw(tab, doughnut)
+  tab.click("Check my map")
+  make(tab, "Two", 1, doughnut)
+  walk(tab, "right")
+  go_to(tab, "Remove One")
+  expect text_of(tab, "dialog.confirm").starts_with("Remove One?")
+  tab.press("escape")
+  expect text_of(tab, ".worlds strong") == "Two | One"
+  click_all(tab, "Remove One, Remove it")
+  expect text_of(tab, ".worlds strong") == "Two" and tab.is_focused(css("#your-worlds"))
+  tab.click("Close")
+  expect text_of(tab, "#daylight, .paper h2") == "Day 1 · 5 crossings left | A map of Two"
+  make(tab, "One", 1, doughnut)
+  expect own_worlds(tab) == "One | Day 1 · 6 crossings left | Two | Day 1 · 5 crossings left"
+}
+
+test "steps that were waiting in a world that's removed aren't taken in Hitherby" {
+  set_time_limit(2m)
+  tab = open_page(is_animated: true)
+  make(tab, "One", 1, doughnut)
+  for _ in 0..6 { tab.press("right") }
+  click_all(tab, "Villages, Remove One, Remove it, Close")
+  wait(6s)
+  expect text_of(tab, "#daylight, .paper h2") == "Day 1 · 9 crossings left | A map of Hitherby"
+}
+
+test "two tabs share the board and the worlds, and a question removes only the world that it named" {
+  set_time_limit(2m)
+  (first, second) = (open_page(), open_page())
+  walk(second, "right")
+  make(first, "One", 1, doughnut)
+  go_to(first, "Remove One")
+  go_to(second, "Make a world")
+  expect second.value("Name") == "One"
+  second.type("Name", "Two")
+  click_all(second, "Walk in it, Walk up")
+  click_all(first, "Remove it, Close")
+  for tab in [first, second] {
+    expect own_worlds(tab) == "Two | Day 1 · 5 crossings left"
+    expect text_of(tab, ".paper h2") == "A map of Two"
+  }
+
+  click_all(second, "Villages, Remove Two, Remove it")
+  expect text_of(first, "#daylight, .paper h2") == "Day 1 · 8 crossings left | A map of Hitherby"
 }

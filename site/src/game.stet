@@ -7,6 +7,7 @@ import ./rules/facing { Side }
 import ./rules/fault { find_fault }
 import ./rules/journey { Journey, Place }
 import ./rules/outing { Deed }
+import ./rules/plan { Plan }
 import ./rules/progress { Progress }
 import ./rules/world { World }
 import ./scene/vector { Vector, toward }
@@ -56,6 +57,11 @@ pub fn travel(destination: Place) {
 pub fn explore(field_count: FieldCount) { travel(:uncharted(field_count, 1 + Random.below(9999))) }
 
 pub fn give_up(parish: Place) { @saved.change(it => it.give_up(parish)) }
+
+pub fn remove(plan: Plan) {
+  if @place == :made(plan) { halt() }
+  @saved.change(it => it.remove(plan))
+}
 
 pub fn start_afresh() {
   halt()

@@ -71,3 +71,21 @@ pub fn go_to(tab: BrowserTab, place: Str) {
   tab.click("Villages")
   tab.click(place)
 }
+
+// Clears the board, draws a world on it and walks in that.
+pub fn make(tab: BrowserTab, name: Str, squares: Int, joins: Str) {
+  go_to(tab, "Make a world")
+  for number in tab.texts(css("dialog .bead")) { tab.click("Rub out join {number}") }
+  tab.click(squares.with_noun("square", "squares"))
+  draw(tab, joins)
+  tab.type("Name", name)
+  tab.click("Walk in it")
+}
+
+// The names under "Your worlds", each with what's said of it.
+pub fn own_worlds(tab: BrowserTab) -> Text {
+  tab.click("Villages")
+  listed = text_of(tab, ".worlds :is(strong, .teaser)")
+  tab.click("Close")
+  listed
+}

@@ -1,12 +1,14 @@
 // The drawing board, on which a world is made.
 import storage
 import widgets/dialog
+import ./game
 import ./model/model { Model }
 import ./paper/drawing { Drawing }
 import ./paper/findings { Reasons }
 import ./paper/joins { Joins }
 import ./rules/board { Board, Outlook }
 import ./rules/chart { FieldCount, Join }
+import ./rules/plan { Plan, longest_name }
 
 const sizes: List<FieldCount> = [1, 2, 3, 4]
 
@@ -21,6 +23,14 @@ pub fn open() { @is_open = true }
 pub fn close() { @is_open = false }
 
 fn join(drawn: Join) { @saved.change(it => it.join(drawn)) }
+
+pub fn walk_in(plan: Plan) {
+  game.travel(:made(plan))
+  close()
+
+  // On a phone, the fields may be above the map and out of sight.
+  Window.scroll_into_view("scenery")
+}
 
 pub view Workshop() {
   live outlook = @board.outlook()
@@ -41,6 +51,7 @@ pub view Workshop() {
           <Model key={found.name} class="model" surface={found}/>
           <Reasons world={world} found={found} sheet="the board"/>
         }
+        <Departure outlook={@outlook}/>
       </div>
     </div>
   </dialog.Dialog>
@@ -72,6 +83,41 @@ view Sheet(outlook: Outlook) {
     on.join={join(value)}
     on.erase={@saved.change(it => it.erase(value))}
   />
+}
+
+view Departure(outlook: Outlook) {
+  live plan = @board.plan()
+
+  <form on.submit={if @plan is some(ready) { walk_in(ready) }}>
+    <label>
+      "Name"
+      <input
+        autocomplete="off"
+        aria-describedby="hindrance"
+        value={@board.name}
+        on.input={@saved.change(it => it.name = copy value)}
+      />
+    </label>
+    <button class="primary" aria-describedby="hindrance" disabled={@plan is none}>
+      "Walk in it"
+    </button>
+    <p id="hindrance">{hindrance(outlook, @board.good_name() is not none)}</p>
+  </form>
+}
+
+// Why the world can't be walked in yet, if it can't.
+fn hindrance(outlook: Outlook, has_good_name: Bool) -> Text {
+  of_joins = match outlook {
+    :loose(_) => "Join every edge first. "
+    :in_pieces => "Join the pieces into one first. "
+    :whole(_, _) => ""
+  }
+
+  if has_good_name {
+    of_joins
+  } else {
+    "{of_joins}It needs a name of 1 to {longest_name} characters."
+  }
 }
 
 fn sentence_for(outlook: Outlook) -> Text {

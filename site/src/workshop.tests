@@ -1,5 +1,5 @@
 import test_tabs { BrowserTab, css, wait }
-import ./helpers { draw, go_to, open_page, text_of, walk }
+import ./helpers { draw, go_to, make, open_page, own_worlds, text_of, walk }
 
 with test_tabs
 
@@ -48,6 +48,10 @@ test "nothing that's done on the board touches the game" {
   go_to(tab, "Make a world")
   draw(tab, "R top~F top, R left-R right")
   for key in ["up", "left", "p"] { tab.press(key) }
+  tab.type("Name", "Pozzy's Maze")
+  tab.press("left")
+  tab.press("p")
+  expect tab.value("Name") == "Pozzy's Mazpe"
   for control in ["Rub out join 1", "1 square", "Close"] { tab.click(control) }
   expect tab.stored(:local, "journey") == before
   expect text_of(tab, "#daylight, .ends") == "Day 1 · 8 crossings left | R left F left"
@@ -105,4 +109,79 @@ test "a board that can't be read is begun again, and says so, and the game is ke
   tab.click("3 squares")
   expect not tab.is_visible(notice) and tab.stored(:local, "board.unread") == `{"field_count": 5}`
   expect text_of(tab, "#daylight") == "Day 1 · 8 crossings left"
+}
+
+test "Walk in it waits for a good name, and says so" {
+  set_time_limit(2m)
+  tab = open_board()
+  expect text_of(tab, "#hindrance")
+    == "Join every edge first. It needs a name of 1 to 30 characters."
+  tab.click("1 square")
+  draw(tab, "R top~R bottom, R right~R left")
+  for name in ["", "   ", "a".repeat(31)] {
+    tab.type("Name", name)
+    tab.press_in("Name", "enter")
+    expect tab.is_disabled("Walk in it")
+    expect text_of(tab, "#hindrance") == "It needs a name of 1 to 30 characters."
+  }
+
+  for name in ["a".repeat(30), "🐑".repeat(30)] {
+    tab.type("Name", name)
+    expect tab.is_enabled("Walk in it") and text_of(tab, "#hindrance") == ""
+  }
+
+  tab.press_in("Name", "enter")
+  expect text_of(tab, ".paper h2") == "A map of {"🐑".repeat(30)}"
+    and tab.count(css("dialog[open]")) == 0
+}
+
+test "a world in pieces can't be walked in, and the board is kept as its squares change" {
+  set_time_limit(2m)
+  tab = open_board()
+  tab.type("Name", "Apart")
+  draw(tab, "R top-R bottom, R right-R left, F top-F bottom, F right-F left")
+  expect text_of(tab, "#outlook, #hindrance")
+    == "This falls into separate pieces. | Join the pieces into one first."
+  expect tab.is_disabled("Walk in it") and tab.count(css(".post")) == 0
+  tab.click("1 square")
+  expect text_of(tab, "#outlook") == "This would be a doughnut." and tab.is_enabled("Walk in it")
+  tab.click("2 squares")
+  expect text_of(tab, "#outlook") == "4 edges still need a partner."
+    and tab.is_disabled("Walk in it")
+  tab.reload()
+  go_to(tab, "Make a world")
+  expect tab.value("Name") == "Apart" and tab.count(css("dialog .square")) == 2
+  expect text_of(tab, ".ends") == "R top R bottom | R right R left"
+}
+
+test "the same world is resumed however it's drawn, and a turned copy is a new one" {
+  set_time_limit(2m)
+  tab = open_page()
+  make(tab, "Loop", 1, "R top-R bottom, R right~R left")
+  expect text_of(tab, "#sighting, #tally") == "The village. The R is upright. | 0 of 2 joins"
+  walk(tab, "right")
+  expect text_of(tab, "#daylight, #sighting")
+    == "Day 1 · 5 crossings left | The village. The R is mirrored and upside down."
+  make(tab, " Loop ", 1, "R left~R right, R bottom-R top")
+  expect text_of(tab, "#daylight") == "Day 1 · 5 crossings left"
+  expect own_worlds(tab) == "Loop | Day 1 · 5 crossings left"
+  make(tab, "Loop", 1, "R top~R bottom, R right-R left")
+  expect own_worlds(tab) == "Loop | Day 1 · 6 crossings left | Loop | Day 1 · 5 crossings left"
+  walk(tab, "right")
+  expect text_of(tab, "#sighting") == "The village. The R is upright."
+}
+
+test "a world's surface is listed once it has stars, and it leads on to the board" {
+  set_time_limit(2m)
+  tab = open_page()
+  make(tab, "Loop", 1, "R top-R bottom, R right~R left")
+  draw(tab, "R top-R bottom, R right~R left")
+  expect own_worlds(tab) == "Loop | Day 1 · 6 crossings left"
+  tab.click("Check my map")
+  expect own_worlds(tab) == "Loop | It's a Klein bottle."
+  tab.click("Make a world")
+  expect text_of(tab, "#outlook") == "This would be a Klein bottle."
+  for control in ["Walk in it", "Start afresh", "Clear it all"] { tab.click(control) }
+  expect text_of(tab, "#tally") == "0 of 2 joins"
+    and own_worlds(tab) == "Loop | It's a Klein bottle."
 }

@@ -7,6 +7,7 @@ import ../rules/progress { Score }
 import ../rules/surface { Surface }
 import ../rules/world { World }
 import ../stars { Stars }
+import ../workshop
 import ./explanation
 import ./paper { MapDrawing }
 
@@ -18,7 +19,11 @@ pub view Findings(score: Score) {
     <div>
       <h3 id="discovery" tabindex="-1"><small>"You've been walking on "</small>{@found.title}</h3>
       <p id="feat"><Stars count={score.stars()}/>" {explanation.feat(score)}"</p>
-      <Onward/>
+      if game.place is :made(_) {
+        <button class="primary" on.click={workshop.open()}>"Make a world"</button>
+      } else {
+        <Onward/>
+      }
     </div>
   </div>
   <p class="portrait">{explanation.portrait(@found)}</p>

@@ -12,7 +12,7 @@
   outline: 0;
 }
 header { display: flex; align-items: baseline; justify-content: space-between; gap: 10px; border-bottom: 3px double #8d7c6280; padding-bottom: 6px }
-h2 { margin: 0; font: italic 1.45rem var(--serif) }
+h2 { margin: 0; font: italic 1.45rem var(--serif); white-space: pre-wrap; overflow-wrap: anywhere }
 p { margin: 0 }
 #tally { flex: none; font-size: 0.85rem; color: var(--faded-ink) }
 
