@@ -16,6 +16,7 @@
 
 /* A notice may stay for a whole game, so the paper and the dialogs end above it. */
 :root:has(.toast) { --notice-room: 72px; scroll-padding-bottom: var(--notice-room) }
+:root:has(.toast ~ .toast) { --notice-room: 144px }
 :root:has(.toast) dialog { bottom: var(--notice-room); max-height: calc(100dvh - 24px - var(--notice-room)) }
 
 body { background: var(--night) }

@@ -1,4 +1,5 @@
 import icons { Icon }
+import router
 import widgets/dialog
 import widgets/toasts
 import ./atlas { Atlas }
@@ -9,6 +10,7 @@ import ./notebook { Notebook }
 import ./paper/paper { Paper }
 import ./rules/journey { Journey }
 import ./rules/progress { Progress }
+import ./sharing { Send }
 import ./stage { Caption, Stage }
 import ./workshop { Workshop }
 
@@ -21,9 +23,19 @@ view Page() {
   var is_choosing = false
   var is_helping = false
 
+  task open_link {
+    restart on router.fragment()
+
+    plan = sharing.take_link() else return
+    @is_choosing = false
+    @is_helping = false
+    workshop.walk_in(plan)
+  }
+
   <div class="app dark" on.keydown={keys.press(event)}>
     <header>
       <h1>"Where the Lanes Rejoin"</h1>
+      if game.place.plan() is some(plan) { <Send key={game.place.key()} plan={plan}/> }
       <Tool icon={icons.map} label="Villages" on.click={@is_choosing = true}/>
       <Tool icon={icons.rotate_ccw} label="Start afresh" on.click={await offer_fresh_start()}/>
       <Tool icon={icons.circle_question_mark} label="How to play" on.click={@is_helping = true}/>

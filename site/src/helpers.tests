@@ -1,12 +1,12 @@
 import test_tabs { BrowserTab, TestColor, css, open_blank_tab, wait }
 
 // A small window, a low frame rate and a still picture keep the tests quick.
-pub fn open_page(is_animated: Bool = false) -> BrowserTab {
-  tab = open_blank_tab()
+pub fn open_page(is_animated: Bool = false, at: Str = "/", browser: Str = "tab") -> BrowserTab {
+  tab = open_blank_tab(browser: browser)
   tab.resize(960, 600)
   tab.set_frame_rate(4)
   tab.set_reduced_motion(not is_animated)
-  tab.visit("/")
+  tab.visit(at)
   wait(1s)
   tab
 }

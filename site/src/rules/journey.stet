@@ -2,7 +2,7 @@
 import json { Json }
 import ./chart { FieldCount }
 import ./link { code_of }
-import ./plan { Plan }
+import ./plan { Name, Plan }
 import ./progress { Progress }
 import ./surface { Surface, surface_of }
 import ./villages { Village }
@@ -30,6 +30,15 @@ pub fn Place.title(self) -> Text {
     :uncharted(_, seed) => "Uncharted parish no. {seed}"
     :made(plan) => plan.name
   }
+}
+
+// What a link to this place carries. Villages aren't sent, since everyone has them.
+pub fn Place.plan(self) -> Plan? {
+  claim if result is some(plan) { plan.name == @title() and plan.world == @world() }
+  claim (result is not none) == (self is not :village(_) and Name.of(@title()) is not none)
+
+  if self is :village(_) { return none }
+  Plan.of(try Name.of(@title()), @world().chart)
 }
 
 pub fn Place.is_guided(self) -> Bool { self is :village(village) and village.is_guided }
