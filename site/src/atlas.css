@@ -29,3 +29,8 @@ h3 { margin: 0; font: italic 1.3rem var(--serif); outline: 0 }
 .none { margin: 0; font-size: 0.85rem; color: var(--faded-ink) }
 .worlds { grid-template-columns: minmax(0, 1fr); margin: 0 }
 .worlds li { grid-template-columns: minmax(0, 1fr) auto; align-items: center; gap: 6px }
+
+@media (max-width: 420px) {
+  .worlds li { grid-template-columns: minmax(0, 1fr); gap: 0 }
+  .worlds .ghost { justify-self: end }
+}

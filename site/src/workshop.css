@@ -12,11 +12,14 @@ dialog.workshop > * { margin: 0 }
 .model { align-self: center }
 
 form { display: grid; grid-template-columns: minmax(0, 1fr) auto; align-items: end; gap: 6px 8px; margin: auto 0 0 }
-form > * { margin: 0 }
+form > * { align-self: end; margin: 0 }
 #hindrance { grid-column: 1 / -1; min-height: 2.6em; font-size: 0.85rem; line-height: 1.3; color: var(--faded-ink) }
 
 @media (max-width: 720px) {
-  dialog.workshop.light { height: 100dvh; padding: 12px }
-  .halves { grid-template-columns: minmax(0, 1fr); grid-template-rows: auto 1fr }
-  #outlook { font-size: 1.2rem }
+  dialog.workshop.light { width: calc(100vw - 12px); height: 100dvh; padding: 12px; scroll-padding-bottom: 64px }
+  .halves { display: flex; flex-direction: column }
+  .half { display: contents }
+  .segmented button { font-size: 0.8rem }
+  /* It stays in sight while the joins above it are changed. */
+  #outlook { position: sticky; bottom: -12px; padding: 8px 0; border-top: 1px solid #8d7c6260; font-size: 1.15rem; background: var(--cream) }
 }

@@ -97,6 +97,25 @@ test "the board fits a phone, where a finger taps or drags its joins" {
   expect not tab.overflows_horizontally(css("dialog"))
 }
 
+test "on a phone, what the board says stays in sight, and the longest name fits" {
+  set_time_limit(2m)
+  tab = open_board()
+  tab.resize(320, 568)
+  tab.click("4 squares")
+  draw(tab, "R top-G left, R right-F top, R bottom-G bottom, R left-J left")
+  draw(tab, "F right-G right, F bottom-J top, F left-G top, J right-J bottom")
+  tab.click("Twist join 1")
+  said = tab.bounding_box(css("#outlook"))
+  expect said.y > 0.0 and said.y + said.height <= 568.0
+  tab.type("Name", "W".repeat(30))
+  tab.click("Walk in it")
+  expect not tab.overflows_horizontally(css("html"))
+  tab.click("Villages")
+  expect not tab.overflows_horizontally(css(".worlds"))
+  tab.click("Remove {"W".repeat(30)}")
+  expect not tab.overflows_horizontally(css("dialog.confirm"))
+}
+
 test "a board that can't be read is begun again, and says so, and the game is kept" {
   set_time_limit(2m)
   tab = open_page()
