@@ -32,6 +32,12 @@ pub view Help(on.close) {
       "It doesn't matter which square you use for which field, or if you draw one turned round or turned over. "
       "But the guide and the clues go by the letters, as they're printed on the squares."
     </p>
+    <p>
+      "Under Villages, " <strong>"Make a world"</strong>
+      " opens a drawing board, which says what your joins would make. Name the world, and you can walk in it. "
+      "In one of your worlds or a parish, " <strong>"Send this world"</strong>
+      " copies a link, and whoever opens that starts there, in fog."
+    </p>
     <shortcuts.Sheet commands={keys.commands}/>
     <p>"If you Tab to the notebook or to the model of a surface, the arrows move that instead."</p>
   </dialog.Dialog>

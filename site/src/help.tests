@@ -24,6 +24,8 @@ test "the help draws its examples, and Escape closes it" with test_tabs {
   tab.click("How to play")
   expect tab.count(css(".example .sketch[transform='rotate(270) scale(1 1)']")) == 1
   expect tab.count(css(".example .sketch[transform='rotate(0) scale(-1 1)']")) == 1
+  expect tab.has_text(css("dialog"), "Make a world opens a drawing board")
+  expect tab.has_text(css("dialog"), "Send this world copies a link")
   tab.press("escape")
   expect tab.count(css(".example")) == 0
 }
