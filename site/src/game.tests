@@ -1,7 +1,9 @@
 import json
 import random
-import test_tabs { BrowserTab, css }
-import ./helpers { draw, go_to, open_page, text_of, walk }
+import test_tabs { BrowserTab, css, wait }
+import ./helpers { draw, go_to, make, open_page, own_worlds, text_of, walk }
+import ./rules/link { code_of }
+import ./rules/plan { Name }
 import ./rules/villages { Village, laid_out }
 import ./words { edge_name, sighting, way }
 
@@ -142,6 +144,87 @@ test "no control in a tab that's behind changes the village that another tab wen
   })
 
   expect changed_by == []
+}
+
+fn dealt(seed: Int) -> Plan {
+  name = Name.of("World {seed}") else panic("it's short")
+  Plan.of(name, villages.uncharted(4, seed).chart) else panic("a parish is in one piece")
+}
+
+test "making, opening or removing a world in a tab that's behind keeps all of the other tab's work" {
+  set_time_limit(2m)
+  tab = open_page(at: "/#{code_of(dealt(1))}")
+  var elsewhere = partway_through(:askew)
+  worked_in = [Place.uncharted(2, 7), :made(dealt(1)), :made(dealt(2))]
+  for begun in worked_in {
+    elsewhere.travel(begun)
+    elsewhere.update(begun, (it, its_world) => it.do(its_world, :cross(:top)))
+  }
+
+  tab.store(:local, "journey", json.encode(elsewhere), is_heard: false)
+  var expected = copy elsewhere
+  match each("make", "open", "remove") {
+    "make" => {
+      make(tab, "Loop", 1, "R top-R bottom, R right~R left")
+      made = Plan.of("Loop", laid_out(1, "0t-0b 0r~0l").chart) else panic("it's in one piece")
+      expected.travel(:made(made))
+    }
+    "open" => {
+      tab.visit("/#{code_of(dealt(3))}")
+      wait(1s)
+      expected.travel(:made(dealt(3)))
+    }
+    else => {
+      for control in ["Villages", "Remove World 1", "Remove it"] { tab.click(control) }
+      expected.remove(dealt(1))
+    }
+  }
+
+  expect saved_in(tab) == expected
+}
+
+test "a step in a world that another tab has removed goes nowhere, and doesn't bring it back" {
+  set_time_limit(2m)
+  tab = open_page(at: "/#{code_of(dealt(1))}")
+  tab.store(:local, "journey", json.encode(partway_through(:hitherby)), is_heard: false)
+  walk(tab, "up")
+  expect saved_in(tab) == partway_through(:hitherby) and own_worlds(tab) == ""
+}
+
+test "three hundred worlds are all listed, newest first, and the oldest can be walked in" {
+  set_time_limit(5m)
+  var collected = Journey()
+  for seed in 1..=300 { collected.travel(:made(dealt(seed))) }
+  tab = open_page()
+  tab.store(:local, "journey", json.encode(collected))
+  tab.visit("/#{code_of(dealt(301))}")
+  tab.reload()
+  tab.click("Villages")
+  expect tab.texts(css(".worlds strong")) == List.filled_by(301, i => "World {301 - i}")
+  tab.click("World 1")
+  walk(tab, "up")
+  expect text_of(tab, "#daylight, .paper h2") == "Day 1 · 14 crossings left | A map of World 1"
+}
+
+test "a save from before there were worlds of your own keeps its parish, and all else, when one is made" {
+  set_time_limit(2m)
+  tab = open_page()
+  tab.store(
+    :local,
+    "journey",
+    """
+      \{"place": \{"uncharted": [2, 7]}, "uncharted": \{"uncharted": [2, 7]}, "visits": \{
+        "uncharted-2-7": \{"deeds": [\{"cross": "top"}]}, "askew": \{"best_stars": 2}
+      }}
+      """,
+  )
+  tab.reload()
+  make(tab, "Loop", 1, "R top-R bottom, R right~R left")
+  tab.reload()
+  tab.click("Villages")
+  expect tab.name_of(css("[aria-label='Nether Askew'] .stars")) == "2 of 3 stars"
+  tab.click("Uncharted parish no. 7")
+  expect text_of(tab, "#daylight") == "Day 1 · 8 crossings left"
 }
 
 test "a walk of thirty days is all there after a reload" {

@@ -1,5 +1,5 @@
 import test_tabs { BrowserTab, css, wait }
-import ./helpers { draw, go_to, open_page, text_of, walk }
+import ./helpers { draw, go_to, make, open_page, text_of, walk }
 
 with test_tabs
 
@@ -70,6 +70,23 @@ test "at 1280 by 800 a clue leaves all of the button in the window, and covers n
   button = tab.bounding_box("Check my map")
   expect button.y + button.height <= 800.0 and tab.bounding_box(css("h1")).y > 0.0
   expect not tab.bounding_box(css(".paper footer")).overlaps(tab.bounding_box(css(".joins")))
+}
+
+test "the button stays in the window under the longest name too, and beside a notice" {
+  set_time_limit(2m)
+  joins = "R top-G left, R right-F top, R bottom-G bottom, R left-J left, F right-G right, F bottom-J top, F left-G top, J right-J bottom"
+  tab = open_page(at: "/#damaged")
+  tab.resize(1280, 800)
+  make(tab, "W".repeat(30), 4, joins)
+  draw(tab, joins.replace("J right-", "J right~"))
+  tab.click("Check my map")
+  tab.scroll_by(css("#objection"), 0.0, -2000.0)
+  wait(1s)
+  button = tab.bounding_box("Check my map")
+  expect tab.is_visible(css("#objection"))
+    and button.y + button.height <= tab.bounding_box(css(".toast")).y
+  tab.focus("Twist join 8")
+  expect not tab.bounding_box("Twist join 8").overlaps(tab.bounding_box(css(".paper footer")))
 }
 
 test "on a phone the clue stays in the window, and walking on turns the notebook to its end" {

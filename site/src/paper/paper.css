@@ -24,6 +24,7 @@ footer label { font-size: 0.9rem; font-weight: 400 }
 /* The drawing leaves room for a clue. If a notice or a long title takes that, the footer stays in the window. */
 @media (min-width: 821px) and (min-height: 720px) {
   footer:has(#objection) { position: sticky; bottom: var(--notice-room); margin: auto -20px -18px; padding: 0 20px 18px; border-radius: 0 0 4px 4px; background: #f1e7d1 }
+  .paper:has(#objection) :global(.joins button) { scroll-margin-bottom: 170px }
 }
 
 .primer { margin-top: auto; padding-top: 12px; border-top: 1px solid #8d7c6260; font: 1.05rem/1.35 var(--serif) }
