@@ -57,18 +57,21 @@ fn Board.redraw(edit self, drawn: Chart) {
   proof threads_give_the_map(@threads, drawn)
 }
 
-pub fn Board.outlook(self) -> Outlook {
-  claim match result {
-    :loose(count) =>
-      count > 0 and count == edges(@field_count).count(edge => @chart().link(edge) is none)
-    :in_pieces => World.of(@chart()) is some(world) and not world.can_be_toured()
-    :whole(world, found) =>
-      World.of(@chart()) == world and world.can_be_toured() and found == surface_of(world)
+pub fn Board.outlook(self) -> Outlook { outlook_of(@chart()) }
+
+fn outlook_of(drawn: Chart) -> Outlook {
+  claim (result is :loose(_)) == not drawn.is_complete()
+  claim if result is :loose(count) {
+    count == edges(drawn.field_count).count(edge => drawn.link(edge) is none)
   }
 
-  drawn = @chart()
-  world =
-    World.of(drawn) else return :loose(edges(@field_count).count(edge => drawn.link(edge) is none))
+  claim if World.of(drawn) is some(world) { (result == :in_pieces) == not world.can_be_toured() }
+  claim if result is :whole(world, found) {
+    world.chart == drawn and world.can_be_toured() and found == surface_of(world)
+  }
+
+  world = World.of(drawn)
+    else return :loose(edges(drawn.field_count).count(edge => drawn.link(edge) is none))
   if world.is_connected() { :whole(world, surface_of(world)) } else { :in_pieces }
 }
 

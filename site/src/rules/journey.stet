@@ -85,6 +85,11 @@ pub fn Place.key(self) -> Text {
 pub proof fn each_place_has_its_own_key(one: Place, other: Place) {
   require one.key() == other.key()
   claim one == other
+
+  if one is :made(plan) and other is :made(other_plan) {
+    prove code_of(plan) == one.key()[5..] and code_of(other_plan) == other.key()[5..]
+    link.each_plan_has_its_own_code(plan, other_plan)
+  }
 }
 
 pub fn Journey.progress_in(self, place: Place) -> Progress {
@@ -129,6 +134,10 @@ pub fn Journey.give_up(edit self, parish: Place) {
   claim @unfinished_parish() != parish
   claim every key: Text {
     key == parish.key() or @visits.get(key) == (old @visits).get(key)
+  }
+
+  proof if @uncharted is some(:made(last)) and parish is :made(plan) and last == plan {
+    link.equal_plans_have_one_code(last, plan)
   }
 
   if @unfinished_parish() == parish { _ = @visits.swap_remove(parish.key()) }

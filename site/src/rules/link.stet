@@ -47,6 +47,27 @@ pub proof fn equal_plans_have_one_code(one: Plan, other: Plan) {
   prove bytes_of(one) == bytes_of(other)
 }
 
+pub proof fn each_plan_has_its_own_code(one: Plan, other: Plan) {
+  require code_of(one) == code_of(other)
+  claim one == other
+
+  its_bytes_are_in_the_code(one)
+  its_bytes_are_in_the_code(other)
+  prove bytes_of(one) == bytes_of(other)
+  count = one.world.field_count()
+  prove chart_from(count, bytes_of(one)[1..1 + 4 * count]) == one.world.chart
+  prove chart_from(count, bytes_of(one)[1..1 + 4 * count]) == other.world.chart
+}
+
+proof fn its_bytes_are_in_the_code(plan: Plan) {
+  claim codec.hex_decoded(code_of(plan)[form.size..code_of(plan).size - seal.size]) is some(bytes)
+    and masked(bytes) == bytes_of(plan)
+
+  prove masked(masked(bytes_of(plan))) == bytes_of(plan)
+  prove code_of(plan)[form.size..code_of(plan).size - seal.size]
+    == codec.hex(masked(bytes_of(plan)))
+}
+
 pub proof fn a_link_cut_short_opens_nothing(sent: Plan, code: Str) {
   require code.is_prefix_of(code_of(sent)) and code != code_of(sent)
   claim plan_in(code) is none
