@@ -87,7 +87,6 @@ pub proof fn each_place_has_its_own_key(one: Place, other: Place) {
   claim one == other
 
   if one is :made(plan) and other is :made(other_plan) {
-    prove code_of(plan) == one.key()[5..] and code_of(other_plan) == other.key()[5..]
     link.each_plan_has_its_own_code(plan, other_plan)
   }
 }

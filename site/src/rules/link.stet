@@ -31,7 +31,6 @@ pub proof fn a_link_opens_what_was_sent(sent: Plan) {
 
   bytes = bytes_of(sent)
   prove masked(masked(bytes)) == bytes
-  prove code_of(sent)[form.size..code_of(sent).size - seal.size] == codec.hex(masked(bytes))
   prove every opened: Plan {
     if opened == sent { code_of(opened) == code_of(sent) }
   } by {
@@ -53,17 +52,12 @@ pub proof fn each_plan_has_its_own_code(one: Plan, other: Plan) {
 
   its_bytes_are_in_the_code(one)
   its_bytes_are_in_the_code(other)
-  prove bytes_of(one) == bytes_of(other)
-  count = one.world.field_count()
-  prove chart_from(count, bytes_of(one)[1..1 + 4 * count]) == one.world.chart
-  prove chart_from(count, bytes_of(one)[1..1 + 4 * count]) == other.world.chart
 }
 
 proof fn its_bytes_are_in_the_code(plan: Plan) {
   claim codec.hex_decoded(code_of(plan)[form.size..code_of(plan).size - seal.size]) is some(bytes)
     and masked(bytes) == bytes_of(plan)
 
-  prove masked(masked(bytes_of(plan))) == bytes_of(plan)
   prove code_of(plan)[form.size..code_of(plan).size - seal.size]
     == codec.hex(masked(bytes_of(plan)))
 }
@@ -72,6 +66,7 @@ pub proof fn a_link_cut_short_opens_nothing(sent: Plan, code: Str) {
   require code.is_prefix_of(code_of(sent)) and code != code_of(sent)
   claim plan_in(code) is none
 
+  // A code's only hyphen is ninth from its end, and a cut moves it or loses it.
   seal.cutting_breaks_it(code_of(sent), code.size)
 }
 
@@ -154,15 +149,6 @@ fn chart_from(count: FieldCount, links: [u8]) -> Chart {
   } by {
     if world.field_count() == count and spell_links(links, world) {
       prove every join in joins { world.chart.has(join) }
-      prove every edge in edges(count) {
-        joins.has(Join {
-          from: edge,
-          to: world.link(edge).to,
-          is_twisted: world.link(edge).is_twisted,
-        })
-      }
-
-      prove every edge: Edge { drawn.link(edge) == world.chart.link(edge) }
     }
   }
 

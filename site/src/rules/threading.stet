@@ -23,7 +23,6 @@ pub proof fn threads_give_the_map(threads: [Join?], map: Chart) {
   }
 
   drawn = threads.filter_map(thread => thread)
-  prove every join in drawn { threads.has(join) and map.has(join) }
   prove every join in drawn { chart_of(map.field_count, threads).has(join) }
   prove every edge: Edge {
     chart_of(map.field_count, threads).link(edge) == map.link(edge)
@@ -32,7 +31,6 @@ pub proof fn threads_give_the_map(threads: [Join?], map: Chart) {
       out = Join { from: edge, to: link.to, is_twisted: link.is_twisted }
       back = Join { from: link.to, to: edge, is_twisted: link.is_twisted }
       prove map.lists(out) or map.lists(back)
-      prove threads.has(out) or threads.has(back)
       prove drawn.has(out) or drawn.has(back)
     }
   }
