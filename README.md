@@ -71,6 +71,32 @@ And these are the rules where the brief is silent:
   follows "#" then leaves the address.
 - **At 1280 by 800, a clue never pushes "Check my map" out of the window.**
 
+The owner hasn't been asked about these:
+
+- Going back to one of your worlds doesn't move it up the list. Until it has stars, its entry gives
+  the day and the crossings left, which tells two of one name apart.
+- A "#" with nothing after it isn't taken for a link, and gets no notice. A second damaged link
+  shares the first one's notice, if that still shows.
+- After a clue has turned the notebook back, your next step turns it to its end. The mark stays.
+- The board is saved by itself, as "board". If that can't be read, the board says so and starts
+  again, and the game is kept. A world in the game's save that wouldn't pass as a link makes that
+  save unreadable.
+
+## The form of a link
+
+A link is the page's address, "#" and a code, such as `w5afc9232cc2066c933-46461cd2`. That's "Loop",
+with R top joined to R bottom, and R right to R left with a twist.
+
+1. Number the edges from 0: the top, right, bottom and left of R, and then of F, G and J.
+2. Write one byte for the number of squares. For each edge in order, write one that's twice its
+   partner's number, plus 1 if the join is twisted. Then write the name, in UTF-8.
+3. XOR byte i, counting from 0, with (157 × i + 91) mod 256. That only hides it from a glance.
+4. Write "w", and those bytes in lowercase hex.
+5. Add a hyphen, and the CRC-32 (as in gzip) of the text from step 4, as eight lowercase hex digits.
+
+Nothing else is a good link, not even the same in capitals. Later releases have to go on reading
+this form, which saves hold too, so a new one needs another first letter.
+
 ## The rules, and how they're checked
 
 These are proved, for every world of up to four fields.
@@ -78,8 +104,9 @@ These are proved, for every world of up to four fields.
 **Walking**
 
 - **Every edge of a world joins exactly one other,** which joins it back with the same twist. Every
-  field of a village or a parish can be reached. For that, the build checks each village, and a
-  random parish is dealt again until it passes.
+  field can be reached, wherever you are. For that, the build checks each village, a random parish
+  is dealt again until it passes, and a world from the board, a link or a save is checked as it
+  arrives.
 - **Retracing any walk restores your field, your bearing and your handedness.** A crossing changes
   your handedness just when its join is twisted.
 - **Each crossing spends one measure of daylight,** and there's no crossing in the dark. Sleeping at
@@ -104,17 +131,35 @@ These are proved, for every world of up to four fields.
 - **An accepted map, its score and its place's signs can't change,** unless you start afresh. The
   score has the days, crossings and wrong maps up to then, and the stars follow from it. Wrong maps
   that differ only by turning or renaming count once. A place's stars are never lost, but a parish
-  is forgotten when a new one replaces it.
+  is forgotten when a new one replaces it, and a world of yours when you remove it.
+
+**The board and links**
+
+- **Joining and rubbing out work on the board as on the map,** and choosing fewer squares rubs out
+  just the joins that touch the lost ones.
+- **The board finds the true number of loose edges, or that it's in pieces, or the true surface.**
+  It gives a world to walk in just when the trimmed name has 1 to 30 code points and the world is
+  whole and in one piece. That world has that name and the board's joins.
+- **A link's code opens exactly the name and the joins that it was made from,** which are those of
+  the parish or world that's sent. It has only ASCII letters, digits and a hyphen.
+- **A code that's cut short anywhere, or has any one character replaced by another, opens nothing.**
+  A character that's missing from the middle, or added, is only tested.
+- **Two worlds share a code, and a walk, just when they have the same name, joins and twists.**
 
 **Your work**
 
-- **What you do takes effect in the place that you're in,** whichever village or parish that is.
+- **What you do takes effect in the place that you're in,** whichever village, parish or world
+  that is.
 - **What you do in one place never changes another,** even in a tab that has missed another's save.
   If the other tab has gone elsewhere, that one click is dropped.
 - **Going elsewhere never loses an unfinished walk or map.** A new parish waits until the last is
   mapped or given up, if you've begun it.
-- **The page only starts afresh, or gives up a parish, after you've said yes.** That the question
-  names the right place is only tested.
+- **Walking in a world of yours lists it first, unless it's listed already,** and changes no other
+  entry, nor your parish, nor any place's progress.
+- **Removing a world forgets its entry and its progress, and nothing else.** It moves you just if
+  you were in it, to Hitherby. Nothing else takes a world off the list.
+- **The page only starts afresh, gives up a parish or removes a world after you've said yes.** That
+  the question names the right place is only tested.
 
 **The surface**
 
@@ -152,6 +197,13 @@ These are only tested:
 - That each control reaches its rule, and that what it did is there after a reload, in every village
   and each size of parish, and after a walk of a year. That a parish's number always deals the same
   world.
+- That the board's controls reach their rules and leave the game alone, that the board and your
+  worlds are there after a reload, and that a tab which is behind loses none of another's work.
+- That a code gets into the link and out of the address, that a damaged one gets its notice, and
+  that the form above is the one that's used. That the link shows when copying is refused was only
+  tried by hand.
+- That a clue's crossing is marked and in sight, and that "Check my map" stays in the window. If a
+  long name or a notice leaves too little room, the clue covers some joins until you scroll.
 - That a save which can't be read gets its notice, and that a fresh start leaves nothing selected.
 - That an accepted map has the world's surface and as many posts, and that each surface has its
   textbook title.
@@ -159,6 +211,10 @@ These are only tested:
   model, and that nothing covers an arrow or a sign, in windows from 320 pixels wide.
 - The wording of the guide and the clues, the lines of sight, the paper map's picture and the
   controls. The model shows the kind of surface, and its patchwork isn't your own fields.
+
+Two things are beyond these checks. A browser has no lock on its storage, so of two saves from
+different tabs within a few milliseconds, one may be lost. And a tab that's still running a release
+from before "Your worlds" doesn't know of them, and drops them if it saves.
 
 ## The code
 
@@ -169,9 +225,11 @@ It's all in site/src.
 | rules/ | The rules and their claims, with no vars or views. Read facing, chart and world first |
 | rules/proofs/ | The longer lemmas. naming.stet says why every connected world has a name |
 | game.stet | The state. It saves what the player has done, and the rest is rebuilt by the rules |
+| workshop.stet | The board, which draws with paper/'s views |
+| sharing.stet | Sending and opening links. Their form is in rules/link.stet |
 | scene/ | The canvas: the ground, the buildings, the fog and the lines of sight |
 | paper/ | The map, its threads and their twists, and the explanation |
 | model/ | The model of the surface |
 
-The page uses Stet's look, dialogs, toasts, shortcuts and icons. It leaves extra/undo, since walking back
-has to cost daylight, and a join is undone by one click on its cross.
+The page uses Stet's look, dialogs, popover, toasts, shortcuts and icons. It leaves extra/undo, since
+walking back has to cost daylight, and a join is undone by one click on its cross.
