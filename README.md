@@ -9,6 +9,7 @@ two to four fields.
   night you sleep (Z), and wake in the village.
 - **Plant a sign** (P) in each meadow, since they all look alike. The notebook shows how each letter
   lay when you passed it. Tab to it, and the arrow keys scroll it.
+- **Footprints** mark the lanes that you've walked. In fog, a meadow shows them once it has a sign.
 - **Join two edges** on the map by clicking both or by dragging, and press Twist if the lane swapped
   your left and right. "Spell out each crossing" tells you what to draw.
 - **Check your map.** If it's wrong, you get a clue from your own notebook, which turns to the
@@ -39,6 +40,8 @@ These must always hold:
   one character wrong, never opens a different one.
 - However a world arrives, every edge joins exactly one other, and every field can be reached.
 - Making, opening or removing a world never costs you work anywhere else, even with two tabs open.
+- Footprints never show on a lane that you haven't walked, however its field lies.
+- Footprints never change where a lane leads, or what it costs.
 
 And these are the rules where the brief is silent:
 
@@ -70,9 +73,13 @@ And these are the rules where the brief is silent:
   damaged link changes nothing, and gets a notice that stays until it's dismissed. Either way, what
   follows "#" then leaves the address.
 - **At 1280 by 800, a clue never pushes "Check my map" out of the window.**
-
-The owner hasn't been asked about these:
-
+- **A crossing treads two lanes,** the one that you leave by and the one that you come in by, and
+  nothing else treads any. A lane looks the same whichever way you walked it, and however often.
+- **Footprints belong to the ground.** They turn and mirror with their field, cover no sign or
+  building, and show in the distant fields once the fog has lifted. An arrow whose lane shows them
+  is described as "Walked already".
+- **Footprints last until you start that place afresh.** Each place has its own, a link carries
+  none, and an older save shows those of its walk so far.
 - Going back to one of your worlds doesn't move it up the list. Until it has stars, its entry gives
   the day and the crossings left, which tells two of one name apart.
 - A "#" with nothing after it isn't taken for a link, and gets no notice. A second damaged link
@@ -81,6 +88,13 @@ The owner hasn't been asked about these:
 - The board is saved by itself, as "board". If that can't be read, the board says so and starts
   again, and the game is kept. A world in the game's save that wouldn't pass as a link makes that
   save unreadable.
+
+The owner hasn't been asked about this:
+
+- **In fog, a meadow with no sign shows no footprints, and its arrows have no description.** The
+  owner asked for footprints on every trodden lane, but there they would tell one unsigned meadow
+  from another, which must never happen. They're kept, and all show once you plant a sign there or
+  the fog lifts, even those of earlier visits.
 
 ## The form of a link
 
