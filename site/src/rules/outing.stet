@@ -1,7 +1,7 @@
 // An outing is the walker's time in one world: where they are, the daylight that's left, the signs
-// that they've planted and what they've seen.
+// that they've planted, the lanes that they've trodden and what they've seen.
 import json { Json }
-import ./chart { Field, FieldCount }
+import ./chart { Edge, Field, FieldCount }
 import ./facing { Side, upright }
 import ./world { Pose, World }
 
@@ -26,6 +26,8 @@ pub type Outing {
   // The walker's pose as they planted each sign, in the order of `letters`.
   pub readonly signs: List<Pose>,
   pub readonly notebook: List<Entry>,
+  // A lane goes by the edge that it leads to. This is private, since the fog hides some of them.
+  trodden: Set<Edge>,
 }
   claim @pose.field < @world.field_count() and @notebook.size > 0
   claim 0 <= @daylight <= full_daylight(@world.field_count())
@@ -47,6 +49,8 @@ pub type Outing {
     if entry.seen is some(seen) { is_view_of(seen, @signs, end_of(@world, @notebook[..i + 1])) }
   }
   claim @notebook[@notebook.size - 1].seen == sign_among(@signs, @pose)
+  // The trodden lanes are just those of that walk.
+  claim every lane: Edge { @trodden.has(lane) == is_walked(@world, @notebook, lane) }
 
 // Where someone really is, after the crossings and nights that these lines tell of.
 pub spec fn end_of(world: World, lines: [Entry]) -> Pose {
@@ -57,8 +61,18 @@ pub spec fn end_of(world: World, lines: [Entry]) -> Pose {
   world.cross(end_of(world, lines[..lines.size - 1]), direction)
 }
 
+// Whether some crossing in these lines left by this lane, or came in by it.
+pub spec fn is_walked(world: World, lines: [Entry], lane: Edge) -> Bool {
+  any i in 0..lines.size {
+    lines[i].direction is some(direction)
+      and (lane == end_of(world, lines[..i]).edge_at(direction)
+        or lane == end_of(world, lines[..i + 1]).edge_at(direction.opposite()))
+  }
+}
+
 pub fn Outing.new(world: World) -> Outing {
   claim result.pose == Pose {} and result.signs.size == 1 and result.notebook.size == 1
+  claim result.trodden.is_empty()
 
   Outing {
     world,
@@ -67,6 +81,7 @@ pub fn Outing.new(world: World) -> Outing {
     daylight: full_daylight(world.field_count()),
     signs: [Pose {}],
     notebook: [Entry { day: 1, direction: none, seen: Pose {} }],
+    trodden: Set(),
   }
 }
 
@@ -139,6 +154,28 @@ fn sign_among(signs: [Pose], pose: Pose) -> Pose? {
 
 pub fn Outing.seen(self) -> Pose? { @sign_at(@pose) }
 
+// Whether someone in this pose sees footprints on the lane that leads this way.
+pub fn Outing.shows_footprints(self, pose: Pose, direction: Side, is_foggy: Bool) -> Bool {
+  spec is_unsigned = every sign in @signs { sign.field != pose.field }
+
+  // They never show on a lane that hasn't been walked, however its field lies.
+  claim every side: Side {
+    if result and pose.facing.shows(side) == direction {
+      is_walked(@world, @notebook, Edge { field: pose.field, side })
+    }
+  }
+
+  // They show on every lane that has, unless they would tell one unsigned meadow from another.
+  claim if is_foggy and is_unsigned {
+    not result
+  } else {
+    result == is_walked(@world, @notebook, pose.edge_at(direction))
+  }
+
+  is_hidden = is_foggy and @sign_at(pose) is none
+  not is_hidden and @trodden.has(pose.edge_at(direction))
+}
+
 pub fn Outing.is_dark(self) -> Bool { @daylight == 0 }
 
 pub fn Outing.crossings(self) -> Int { @notebook.count(entry => entry.direction is not none) }
@@ -193,6 +230,18 @@ pub fn Outing.do(edit self, deed: Deed) {
     @notebook.size == lines and @notebook[..lines - 1] == (old @notebook)[..lines - 1]
   }
 
+  // A crossing treads the lanes at the two ends of its join. Nothing else treads any, and none is
+  // ever lost.
+  claim if deed is :cross(direction) and old @daylight > 0 {
+    exit = (old @pose).edge_at(direction)
+    every lane: Edge {
+      @trodden.has(lane)
+        == ((old @trodden).has(lane) or lane == exit or lane == @world.link(exit).to)
+    }
+  } else {
+    @trodden == old @trodden
+  }
+
   // Only a night's sleep begins a new day.
   claim @day == old @day + (if deed == :sleep and old @daylight == 0 { 1 } else { 0 })
 
@@ -202,7 +251,9 @@ pub fn Outing.do(edit self, deed: Deed) {
   if not @can(deed) { return }
   match deed {
     :cross(direction) => {
+      @trodden.add(@pose.edge_at(direction))
       @pose = @world.cross(@pose, direction)
+      @trodden.add(@pose.edge_at(direction.opposite()))
       @daylight -= 1
       @notebook.push(Entry { day: @day, direction, seen: sign_among(@signs, @pose) })
     }
