@@ -49,6 +49,24 @@ pub fn corners_of_r(tab: BrowserTab) -> List<(Int, Int)> {
   })
 }
 
+// The ways that footprints lead in the field around `middle`, such as "up left". Bare earth is the
+// same on both sides of a lane, and each step darkens one side. A faint or broken trail gets a "?".
+pub fn footprints(tab: BrowserTab, middle: (F64, F64) = (0.0, 0.0), share: F64 = 0.76) -> Text {
+  lanes = [("up", 0.0, -1.0), ("right", 1.0, 0.0), ("down", 0.0, 1.0), ("left", -1.0, 0.0)]
+  trails = lanes.filter_map(((way, x, y)) => {
+    spots = [69.0, 97.0, 125.0].flat_map(along => [-8.0, 8.0].map(aside => {
+      (middle.0 + x * along + y * aside, middle.1 + y * along + x * aside)
+    }))
+
+    reds = colors_in_field(tab, spots, share: share).map(color => F64(color.r))
+    shades = reds.chunks(2).map(pair => min(pair[0], pair[1]) / max(pair[0], pair[1]))
+    if shades.all(shade => shade > 0.85) { return none }
+    if shades.all(shade => shade < 0.5) { "{way}" } else { "{way}?" }
+  })
+
+  trails.join(" ")
+}
+
 pub fn is_slate(color: TestColor) -> Bool { color.b > color.g and color.b < 150 }
 
 pub fn text_of(tab: BrowserTab, selector: Str) -> Text { tab.texts(css(selector)).join(" | ") }

@@ -1,5 +1,5 @@
 import test_tabs { BrowserTab, css, wait }
-import ./helpers { draw, go_to, make, open_page, own_worlds, text_of, walk }
+import ./helpers { draw, footprints, go_to, make, open_page, own_worlds, text_of, walk }
 
 with test_tabs
 
@@ -55,6 +55,17 @@ test "a friend walks in the world that was sent, in fog, and maps it" {
   expect text_of(friend, ".discovery button") == "Make a world"
     and friend.has_text(css("body"), "plane")
   expect send(friend) == sent
+}
+
+test "a link carries no footprints" {
+  set_time_limit(2m)
+  tab = open_page()
+  make(tab, "Corner", 1, "R top-R right, R bottom-R left")
+  walk(tab, "up")
+  expect text_of(tab, "#sighting") == "The village. The R is sideways, with its top to the right."
+  expect footprints(tab) == "right down"
+  friend = open_page(at: send(tab), browser: "friend")
+  expect text_of(friend, ".paper h2") == "A map of Corner" and footprints(friend) == ""
 }
 
 test "a damaged link changes nothing, and a whole one can be pasted into an open tab" {

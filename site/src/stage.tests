@@ -1,5 +1,5 @@
-import test_tabs { BoundingBox, css, wait }
-import ./helpers { go_to, open_page, text_of }
+import test_tabs { BoundingBox, BrowserTab, css, wait }
+import ./helpers { draw, footprints, go_to, open_page, text_of, walk }
 
 with test_tabs
 
@@ -45,4 +45,109 @@ test "in a window of any size, nothing on the picture covers an arrow or a sign"
   }
 
   expect crowded == []
+}
+
+fn plant(tab: BrowserTab) {
+  tab.press("p")
+  wait(500ms)
+}
+
+test "footprints mark the lane that you left by and the one that you came in by" {
+  set_time_limit(2m)
+  tab = open_page()
+  expect footprints(tab) == ""
+  walk(tab, "right")
+  expect footprints(tab) == ""
+  plant(tab)
+  expect footprints(tab) == "left"
+  walk(tab, "up")
+  expect text_of(tab, "#sighting") == "The village. The R is upside down."
+  expect footprints(tab) == "down left"
+}
+
+test "footprints turn and mirror with their field" {
+  set_time_limit(2m)
+  tab = open_page()
+  go_to(tab, "Nether Askew")
+  walk(tab, "up")
+  expect text_of(tab, "#sighting")
+    == "The village. The R is mirrored and sideways, with its top to the left."
+  expect footprints(tab) == "down left"
+  walk(tab, "down")
+  expect text_of(tab, "#sighting") == "The village. The R is upright."
+  expect footprints(tab) == "up right"
+}
+
+test "each field keeps its own footprints" {
+  set_time_limit(2m)
+  tab = open_page()
+  go_to(tab, "Wits End")
+  for way in ["right", "down"] {
+    walk(tab, way)
+    plant(tab)
+  }
+
+  expect footprints(tab) == "up"
+  walk(tab, "up")
+  expect text_of(tab, "#sighting") == "A meadow. The F is upright."
+  expect footprints(tab) == "down left"
+  walk(tab, "left")
+  expect footprints(tab) == "right"
+  walk(tab, "down")
+  expect text_of(tab, "#sighting")
+    == "The village. The R is mirrored and sideways, with its top to the left."
+  expect footprints(tab) == "up right down"
+}
+
+test "footprints show at night on a phone, and last until you start that place afresh" {
+  set_time_limit(2m)
+  tab = open_page()
+  tab.resize(375, 667)
+  go_to(tab, "Much Contrary")
+  walk(tab, "right right right right right right")
+  expect text_of(tab, "#daylight") == "Day 1 · 0 crossings left"
+  expect footprints(tab) == "right left"
+  tab.click("Sleep till morning")
+  tab.reload()
+  wait(1s)
+  expect footprints(tab) == "right left"
+  go_to(tab, "Hitherby")
+  wait(500ms)
+  expect footprints(tab) == ""
+  go_to(tab, "Much Contrary")
+  walk(tab, "up")
+  expect footprints(tab) == "up right down left"
+  tab.click("Start afresh")
+  tab.click("Clear it all")
+  wait(500ms)
+  expect footprints(tab) == ""
+}
+
+fn map_hitherby(tab: BrowserTab) {
+  draw(tab, "R right-F left, R top-F top, R left-F right, R bottom-F bottom")
+  tab.click("Check my map")
+  wait(500ms)
+}
+
+test "once the fog has lifted, footprints show in the distant fields, with or without a sign" {
+  set_time_limit(2m)
+  tab = open_page()
+  tab.resize(1280, 800)
+  walk(tab, "right")
+  if each(true, false) { plant(tab) }
+  map_hitherby(tab)
+  expect [
+    (0.0, 0.0), (-400.0, 0.0), (400.0, 0.0), (0.0, -400.0), (0.0, 400.0), (-400.0, 400.0),
+  ].map(middle => footprints(tab, middle: middle, share: 0.32))
+    == ["left", "right", "right", "left", "left", "right"]
+}
+
+test "a game that was saved before there were footprints shows those of its walk" {
+  set_time_limit(2m)
+  tab = open_page()
+  walked = `{"place": {"village": "askew"}, "visits": {"askew": {"deeds": [{"cross": "top"}]}}}`
+  tab.store(:local, "journey", walked)
+  tab.reload()
+  wait(1s)
+  expect footprints(tab) == "down left" and text_of(tab, "#daylight") == "Day 1 · 8 crossings left"
 }

@@ -139,6 +139,20 @@ pub fn sign(index: Int) -> List<Shape> {
   ]
 }
 
+// These lead up a lane, from the clearing to just short of the gate. They're dark on the pale
+// earth, so that they show at night too.
+pub const footprints: List<Shape> = [
+  Shape {
+    color: "#3b2616",
+    path: List
+      .filled_by(5, step => bootprint(if step % 2 == 0 { -8 } else { 8 }, -52 - 28 * step))
+      .join(""),
+  },
+]
+
+// `x` and `y` are the middle of the heel.
+fn bootprint(x: Int, y: Int) -> Text { oval(x, y, 5, 5) + oval(x, y - 17, 7, 10) }
+
 pub const lantern_spot = (19.0, 6.0)
 
 // The lantern is always in the walker's right hand, as far as they can tell.

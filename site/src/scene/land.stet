@@ -1,8 +1,9 @@
 // Paints the fields around the walker, each the way that it lies for them.
 import browser
 import math { tau }
-import ../rules/facing { Facing, upright }
+import ../rules/facing { Facing, Side, upright }
 import ../rules/outing { Outing }
+import ../rules/world { Pose }
 import ./art { field_size }
 import ./brush { paint_at, paint_shapes, turn }
 import ./ground
@@ -68,6 +69,7 @@ fn paint_glimpse(pen: CanvasRenderingContext2D, scene: Scene, glimpse: Glimpse) 
   pen.global_alpha = opacity
   if not glimpse.wedges.is_empty() { clip_to(pen, scene.eye, glimpse.wedges) }
   pen.translate(glimpse.middle.x * field_size, glimpse.middle.y * field_size)
+  paint_footprints(pen, scene, glimpse.pose)
   if glimpse.pose.field == 0 { paint_village(pen, glimpse.pose.facing, scene.seconds) }
   if scene.outing.sign_at(glimpse.pose) is some(sign) {
     paint_at(pen, sign.facing, art.sign_spot, art.sign(sign.field))
@@ -76,6 +78,21 @@ fn paint_glimpse(pen: CanvasRenderingContext2D, scene: Scene, glimpse: Glimpse) 
   if scene.clearness > 0.0 { paint_secrets(pen, scene, glimpse) }
 
   pen.restore()
+}
+
+fn paint_footprints(pen: CanvasRenderingContext2D, scene: Scene, pose: Pose) {
+  // A trail is never laid along a lane that hasn't been walked.
+  claim before paint_at(_, trail, _, _) {
+    outing.is_walked(scene.outing.world, scene.outing.notebook, pose.edge_at(trail.top))
+  }
+
+  // Left and right feet go by the sign, so that they say no more about a twist than it does.
+  is_mirrored = (scene.outing.sign_at(pose)?.facing else pose.facing).is_mirrored
+  for direction in Side.all {
+    if scene.outing.shows_footprints(pose, direction, scene.clearness == 0.0) {
+      paint_at(pen, Facing { top: direction, is_mirrored }, (0.0, 0.0), art.footprints)
+    }
+  }
 }
 
 // Paints what only shows once the fog has lifted: what's kept in each meadow, and the walker

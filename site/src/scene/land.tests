@@ -2,7 +2,9 @@
 // facings.
 import json
 import test_tabs { BrowserTab, TestColor, css, wait }
-import ../helpers { color_in_field, colors_in_field, is_slate, open_page, text_of }
+import ../helpers {
+  color_in_field, colors_in_field, footprints, go_to, is_slate, open_page, text_of, walk,
+}
 import ../rules/chart { Field }
 import ./vector { toward }
 import ../rules/facing { Side }
@@ -201,7 +203,7 @@ test "in fog, a meadow with no sign gives away neither which one it is nor how i
       continue
     }
 
-    expect changes_from(blank, tab) == []
+    expect changes_from(blank, tab) == [] and footprints(tab) == ""
     expect text_of(tab, "#sighting, .caption button") == "A meadow with no sign. | Plant sign F"
     expect tab.count(css(".notebook li:last-child .tile *, .square.here")) == 0
   }
@@ -297,7 +299,7 @@ test "in fog, nor does a stride any way between a meadow with a sign and one wit
   expect_alike_in_fog(:wits_end, there + [:cross(direction.opposite())])
 }
 
-test "in fog, a sign is all that a meadow gains, and the others stay blank" {
+test "in fog, a sign and footprints are all that a meadow gains, and the others stay blank" {
   set_time_limit(5m)
   tab = open_page()
   blank = blank_meadow(tab)
@@ -306,6 +308,7 @@ test "in fog, a sign is all that a meadow gains, and the others stay blank" {
     changes = changes_from(blank, tab)
     expect changes.size > 0
       and changes.all(spot => 55.0 < spot.x < 145.0 and -160.0 < spot.y < -30.0)
+    expect footprints(tab) != ""
   }
 
   // This plants the F in meadow 1 on the way to meadow 2.
@@ -313,7 +316,57 @@ test "in fog, a sign is all that a meadow gains, and the others stay blank" {
     tab,
     crossing([:right]) + [:plant] + crossing([:right, :top, :bottom, :top, :bottom, :top, :bottom]),
   )
-  expect changes_from(blank, tab) == []
+  expect changes_from(blank, tab) == [] and footprints(tab) == ""
+}
+
+// The spots along the walker's four lanes that are under a footprint.
+fn prints_of(tab: BrowserTab) -> List<Vector> {
+  spots = Side.all.flat_map(side => [69.0, 97.0].flat_map(along => {
+    [-8.0, 8.0].map(aside => toward(side) * along + toward(side.clockwise()) * aside)
+  }))
+
+  spots.filter(spot => color_in_field(tab, spot.x, spot.y).r < 110)
+}
+
+test "each footprint lies as the caption says that the village does, in all eight facings" {
+  set_time_limit(5m)
+  tab = open_page()
+  routes = wits_end.routes().filter((pose, _) => pose.field == 0)
+  expect routes.size == 8
+  for _, route in routes {
+    deeds = crossing([:right, :left] + route)
+    load(tab, deeds)
+    look = letter_and_look(text_of(tab, "#sighting")).1
+
+    // In the upright village, each trail starts with a left foot.
+    expected = Side.all
+      .filter(side => Outing.after(wits_end, deeds).shows_footprints(Pose {}, side, true))
+      .flat_map(side => {
+        (along, aside) = (toward(side), toward(side.clockwise()))
+        [along * 69.0 - aside * 8.0, along * 97.0 + aside * 8.0]
+      })
+      .map(spot => as_told(look, spot.x, spot.y).0)
+    prints = prints_of(tab)
+    expect prints.size == expected.size > 0 and expected.all(spot => prints.has(spot))
+  }
+}
+
+test "a lane looks the same whichever way it was walked, and however often" {
+  set_time_limit(5m)
+  tab = open_page()
+  go_to(tab, "Much Contrary")
+  lane = List.filled_by(120, i => (4.0 * F64(i % 3) + 6.0, -40.0 - 4.0 * F64(i / 3)))
+  looks = ["up right right right right", "down left left left left", "up down up right left"].map(
+    ways => {
+      tab.click("Start afresh")
+      tab.click("Clear it all")
+      walk(tab, ways)
+      expect footprints(tab) == "up right down left"
+      colors_in_field(tab, lane)
+    }
+  )
+
+  expect looks[0] == looks[1] and looks[1] == looks[2]
 }
 
 test "once the fog has lifted, each meadow has something of its own" {
