@@ -27,6 +27,7 @@ pub view Help(on.close) {
       <strong>"join R right to F right, with a twist."</strong>
     </Example>
     <p>
+      "Footprints mark the lanes that you've walked, though in fog a meadow only shows them once it has a sign. "
       "Each crossing spends some daylight. You win one star for a true map, one for finishing on the first day, "
       "and one for being right the first time that you check. "
       "It doesn't matter which square you use for which field, or if you draw one turned round or turned over. "

@@ -26,6 +26,7 @@ test "the help draws its examples, and Escape closes it" with test_tabs {
   expect tab.count(css(".example .sketch[transform='rotate(0) scale(-1 1)']")) == 1
   expect tab.has_text(css("dialog"), "Make a world opens a drawing board")
   expect tab.has_text(css("dialog"), "Send this world copies a link")
+  expect tab.has_text(css("dialog"), "Footprints mark the lanes that you've walked")
   tab.press("escape")
   expect tab.count(css(".example")) == 0
 }

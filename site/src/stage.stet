@@ -16,9 +16,12 @@ pub view Stage() {
 }
 
 view Gate(direction: Side) {
+  live is_trodden = game.outing.shows_footprints(game.outing.pose, direction, not game.is_solved)
+
   <button
     class="gate gate-{direction.name}"
     aria-label="Walk {words.way(direction)}"
+    aria-description={if @is_trodden { some("Walked already") } else { none }}
     disabled={game.outing.is_dark()}
     on.click={game.perform(:cross(direction))}
   >

@@ -47,6 +47,18 @@ test "in a window of any size, nothing on the picture covers an arrow or a sign"
   expect crowded == []
 }
 
+// The ways that footprints lead. Just those arrows have to be described as walked.
+fn trodden(tab: BrowserTab, share: F64 = 0.76) -> Text {
+  described = ["up", "right", "down", "left"].filter(way => {
+    description = tab.attribute("Walk {way}", "aria-description") else return false
+    expect description == "Walked already" and tab.name_of("Walk {way}") == "Walk {way}"
+    true
+  })
+
+  expect described.join(" ") == footprints(tab, share: share)
+  described.join(" ")
+}
+
 fn plant(tab: BrowserTab) {
   tab.press("p")
   wait(500ms)
@@ -55,14 +67,14 @@ fn plant(tab: BrowserTab) {
 test "footprints mark the lane that you left by and the one that you came in by" {
   set_time_limit(2m)
   tab = open_page()
-  expect footprints(tab) == ""
+  expect trodden(tab) == ""
   walk(tab, "right")
-  expect footprints(tab) == ""
+  expect trodden(tab) == ""
   plant(tab)
-  expect footprints(tab) == "left"
+  expect trodden(tab) == "left"
   walk(tab, "up")
   expect text_of(tab, "#sighting") == "The village. The R is upside down."
-  expect footprints(tab) == "down left"
+  expect trodden(tab) == "down left"
 }
 
 test "footprints turn and mirror with their field" {
@@ -72,10 +84,10 @@ test "footprints turn and mirror with their field" {
   walk(tab, "up")
   expect text_of(tab, "#sighting")
     == "The village. The R is mirrored and sideways, with its top to the left."
-  expect footprints(tab) == "down left"
+  expect trodden(tab) == "down left"
   walk(tab, "down")
   expect text_of(tab, "#sighting") == "The village. The R is upright."
-  expect footprints(tab) == "up right"
+  expect trodden(tab) == "up right"
 }
 
 test "each field keeps its own footprints" {
@@ -87,16 +99,16 @@ test "each field keeps its own footprints" {
     plant(tab)
   }
 
-  expect footprints(tab) == "up"
+  expect trodden(tab) == "up"
   walk(tab, "up")
   expect text_of(tab, "#sighting") == "A meadow. The F is upright."
-  expect footprints(tab) == "down left"
+  expect trodden(tab) == "down left"
   walk(tab, "left")
-  expect footprints(tab) == "right"
+  expect trodden(tab) == "right"
   walk(tab, "down")
   expect text_of(tab, "#sighting")
     == "The village. The R is mirrored and sideways, with its top to the left."
-  expect footprints(tab) == "up right down"
+  expect trodden(tab) == "up right down"
 }
 
 test "footprints show at night on a phone, and last until you start that place afresh" {
@@ -106,21 +118,21 @@ test "footprints show at night on a phone, and last until you start that place a
   go_to(tab, "Much Contrary")
   walk(tab, "right right right right right right")
   expect text_of(tab, "#daylight") == "Day 1 · 0 crossings left"
-  expect footprints(tab) == "right left"
+  expect trodden(tab) == "right left"
   tab.click("Sleep till morning")
   tab.reload()
   wait(1s)
-  expect footprints(tab) == "right left"
+  expect trodden(tab) == "right left"
   go_to(tab, "Hitherby")
   wait(500ms)
-  expect footprints(tab) == ""
+  expect trodden(tab) == ""
   go_to(tab, "Much Contrary")
   walk(tab, "up")
-  expect footprints(tab) == "up right down left"
+  expect trodden(tab) == "up right down left"
   tab.click("Start afresh")
   tab.click("Clear it all")
   wait(500ms)
-  expect footprints(tab) == ""
+  expect trodden(tab) == ""
 }
 
 fn map_hitherby(tab: BrowserTab) {
@@ -136,6 +148,7 @@ test "once the fog has lifted, footprints show in the distant fields, with or wi
   walk(tab, "right")
   if each(true, false) { plant(tab) }
   map_hitherby(tab)
+  expect trodden(tab, share: 0.32) == "left"
   expect [
     (0.0, 0.0), (-400.0, 0.0), (400.0, 0.0), (0.0, -400.0), (0.0, 400.0), (-400.0, 400.0),
   ].map(middle => footprints(tab, middle: middle, share: 0.32))
@@ -149,5 +162,5 @@ test "a game that was saved before there were footprints shows those of its walk
   tab.store(:local, "journey", walked)
   tab.reload()
   wait(1s)
-  expect footprints(tab) == "down left" and text_of(tab, "#daylight") == "Day 1 · 8 crossings left"
+  expect trodden(tab) == "down left" and text_of(tab, "#daylight") == "Day 1 · 8 crossings left"
 }
