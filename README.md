@@ -89,12 +89,14 @@ And these are the rules where the brief is silent:
   again, and the game is kept. A world in the game's save that wouldn't pass as a link makes that
   save unreadable.
 
-The owner hasn't been asked about this:
+The owner hasn't been asked about these:
 
 - **In fog, a meadow with no sign shows no footprints, and its arrows have no description.** The
   owner asked for footprints on every trodden lane, but there they would tell one unsigned meadow
   from another, which must never happen. They're kept, and all show once you plant a sign there or
   the fog lifts, even those of earlier visits.
+- Once the fog has lifted, the arrows are see-through. On a phone, each would hide a whole lane of
+  the next field.
 
 ## The form of a link
 

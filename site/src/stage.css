@@ -18,6 +18,9 @@
   transform: rotate(var(--turn)) translateY(-42cqmin);
 }
 .gate:hover { background: var(--gold) }
+/* Once the fog has lifted, it stands on a lane of the next field, which may have footprints. */
+.see-through { border: 3px solid #fffaf0; background: #fffaf059 }
+.see-through:hover { border-color: var(--gold); background: #f2c26159 }
 .gate:disabled { opacity: 0.25 }
 .gate-top { --turn: 0deg }
 .gate-right { --turn: 90deg }

@@ -20,6 +20,7 @@ view Gate(direction: Side) {
 
   <button
     class="gate gate-{direction.name}"
+    class.see-through={game.is_solved}
     aria-label="Walk {words.way(direction)}"
     aria-description={if @is_trodden { some("Walked already") } else { none }}
     disabled={game.outing.is_dark()}

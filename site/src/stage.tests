@@ -155,6 +155,14 @@ test "once the fog has lifted, footprints show in the distant fields, with or wi
     == ["left", "right", "right", "left", "left", "right"]
 }
 
+test "the arrows turn see-through when the fog lifts, since they then stand on the next fields' lanes" {
+  set_time_limit(2m)
+  tab = open_page()
+  expect tab.count(css(".gate.see-through")) == 0
+  map_hitherby(tab)
+  expect tab.count(css(".gate.see-through")) == 4
+}
+
 test "a game that was saved before there were footprints shows those of its walk" {
   set_time_limit(2m)
   tab = open_page()
