@@ -134,6 +134,15 @@ These are proved, for every world of up to four fields.
 - **The notebook tells of your real walk,** and each join that's read from it is a true join of the
   world.
 
+**Footprints**
+
+- **The trodden lanes are just those that your crossings left by or came in by.** Planting,
+  sleeping and a step that's refused tread none, and no deed rubs one out.
+- **The rules give a lane footprints just when it's trodden, however its field lies,** except that
+  in fog a meadow with no sign gets none. The painter is never asked for a trail toward a lane that
+  you haven't walked. That it paints each one, and in the right spot, is only tested.
+- **A crossing leads to the same place and costs the same,** whatever has been trodden.
+
 **The map**
 
 - **The map that gets checked is the one that you drew.** A join pairs its two edges and frees their
@@ -188,14 +197,14 @@ These are proved, for every world of up to four fields.
 
 **The fog**
 
-- **While the fog is down, painting a meadow with no sign puts no sheep, haystack, tree or other
-  drawing in it,** at any point of a stride. That the rest of the picture gives nothing away, and
-  that the fog is down when it should be, are only tested.
+- **While the fog is down, painting a meadow with no sign puts no sheep, haystack, tree,
+  footprint or other drawing in it,** at any point of a stride. That the rest of the picture gives
+  nothing away, and that the fog is down when it should be, are only tested.
 
-But for that yes and the fog, the proofs stop at the values in rules/. They don't cover what's drawn
-or worded, or that a click reaches the right rule with the right place. Apart from naming a surface,
-they say nothing of a call that panics or never ends. That a count and a number of sides settle a
-surface is the textbook's theorem, and is taken on trust.
+But for that yes, the trails and the fog, the proofs stop at the values in rules/. They don't cover
+what's drawn or worded, or that a click reaches the right rule with the right place. Apart from
+naming a surface, they say nothing of a call that panics or never ends. That a count and a number of
+sides settle a surface is the textbook's theorem, and is taken on trust.
 
 These are only tested:
 
@@ -205,6 +214,10 @@ These are only tested:
   compare 221 pixels, for three meadows in all eight facings. In mid-stride they compare 26 or 34,
   in three frames of each step any way from one such meadow to another, and of a step each way to
   and from the village or a sign.
+- **Footprints are painted on their lanes, and the arrows' descriptions agree.** Tests read the
+  canvas back in all eight facings, in distant fields, at night on a phone, and after a reload, a
+  fresh start, a link and an older save. That they keep clear of signs and buildings, and show
+  through the arrows, was only looked at.
 - **Each twist's mark shows whole, on its own thread.** The marks are painted over everything else.
   Each has a place kept for it, and only leaves it for a free one. A test tries every two threads
   that can share a map, and their kept places never meet. The rest is tested on random maps. Where
@@ -243,7 +256,7 @@ It's all in site/src.
 | game.stet | The state. It saves what the player has done, and the rest is rebuilt by the rules |
 | workshop.stet | The board, which draws with paper/'s views |
 | sharing.stet | Sending and opening links. Their form is in rules/link.stet |
-| scene/ | The canvas: the ground, the buildings, the fog and the lines of sight |
+| scene/ | The canvas: the ground, the footprints, the buildings, the fog and the lines of sight |
 | paper/ | The map, its threads and their twists, and the explanation |
 | model/ | The model of the surface |
 
