@@ -129,30 +129,32 @@ These are proved, for every world of up to four fields.
   night always brings you home with daylight, and nothing else begins a new day.
 - **Planting leaves the next letter upright in your field.** A sign never moves, and no field has
   two. However you come back, each side of its letter points at the same hedge as before.
-- **A walk is all of its deeds, in order,** however long it is. Each deed that the rules allow is
-  added to it, and takes effect.
+- **Each crossing, planting and sleep that the rules allow is added to your walk,** and takes effect
+  in order, however long the walk is.
 - **The notebook tells of your real walk,** and each join that's read from it is a true join of the
   world.
 
 **Footprints**
 
 - **The trodden lanes are just those that your crossings left by or came in by.** Planting,
-  sleeping and a step that's refused tread none, and no deed rubs one out.
-- **The rules give a lane footprints just when it's trodden, however its field lies,** except that
-  in fog a meadow with no sign gets none. The painter is never asked for a trail toward a lane that
-  you haven't walked. That it paints each one, and in the right spot, is only tested.
+  sleeping and a step that's refused tread none, and rub none out.
+- **A lane has footprints just when it's trodden, however its field lies,** except that in fog a
+  meadow with no sign has none. It's also proved that a field is never painted with footprints for
+  a lane that you haven't walked. That they all show, in the right field and on the right lane of
+  the picture, is only tested.
 - **A crossing leads to the same place and costs the same,** whatever has been trodden.
 
 **The map**
 
 - **The map that gets checked is the one that you drew.** A join pairs its two edges and frees their
-  old partners, rubbing out frees one pair, and nothing else changes. After either, the threads are
-  just that map's joins. An edge has at most one partner.
+  old partners, rubbing out frees one pair, and nothing else changes. After either, the list of
+  joins is just that map's. An edge has at most one partner.
 - **A finished map is accepted if and only if** it's the world with its fields renamed, turned or
   turned over. So one that has only joins from the notebook is accepted. Once its squares are
   matched up with the fields in that way, any walk that's traced on it ends where the real one does.
 - **A clue names a crossing that disagrees with your map,** read by its printed letters, in the way
-  that it says. There's such a clue whenever one does.
+  that it says. There's such a clue whenever a crossing from one sign to another disagrees. A
+  crossing to or from a meadow that had no sign at the time is never named.
 - **An accepted map, its score and its place's signs can't change,** unless you start afresh. The
   score has the days, crossings and wrong maps up to then, and the stars follow from it. Wrong maps
   that differ only by turning or renaming count once. A place's stars are never lost, but a parish
@@ -169,14 +171,15 @@ These are proved, for every world of up to four fields.
   the parish or world that's sent. It has only ASCII letters, digits and a hyphen.
 - **A code that's cut short anywhere, or has any one character replaced by another, opens nothing.**
   A character that's missing from the middle, or added, is only tested.
-- **Two worlds share a code, and a walk, just when they have the same name, joins and twists.**
+- **Two worlds share a code and their progress** just when they have the same name, joins and
+  twists.
 
 **Your work**
 
 - **What you do takes effect in the place that you're in,** whichever village, parish or world
   that is.
 - **What you do in one place never changes another,** even in a tab that has missed another's save.
-  If the other tab has gone elsewhere, that one click is dropped.
+  If the other tab has gone elsewhere, that one click is dropped, which is only tested.
 - **Going elsewhere never loses an unfinished walk or map.** A new parish waits until the last is
   mapped or given up, if you've begun it.
 - **Walking in a world of yours lists it first, unless it's listed already,** and changes no other
@@ -188,23 +191,30 @@ These are proved, for every world of up to four fields.
 
 **The surface**
 
-- **The count (the Euler number) is right.** Two corners share a post just when walking through
-  hedges brings them together, and there are two joins for each field.
+- **The surface's count (its Euler number) is right.** That's posts − joins + fields, where a post
+  is a spot at which corners meet. Two corners share one just when walking through hedges brings
+  them together.
 - **A world is called one-sided if and only if some walk brings you home mirrored,** and the walk
   that's offered does so.
-- **Every connected world has exactly one name,** which has its count and its number of sides.
-  Naming one can't panic, and the page never tries to name a map that's in pieces.
+- **Every world that's in one piece is named as the one surface with its count and its number of
+  sides.** Naming can't panic, and the page never tries to name a map that's in pieces.
 
 **The fog**
 
-- **While the fog is down, painting a meadow with no sign puts no sheep, haystack, tree,
-  footprint or other drawing in it,** at any point of a stride. That the rest of the picture gives
-  nothing away, and that the fog is down when it should be, are only tested.
+- **In fog, a meadow with no sign is painted with no sheep, haystack, tree or footprint,** at any
+  point of a stride. That the rest of the picture gives nothing away, and that the fog is down when
+  it should be, are only tested.
 
-But for that yes, the trails and the fog, the proofs stop at the values in rules/. They don't cover
-what's drawn or worded, or that a click reaches the right rule with the right place. Apart from
-naming a surface, they say nothing of a call that panics or never ends. That a count and a number of
-sides settle a surface is the textbook's theorem, and is taken on trust.
+**What the proofs leave out**
+
+They're about the game's rules. Of the page itself, they cover only the three things said above:
+asking before work is cleared, and what's never painted on an unwalked lane or in a foggy meadow.
+They don't cover the rest of what's drawn or worded, saving and loading, or that a click or a key
+reaches the right rule in the right place. A step that's still waiting its turn is dropped if you go
+elsewhere or another tab saves.
+
+Apart from naming a surface, they say nothing of a call that panics or never ends. That a count and
+a number of sides settle a surface is the textbook's theorem, and is taken on trust.
 
 These are only tested:
 
