@@ -1,5 +1,5 @@
 import test_tabs { BrowserTab, css }
-import ./helpers { draw, open_page, text_of, walk }
+import ./helpers { draw, go_to, open_page, text_of, walk }
 
 with test_tabs
 
@@ -50,4 +50,33 @@ test "the arrows still walk after a click on the notebook or the model" {
   }
 
   expect text_of(tab, "#daylight") == "Day 2 · 7 crossings left"
+}
+
+// Each place where the focus can be in a text box, or in something that has opened over the game.
+const retreats: List<Text> = ["textarea", "input:not([type=checkbox])", "dialog", "[role=dialog]"]
+
+test "no key plays in any text box, popup or dialog, by day or by night, but each does outside" {
+  set_time_limit(3m)
+  tab = open_page(at: "/#w59f09b3ec56c0fa241b01c73c5-b5eef506")
+
+  // In a meadow with no sign, every key but Z has something to do by day, and Z has at night.
+  is_night = each(false, true)
+  walk(tab, if is_night { "up down up down up down up down right" } else { "right" })
+  before = tab.stored(:local, "journey")
+  var tried = Set<Text>(), leaks = List<Text>()
+  for opener in tab.texts(css(".app > header > button")) + ["Make a world"] {
+    if opener == "Make a world" { go_to(tab, opener) } else { tab.click(opener) }
+    for retreat in retreats.filter(selector => tab.count(css(selector)) > 0) {
+      tried.add(retreat)
+      for command in commands { tab.press_in(css(retreat), command.keys) }
+      if tab.stored(:local, "journey") != before { leaks.push("{opener}: {retreat}") }
+      tab.store(:local, "journey", before)
+    }
+
+    tab.press("escape")
+  }
+
+  expect leaks == [] and tried.size == retreats.size
+  tab.press(if is_night { "z" } else { "p" })
+  expect text_of(tab, "#sighting").ends_with("is upright.")
 }
