@@ -42,6 +42,7 @@ These must always hold:
 - Making, opening or removing a world never costs you work anywhere else, even with two tabs open.
 - Footprints never show on a lane that you haven't walked, however its field lies.
 - Footprints never change where a lane leads, or what it costs.
+- A key that you press in a text box never walks, plants or sleeps.
 
 And these are the rules where the brief is silent:
 
@@ -80,6 +81,8 @@ And these are the rules where the brief is silent:
   is described as "Walked already".
 - **Footprints last until you start that place afresh.** Each place has its own, a link carries
   none, and an older save shows those of its walk so far.
+- **No key walks, plants or sleeps while the focus is in the link's box or its popup.** Once that's
+  closed, the keys play again.
 - Going back to one of your worlds doesn't move it up the list. Until it has stars, its entry gives
   the day and the crossings left, which tells two of one name apart.
 - A "#" with nothing after it isn't taken for a link, and gets no notice. A second damaged link
@@ -233,6 +236,7 @@ These are only tested:
   that can share a map, and their kept places never meet. The rest is tested on random maps. Where
   an alley is crowded, another thread may pass under a mark.
 - **The fog stays down, and the surface unnamed, until the map is right.**
+- **No key plays in a text box, a popup or a dialog.** A test tries every key in each of them.
 - That each control reaches its rule, and that what it did is there after a reload, in every village
   and each size of parish, and after a walk of a year. That a parish's number always deals the same
   world.
