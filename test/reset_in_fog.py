@@ -44,4 +44,31 @@ def test_the_meadow_comes_back_and_the_walk_goes_on():
         expect_in_fog(page, village)
 
 
+def test_the_fog_is_down_in_every_frame_of_every_reset(is_animated):
+    with open_page_with_gpu(is_animated=is_animated) as page:
+        plant_in_the_meadow(page)
+
+        # The canvas's corner is in another field, whose grass has far less red than fog has.
+        page.run("""() => {
+            window.corners = new Set()
+            const pen = new OffscreenCanvas(1, 1).getContext('2d', {willReadFrequently: true})
+            requestAnimationFrame(function look() {
+                pen.reset()
+                pen.drawImage(document.querySelector('#scenery'), 0, 0)
+                const [red, , , alpha] = pen.getImageData(0, 0, 1, 1).data
+                corners.add(alpha == 0 ? 'blank' : red > 180 ? 'fog' : 'land')
+                requestAnimationFrame(look)
+            })
+        }""")
+
+        # Each time, the player walks on while the graphics are away. From the third time on,
+        # Chromium does without its GPU.
+        for way, view in [("up", village), ("down", meadow)] * 2:
+            reset_graphics(page, meanwhile=[f"Walk {way}"])
+            expect_in_fog(page, view)
+        assert set(page.run("() => [...corners]")) - {"blank"} == {"fog"}
+
+
 test_the_meadow_comes_back_and_the_walk_goes_on()
+for is_animated in [False, True]:
+    test_the_fog_is_down_in_every_frame_of_every_reset(is_animated)

@@ -31,4 +31,30 @@ def test_the_fields_and_the_klein_bottle_come_back_with_reduced_motion():
             expect_again(page, canvas, picture)
 
 
-test_the_fields_and_the_klein_bottle_come_back_with_reduced_motion()
+def test_every_canvas_comes_back_every_time(is_animated):
+    with open_page_with_gpu(is_animated=is_animated) as page:
+        map_much_contrary(page)
+        page.click("Villages", "Make a world", "1 square")
+        page.draw("R top-R bottom, R right-R left")
+
+        # A model that has come to rest has no other reason to be painted again.
+        board = "dialog canvas"
+        wait_until(lambda: page.picture(board) == page.picture(board))
+        doughnut = page.picture(board)
+        reset_graphics(page)
+        expect_again(page, board, doughnut)
+        page.click("Close")
+        assert page.run("() => document.querySelectorAll('canvas').length") == 2
+        fields, bottle = page.picture("#scenery"), page.picture("#model")
+
+        # From the third reset on, Chromium does without its GPU.
+        for _ in range(3):
+            reset_graphics(page)
+            expect_again(page, "#model", bottle)
+            # The windmills' sails go on turning.
+            expect_again(page, "#scenery", fields, share=0.05 if is_animated else 0.01)
+
+
+if __name__ == "__main__":
+    test_the_fields_and_the_klein_bottle_come_back_with_reduced_motion()
+    test_every_canvas_comes_back_every_time(is_animated=False)

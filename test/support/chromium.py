@@ -42,8 +42,7 @@ class Browser:
     def __init__(self, origin, profile, flags):
         self.origin, self.unread, self.last_id = origin, b"", 0
         program = os.environ.get("CHROME_PATH") or shutil.which("chromium") or "google-chrome"
-        # Chromium won't start its sandbox as root, and it's only shown this project's own page.
-        sandbox = ["--no-sandbox"] if os.geteuid() == 0 else []
+        sandbox = ["--no-sandbox"] if os.environ.get("STET_NO_BROWSER_SANDBOX") == "1" else []
         command = [program, "--headless", "--remote-debugging-pipe", f"--user-data-dir={profile}"]
         self.process = subprocess.Popen(
             ["sh", "-c", 'exec "$@" 3<&0 4>&1 </dev/null >/dev/null 2>&1', "sh"]
