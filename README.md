@@ -26,6 +26,7 @@ tried in Chromium.
     stet run --watch    # serves it at http://127.0.0.1:8080
     stet prove          # proves the claims
     stet test           # runs the tests, which need Node 22.15 or later, and Chromium
+    stet test --scripts # also runs the scripts in test/, which need Python 3.10 or later
     stet release        # writes the site to site/dist
 
 ## What the owner has settled
@@ -83,6 +84,8 @@ And these are the rules where the brief is silent:
   none, and an older save shows those of its walk so far.
 - **No key walks, plants or sleeps while the focus is in the link's box or its popup.** Once that's
   closed, the keys play again.
+- **After the browser's graphics are reset, the fields and the model come back by themselves,** with
+  motion on or off. Fog that was down stays down in every frame.
 - Going back to one of your worlds doesn't move it up the list. Until it has stars, its entry gives
   the day and the crossings left, which tells two of one name apart.
 - A "#" with nothing after it isn't taken for a link, and gets no notice. A second damaged link
@@ -236,6 +239,8 @@ These are only tested:
   that can share a map, and their kept places never meet. The rest is tested on random maps. Where
   an alley is crowded, another thread may pass under a mark.
 - **The fog stays down, and the surface unnamed, until the map is right.**
+- **The pictures come back after a reset.** Scripts crash Chromium's GPU process four times in a row,
+  and look at the screen after each, and at the fog in every frame.
 - **No key plays in a text box, a popup or a dialog.** A test tries every key in each of them.
 - That each control reaches its rule, and that what it did is there after a reload, in every village
   and each size of parish, and after a walk of a year. That a parish's number always deals the same
@@ -261,7 +266,7 @@ from before "Your worlds" doesn't know of them, and drops them if it saves.
 
 ## The code
 
-It's all in site/src.
+The page is all in site/src.
 
 | | |
 |-|-|
@@ -273,6 +278,8 @@ It's all in site/src.
 | scene/ | The canvas: the ground, the footprints, the buildings, the fog and the lines of sight |
 | paper/ | The map, its threads and their twists, and the explanation |
 | model/ | The model of the surface |
+
+The scripts in test/ drive Chromium themselves, for what Stet's page tests can't set up.
 
 The page uses Stet's look, dialogs, popover, toasts, shortcuts and icons. It leaves extra/undo, since
 walking back has to cost daylight, and a join is undone by one click on its cross.

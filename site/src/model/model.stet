@@ -18,8 +18,12 @@ pub view Model(surface: Surface, ...canvas) {
   var turn = Vector {}
   var is_dragging = false
 
+  // This is true from a reset of the browser's graphics until the next frame.
+  var is_wiped = false
+
   fn animate(canvas: HTMLCanvasElement) {
     pen = canvas.get_context("2d") else return
+    canvas.on_contextrestored(_ => @is_wiped = true)
     patches = mesh.model_of(surface)
     var painted: (Vector, Vector)? = none
     began = await Window.next_frame()
@@ -27,6 +31,11 @@ pub view Model(surface: Surface, ...canvas) {
       now = await Window.next_frame()
       sway = if motion.is_reduced() { 0.0 } else { rocking((now - began) / 1000.0) }
       (angles, size) = (@turn + Vector { x: 0.3 + sway, y: 0.4 }, fit(canvas))
+      if @is_wiped {
+        @is_wiped = false
+        painted = none
+      }
+
       if painted != (angles, size) { paint(pen, patches, angles, size) }
       painted = (angles, size)
     }

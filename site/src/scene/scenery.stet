@@ -13,6 +13,9 @@ import ./weather
 const foggy_share = 0.76
 const clear_share = 0.32
 
+// A reset of the browser's graphics wipes the canvas and spoils this, so both are painted again.
+var grass: CanvasPattern? = none
+
 pub view Scenery() {
   <canvas
     id="scenery"
@@ -24,17 +27,18 @@ pub view Scenery() {
 
 fn animate(canvas: HTMLCanvasElement) {
   pen = canvas.get_context("2d") else return
-  grass = pen.create_pattern(ground.picture(), "repeat") else return
+  canvas.on_contextrestored(_ => @grass = none)
   var scene = settled(), size = Vector {}
   var last_frame = await Window.next_frame()
   loop {
     now = await Window.next_frame()
     next = if motion.is_reduced() { settled() } else { advance(scene, (now - last_frame) / 1000.0) }
     last_frame = now
-    if next == scene and fit(canvas) == size { continue }
+    if next == scene and fit(canvas) == size and @grass is not none { continue }
     scene = next
     size = fit(canvas)
-    paint(pen, grass, scene, size)
+    if @grass is none { @grass = pen.create_pattern(ground.picture(), "repeat") }
+    if @grass is some(grass) { paint(pen, grass, scene, size) }
   }
 }
 
