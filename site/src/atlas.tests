@@ -208,3 +208,61 @@ test "two tabs share the board and the worlds, and a question removes only the w
   click_all(second, "Villages, Remove Two, Remove it")
   expect text_of(first, "#daylight, .paper h2") == "Day 1 · 8 crossings left | A map of Hitherby"
 }
+
+// Both of these are named "Loop", and both are Klein bottles.
+const loop_a = "/#w5afc9232cc2066c933-46461cd2"
+const loop_b = "/#w5afd9333cd2066c933-a53e7844"
+
+fn open_link(tab: BrowserTab, link: Str) {
+  tab.visit(link)
+  wait(1s)
+}
+
+fn is_in(tab: BrowserTab, link: Str) -> Bool {
+  tab.click("Send this world")
+  sent = tab.value("Link")
+  tab.press("escape")
+  sent.ends_with(link)
+}
+
+test "two worlds of one name are numbered, until one is removed" {
+  set_time_limit(2m)
+  tab = open_page(at: loop_a)
+  draw(tab, "R top-R bottom, R right~R left")
+  tab.click("Check my map")
+  open_link(tab, loop_b)
+  draw(tab, "R top~R bottom, R right-R left")
+  tab.click("Check my map")
+  expect own_worlds(tab) == "Loop (2) | It's a Klein bottle. | Loop (1) | It's a Klein bottle."
+  expect text_of(tab, ".paper h2") == "A map of Loop"
+  go_to(tab, "Remove Loop (1)")
+  expect text_of(tab, "dialog.confirm").starts_with("Remove Loop (1)?")
+  click_all(tab, "Remove it, Close")
+  expect own_worlds(tab) == "Loop | It's a Klein bottle." and is_in(tab, loop_b)
+}
+
+test "a number is skipped if it would give another world's name" {
+  set_time_limit(2m)
+  tab = open_page(at: loop_a)
+  for link in ["/#w5afc9332cd2066c933c0552b9e-d9c27714", loop_b] { open_link(tab, link) }
+  for _ in 0..2 {
+    tab.reload()
+    tab.click("Villages")
+    expect text_of(tab, ".worlds strong") == "Loop (3) | Loop (1) | Loop (2)"
+  }
+
+  tab.click("Loop (2)")
+  expect is_in(tab, loop_a)
+}
+
+test "a question removes the world that it was asked about, though another tab renumbers them" {
+  set_time_limit(2m)
+  (first, second) = (open_page(at: loop_a), open_page(at: loop_b))
+  make(first, "Loop", 1, doughnut)
+  walk(first, "up")
+  go_to(first, "Remove Loop (2)")
+  click_all(second, "Villages, Remove Loop (1), Remove it")
+  expect text_of(first, ".worlds strong") == "Loop (2) | Loop (1)"
+  click_all(first, "Remove it, Close")
+  expect own_worlds(first) == "Loop | Day 1 · 5 crossings left"
+}

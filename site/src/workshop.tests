@@ -185,7 +185,8 @@ test "the same world is resumed however it's drawn, and a turned copy is a new o
   expect text_of(tab, "#daylight") == "Day 1 · 5 crossings left"
   expect own_worlds(tab) == "Loop | Day 1 · 5 crossings left"
   make(tab, "Loop", 1, "R top~R bottom, R right-R left")
-  expect own_worlds(tab) == "Loop | Day 1 · 6 crossings left | Loop | Day 1 · 5 crossings left"
+  expect own_worlds(tab)
+    == "Loop (2) | Day 1 · 6 crossings left | Loop (1) | Day 1 · 5 crossings left"
   walk(tab, "right")
   expect text_of(tab, "#sighting") == "The village. The R is upright."
 }
