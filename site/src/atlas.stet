@@ -3,6 +3,7 @@ import widgets/dialog
 import ./game
 import ./rules/chart { FieldCount }
 import ./rules/journey { Place }
+import ./rules/labels { labels_for }
 import ./rules/plan { Plan }
 import ./rules/villages { Village }
 import ./stars { Stars }
@@ -11,6 +12,8 @@ import ./workshop
 const uncharted_sizes: List<FieldCount> = [2, 3, 4]
 
 pub view Atlas(on.close) {
+  live labels = labels_for(game.journey.worlds.map(plan => Text(plan.name)))
+
   <dialog.Dialog class="atlas light" aria-label="Villages" on.close={on.close()}>
     <header>
       <h2>"Where shall we walk?"</h2>
@@ -18,11 +21,23 @@ pub view Atlas(on.close) {
     </header>
     <ul>
       for village in Village.all key village.name {
-        <li><Destination place={:village(village)} teaser={village.teaser} on.go={on.close()}/></li>
+        <li>
+          <Destination
+            place={:village(village)}
+            label={village.title}
+            teaser={village.teaser}
+            on.go={on.close()}
+          />
+        </li>
       }
       if game.journey.uncharted is some(place) {
         <li>
-          <Destination place={place} teaser="Nobody knows what shape it is." on.go={on.close()}/>
+          <Destination
+            place={place}
+            label={place.title()}
+            teaser="Nobody knows what shape it is."
+            on.go={on.close()}
+          />
         </li>
       }
     </ul>
@@ -56,33 +71,39 @@ pub view Atlas(on.close) {
       <p class="none">"The worlds that you make, and those that you're sent, will be kept here."</p>
     } else {
       <ul class="worlds" aria-labelledby="your-worlds">
-        for plan in game.journey.worlds key Place.made(plan).key() {
-          <OwnWorld plan={plan} on.go={on.close()} on.remove={await offer_to_remove(plan)}/>
+        for at, plan in game.journey.worlds key Place.made(plan).key() {
+          label = @labels[at]
+          <OwnWorld
+            plan={plan}
+            label={label}
+            on.go={on.close()}
+            on.remove={await offer_to_remove(plan, label)}
+          />
         }
       </ul>
     }
   </dialog.Dialog>
 }
 
-view OwnWorld(plan: Plan, on.go, on.remove) {
+view OwnWorld(plan: Plan, label: Str, on.go, on.remove) {
   live outing = game.journey.progress_in(:made(plan)).outing(plan.world)
 
   <li>
-    // Two worlds can have one name, and this helps to tell them apart.
     <Destination
       place={:made(plan)}
+      label={label}
       teaser="Day {@outing.day} · {@outing.daylight.with_noun("crossing", "crossings")} left"
       on.go={on.go()}
     />
-    <button class="ghost small" aria-label="Remove {plan.name}" on.click={await on.remove()}>
+    <button class="ghost small" aria-label="Remove {label}" on.click={await on.remove()}>
       "Remove"
     </button>
   </li>
 }
 
-fn offer_to_remove(plan: Plan) {
+fn offer_to_remove(plan: Plan, label: Str) {
   is_sure = await dialog.confirm(
-    "Remove {plan.name}?",
+    "Remove {label}?",
     detail: "It will be forgotten, with its signs, its notebook, its map and its stars.",
     accept: "Remove it",
     is_destructive: true,
@@ -108,20 +129,20 @@ pub fn make_way_for_a_parish() -> Bool {
   is_sure
 }
 
-view Destination(place: Place, teaser: Str, on.go) {
+view Destination(place: Place, label: Str, teaser: Str, on.go) {
   live progress = game.journey.progress_in(place)
   live world = place.world()
 
   <button
     class="plain destination"
-    aria-label={place.title()}
+    aria-label={label}
     aria-current={place == game.place}
     on.click={
       game.travel(place)
       on.go()
     }
   >
-    <strong>{place.title()}</strong>
+    <strong>{label}</strong>
     <Stars count={@progress.best_stars}/>
     <span class="teaser">
       if @progress.best_stars > 0 { "It's {place.surface().title}." } else { {teaser} }
