@@ -44,6 +44,7 @@ These must always hold:
 - Footprints never show on a lane that you haven't walked, however its field lies.
 - Footprints never change where a lane leads, or what it costs.
 - A key that you press in a text box never walks, plants or sleeps.
+- No two of your worlds have the same label, and "Remove" forgets just the one that it names.
 
 And these are the rules where the brief is silent:
 
@@ -69,6 +70,10 @@ And these are the rules where the brief is silent:
 - **The same name with the same joins and twists is the same world,** and you resume it. Anything
   else is a new entry, even a turned copy, and none replaces a village, your parish or another
   entry. The list names a world's surface only once it has stars.
+- **Worlds that share a name are numbered from 1, oldest first,** as in "Loop (2)". A number is
+  skipped if it would give another world's very name. The entry, its "Remove" and the question all
+  use that label. The numbers close up after a removal, and a name that's alone has none. The map's
+  title and the link keep the real name.
 - **"Remove" asks first, and then forgets a world, stars and all.** If you were in it, you go to
   Hitherby.
 - **Opening a link does what "Walk in it" does,** and a parish arrives as one of your worlds. A
@@ -87,7 +92,7 @@ And these are the rules where the brief is silent:
 - **After the browser's graphics are reset, the fields and the model come back by themselves,** with
   motion on or off. Fog that was down stays down in every frame.
 - Going back to one of your worlds doesn't move it up the list. Until it has stars, its entry gives
-  the day and the crossings left, which tells two of one name apart.
+  the day and the crossings left.
 - A "#" with nothing after it isn't taken for a link, and gets no notice. A second damaged link
   shares the first one's notice, if that still shows.
 - After a clue has turned the notebook back, your next step turns it to its end. The mark stays.
@@ -192,6 +197,9 @@ These are proved, for every world of up to four fields.
   entry, nor your parish, nor any place's progress.
 - **Removing a world forgets its entry and its progress, and nothing else.** It moves you just if
   you were in it, to Hitherby. Nothing else takes a world off the list.
+- **No two of your worlds get the same label,** and no label is the name of a world that's called
+  something else. A world goes by its bare name just when no other has it. Which number it gets,
+  and that each entry shows its own label, are only tested.
 - **The page only starts afresh, gives up a parish or removes a world after you've said yes.** That
   the question names the right place is only tested.
 
