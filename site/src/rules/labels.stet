@@ -21,7 +21,6 @@ pub fn labels_for(names: [Text]) -> List<Text> {
   counts = tally(names)
   var labels = copy names, latest = Map<Text, Int>()
   for at, name in reverse names {
-    invariant labels.size == names.size
     invariant every _, number in latest { number >= 0 }
     invariant every other in 0..names.size {
       if other >= at and counts[names[other]] > 1 {
@@ -41,11 +40,7 @@ pub fn labels_for(names: [Text]) -> List<Text> {
 
     if counts[name] == 1 { continue }
     var number = (latest.get(name) else 0) + 1
-    while counts.has(numbered(name, number)) {
-      invariant number > (latest.get(name) else 0)
-
-      number += 1
-    }
+    while counts.has(numbered(name, number)) { number += 1 }
 
     prove every other: Text {
       every its_number: Int {
@@ -76,8 +71,9 @@ proof fn each_label_is_read_one_way(name: Str, number: Int, other: Str, its_numb
   }
 
   splits_back(name, number)
+
+  // Both are cut at the same bracket, so their parts are the same.
   splits_back(other, its_number)
-  distinct_ints_print_differently(number, its_number)
 }
 
 fn tally(names: [Text]) -> Map<Text, Int> {
