@@ -74,6 +74,7 @@ And these are the rules where the brief is silent:
   skipped if it would give another world's very name. The entry, its "Remove" and the question all
   use that label. The numbers close up after a removal, and a name that's alone has none. The map's
   title and the link keep the real name.
+- **A screen reader gets each entry's stars and other words,** under Villages, as its description.
 - **"Remove" asks first, and then forgets a world, stars and all.** If you were in it, you go to
   Hitherby.
 - **Opening a link does what "Walk in it" does,** and a parish arrives as one of your worlds. A
@@ -255,6 +256,8 @@ These are only tested:
   world.
 - That the board's controls reach their rules and leave the game alone, that the board and your
   worlds are there after a reload, and that a tab which is behind loses none of another's work.
+- That Chromium describes each entry under Villages by all that it shows. No real screen reader has
+  been tried.
 - That a code gets into the link and out of the address, that a damaged one gets its notice, and
   that the form above is the one that's used. That the link shows when copying is refused was only
   tried by hand.

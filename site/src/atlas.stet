@@ -132,10 +132,12 @@ pub fn make_way_for_a_parish() -> Bool {
 view Destination(place: Place, label: Str, teaser: Str, on.go) {
   live progress = game.journey.progress_in(place)
   live world = place.world()
+  live key = place.key()
 
   <button
     class="plain destination"
     aria-label={label}
+    aria-describedby="stars-{@key} teaser-{@key} size-{@key}"
     aria-current={place == game.place}
     on.click={
       game.travel(place)
@@ -143,10 +145,10 @@ view Destination(place: Place, label: Str, teaser: Str, on.go) {
     }
   >
     <strong>{label}</strong>
-    <Stars count={@progress.best_stars}/>
-    <span class="teaser">
+    <Stars id="stars-{@key}" count={@progress.best_stars}/>
+    <span id="teaser-{@key}" class="teaser">
       if @progress.best_stars > 0 { "It's {place.surface().title}." } else { {teaser} }
     </span>
-    <small>{@world.field_count().with_noun("field", "fields")}</small>
+    <small id="size-{@key}">{@world.field_count().with_noun("field", "fields")}</small>
   </button>
 }

@@ -1,5 +1,5 @@
-pub view Stars(count: Int) {
-  <span class="stars" role="img" aria-label="{count} of 3 stars">
+pub view Stars(count: Int, ...span) {
+  <span class="stars" role="img" aria-label="{count} of 3 stars" ...>
     for star in 0..3 { <span class.won={star < count}>"★"</span> }
   </span>
 }
