@@ -73,12 +73,14 @@ class Browser:
         return json.loads(message)
 
     @contextlib.contextmanager
-    def open_page(self, at="/", size=(1280, 800), is_animated=False):
-        """Each page has storage of its own, as in a new browser."""
+    def open_page(self, at="/", size=(1280, 800), is_animated=False, forced=None):
+        """Each page has storage of its own. `forced` is a high-contrast theme, "light" or "dark"."""
         context = self.call("Target.createBrowserContext")
         target = self.call("Target.createTarget", url="about:blank", **context)
         page = Page(self, self.call("Target.attachToTarget", flatten=True, **target)["sessionId"])
         features = {"prefers-reduced-motion": "no-preference" if is_animated else "reduce"}
+        if forced:
+            features |= {"forced-colors": "active", "prefers-color-scheme": forced}
         page.call("Runtime.enable")
         page.call(
             "Emulation.setEmulatedMedia",
@@ -148,14 +150,17 @@ class Page:
             if "~" in join:
                 self.click(f"Twist join {number}")
 
-    def picture(self, selector):
+    def pictures(self, selector):
+        return [self.picture(selector, index) for index in range(len(self.texts(selector)))]
+
+    def picture(self, selector, index=0):
         """What the screen shows where the element is, as rows of (red, green, blue)."""
-        box = self.run("""selector => {
-            const element = document.querySelector(selector)
+        box = self.run("""(selector, index) => {
+            const element = document.querySelectorAll(selector)[index]
             element.scrollIntoView({block: 'nearest', behavior: 'instant'})
             const {x, y, width, height} = element.getBoundingClientRect()
             return [x, y, width, height].map(Math.round)
-        }""", selector)
+        }""", selector, index)
         pixels = base64.b64decode(self.run("""async (png, box) => {
             const image = await createImageBitmap(new Blob([Uint8Array.fromBase64(png)]), ...box)
             const pen = new OffscreenCanvas(box[2], box[3]).getContext('2d', {willReadFrequently: true})
