@@ -1,5 +1,7 @@
 #!/usr/bin/env python3
 """Looks at the screen's own pixels in high-contrast themes, where the page's colors are replaced."""
+import json
+
 from support.chromium import open_browser
 
 current = ".destination[aria-current=true]"
@@ -59,6 +61,45 @@ def test_one_star_and_four_measures_show_as_just_that(browser, theme):
         assert stars_seen(page, current) == "★☆☆"
 
 
+def test_every_score_shows_by_its_shape_and_every_entry_can_be_read(browser, theme):
+    scores = {"hitherby": 2, "contrary": 3, "askew": 1}
+    labels = ["Hitherby", "Much Contrary", "Nether Askew", "Thrice Lost", "Loop"]
+    with browser.open_page(size=(900, 600), forced=theme) as page:
+        save = {"visits": {village: {"best_stars": stars} for village, stars in scores.items()}}
+        page.run("save => localStorage.setItem('journey', save)", json.dumps(save))
+        page.visit("/#w5afc9232cc2066c933-46461cd2")
+        page.click("Villages", "Hitherby", "Villages")
+        seen = [stars_seen(page, f"[aria-label='{label}']") for label in labels]
+        assert seen == ["★★☆", "★★★", "★☆☆", "☆☆☆", "☆☆☆"], (theme, seen)
+        parts = f":is({current}, .worlds .destination) > *"
+        faint = [words for words, it in zip(page.texts(parts), page.pictures(parts)) if strongest(it) < 3]
+        assert faint == [], (theme, faint)
+
+
+def test_the_measures_that_stand_out_are_those_that_are_left(browser, theme):
+    with browser.open_page(size=(320, 600), forced=theme) as page:
+        page.click("Villages", "Much Contrary")
+        for spent in range(7):
+            assert measures_seen(page) == "#" * (6 - spent) + "." * spent, (theme, spent)
+            page.click("Walk right")
+
+
+def test_the_edges_that_the_guide_points_out_look_different(browser, theme):
+    with browser.open_page(size=(900, 600), forced=theme) as page:
+        page.click("Walk right", "Plant sign F")
+        assert len(page.texts(".hinted")) == 2
+        guided = page.picture(".drawing")
+        page.run("() => document.querySelector('[role=switch]').click()")
+        page.settle()
+        assert page.texts(".hinted") == []
+        pairs = [pair for rows in zip(guided, page.picture(".drawing")) for pair in zip(*rows)]
+        assert sum(contrast(*pair) > 1.5 for pair in pairs) > 200, theme
+
+
 with open_browser() as browser:
     for theme in ["light", "dark"]:
         test_one_star_and_four_measures_show_as_just_that(browser, theme)
+    for theme in ["light", "dark", None]:
+        test_every_score_shows_by_its_shape_and_every_entry_can_be_read(browser, theme)
+        test_the_measures_that_stand_out_are_those_that_are_left(browser, theme)
+        test_the_edges_that_the_guide_points_out_look_different(browser, theme)
