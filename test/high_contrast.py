@@ -64,7 +64,7 @@ def test_one_star_and_four_measures_show_as_just_that(browser, theme):
 def test_every_score_shows_by_its_shape_and_every_entry_can_be_read(browser, theme):
     scores = {"hitherby": 2, "contrary": 3, "askew": 1}
     labels = ["Hitherby", "Much Contrary", "Nether Askew", "Thrice Lost", "Loop"]
-    with browser.open_page(size=(900, 600), forced=theme) as page:
+    with browser.open_page(size=(900, 800), forced=theme) as page:
         save = {"visits": {village: {"best_stars": stars} for village, stars in scores.items()}}
         page.run("save => localStorage.setItem('journey', save)", json.dumps(save))
         page.visit("/#w5afc9232cc2066c933-46461cd2")

@@ -150,25 +150,34 @@ class Page:
             if "~" in join:
                 self.click(f"Twist join {number}")
 
-    def pictures(self, selector):
-        return [self.picture(selector, index) for index in range(len(self.texts(selector)))]
+    def picture(self, selector):
+        [only] = self.pictures(selector)
+        return only
 
-    def picture(self, selector, index=0):
-        """What the screen shows where the element is, as rows of (red, green, blue)."""
-        box = self.run("""(selector, index) => {
-            const element = document.querySelectorAll(selector)[index]
-            element.scrollIntoView({block: 'nearest', behavior: 'instant'})
-            const {x, y, width, height} = element.getBoundingClientRect()
-            return [x, y, width, height].map(Math.round)
-        }""", selector, index)
-        pixels = base64.b64decode(self.run("""async (png, box) => {
-            const image = await createImageBitmap(new Blob([Uint8Array.fromBase64(png)]), ...box)
-            const pen = new OffscreenCanvas(box[2], box[3]).getContext('2d', {willReadFrequently: true})
-            pen.drawImage(image, 0, 0)
-            return new Uint8Array(pen.getImageData(0, 0, box[2], box[3]).data).toBase64()
-        }""", self.call("Page.captureScreenshot")["data"], box))
-        colors = list(zip(pixels[0::4], pixels[1::4], pixels[2::4]))
-        return [colors[at : at + box[2]] for at in range(0, len(colors), box[2])]
+    def pictures(self, selector):
+        """What the screen shows where each match is, as rows of (red, green, blue)."""
+        boxes = self.run("""selector => {
+            const elements = [...document.querySelectorAll(selector)]
+            elements[0].scrollIntoView({block: 'nearest', behavior: 'instant'})
+            return elements.map(element => {
+                const {x, y, width, height} = element.getBoundingClientRect()
+                return [x, y, width, height].map(Math.round)
+            })
+        }""", selector)
+        cuttings = self.run("""async (png, boxes) => {
+            const screen = await createImageBitmap(new Blob([Uint8Array.fromBase64(png)]))
+            const pen = new OffscreenCanvas(screen.width, screen.height)
+                .getContext('2d', {willReadFrequently: true})
+            pen.drawImage(screen, 0, 0)
+            return boxes.map(box => new Uint8Array(pen.getImageData(...box).data).toBase64())
+        }""", self.call("Page.captureScreenshot")["data"], boxes)
+        return [rows_of(base64.b64decode(it), box[2]) for it, box in zip(cuttings, boxes)]
+
+
+def rows_of(pixels, width):
+    assert all(pixels[3::4]), "some of it is outside the window"
+    colors = list(zip(pixels[0::4], pixels[1::4], pixels[2::4]))
+    return [colors[at : at + width] for at in range(0, len(colors), width)]
 
 
 def wait_until(condition, why="the page never got there"):
