@@ -45,6 +45,7 @@ These must always hold:
 - Footprints never change where a lane leads, or what it costs.
 - A key that you press in a text box never walks, plants or sleeps.
 - No two of your worlds have the same label, and "Remove" forgets just the one that it names.
+- The stars that you see are the stars that you've won.
 
 And these are the rules where the brief is silent:
 
@@ -92,6 +93,9 @@ And these are the rules where the brief is silent:
   closed, the keys play again.
 - **After the browser's graphics are reset, the fields and the model come back by themselves,** with
   motion on or off. Fog that was down stays down in every frame.
+- **A star that you've won is solid, and the rest are hollow,** in every theme. In a high-contrast
+  theme, the daylight that's left stands out from what's spent, and the place that you're in can be
+  read under Villages.
 - Going back to one of your worlds doesn't move it up the list. Until it has stars, its entry gives
   the day and the crossings left.
 - A "#" with nothing after it isn't taken for a link, and gets no notice. A second damaged link
@@ -250,6 +254,9 @@ These are only tested:
 - **The fog stays down, and the surface unnamed, until the map is right.**
 - **The pictures come back after a reset.** Scripts crash Chromium's GPU process four times in a row,
   and look at the screen after each, and at the fog in every frame.
+- **The stars show the score by their shape.** A script reads each score from the screen's pixels,
+  in the usual theme and in Chromium's two emulated high-contrast ones. It reads the daylight's
+  measures, the entries' words and the guide's rings in the same way.
 - **No key plays in a text box, a popup or a dialog.** A test tries every key in each of them.
 - That each control reaches its rule, and that what it did is there after a reload, in every village
   and each size of parish, and after a walk of a year. That a parish's number always deals the same

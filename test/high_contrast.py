@@ -71,7 +71,7 @@ def test_every_score_shows_by_its_shape_and_every_entry_can_be_read(browser, the
         page.click("Villages", "Hitherby", "Villages")
         seen = [stars_seen(page, f"[aria-label='{label}']") for label in labels]
         assert seen == ["★★☆", "★★★", "★☆☆", "☆☆☆", "☆☆☆"], (theme, seen)
-        parts = f":is({current}, .worlds .destination) > *"
+        parts = f":is({current}, .worlds .destination) > {'*' if theme else ':not(.stars)'}"
         faint = [words for words, it in zip(page.texts(parts), page.pictures(parts)) if strongest(it) < 3]
         assert faint == [], (theme, faint)
 

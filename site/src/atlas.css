@@ -30,6 +30,12 @@ h3 { margin: 0; font: italic 1.3rem var(--serif); outline: 0 }
 .worlds { grid-template-columns: minmax(0, 1fr); margin: 0 }
 .worlds li { grid-template-columns: minmax(0, 1fr) auto; align-items: center; gap: 6px }
 
+/* The look exempts the current entry from forced colors, so all of it has to be given the theme's. */
+@media (forced-colors: active) {
+  .destination[aria-current="true"] { color: HighlightText; background: Highlight }
+  .destination[aria-current="true"] :global(*) { color: inherit }
+}
+
 @media (max-width: 420px) {
   .worlds li { grid-template-columns: minmax(0, 1fr); gap: 0 }
   .worlds .ghost { justify-self: end }

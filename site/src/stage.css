@@ -60,6 +60,11 @@
   .daylight p { font-size: 0.68rem; line-height: 1.25 }
 }
 
+@media (forced-colors: active) {
+  .measures span { background: CanvasText }
+  .measures .spent { border-bottom: 1px solid; background: Canvas }
+}
+
 @media (max-width: 820px) {
   .stage { flex: none; height: min(100vw - 16px, max(52dvh, 280px)) }
   .caption { flex-wrap: wrap; min-height: 84px }

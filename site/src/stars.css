@@ -1,2 +1,2 @@
-.stars { white-space: nowrap; letter-spacing: 1px; color: #8d7c6250 }
+.stars { white-space: nowrap; letter-spacing: 1px; color: var(--faded-ink) }
 .won { color: #c9830a }

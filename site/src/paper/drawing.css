@@ -44,6 +44,7 @@ path { fill: none; stroke: var(--thread); stroke-width: 2.2; stroke-linecap: rou
 .hinted:enabled { box-shadow: 0 0 0 5px #f0a92e; animation: beckon 1.1s infinite alternate }
 @keyframes beckon { to { box-shadow: 0 0 0 9px #f0a92e70 } }
 @media (prefers-reduced-motion: reduce) { .hinted:enabled { animation: none } }
+@media (forced-colors: active) { .hinted:enabled:not(:focus-visible) { outline: 5px dotted Highlight } }
 
 .post circle { fill: var(--ink); stroke: var(--cream); stroke-width: 1.5 }
 .post text { font: italic 700 13px var(--serif); text-anchor: middle; fill: var(--cream) }
