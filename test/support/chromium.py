@@ -117,6 +117,9 @@ class Page:
             width=width, height=height, deviceScaleFactor=1, mobile=False,
         )
 
+    def set_font_size(self, pixels):
+        self.call("Page.setFontSizes", fontSizes={"standard": pixels})
+
     def settle(self):
         """Waits for two frames, and for any transition to end."""
         self.run("""async () => {
