@@ -96,6 +96,9 @@ And these are the rules where the brief is silent:
 - **A star that you've won is solid, and the rest are hollow,** in every theme. In a high-contrast
   theme, the daylight that's left stands out from what's spent, and the place that you're in can be
   read under Villages.
+- **Each "Twist", cross and choice of squares shows whole, on its paper, and takes your click,**
+  with the browser's text at 16 to 32 pixels, in windows from 320 pixels wide. You may have to
+  scroll down to it.
 - Going back to one of your worlds doesn't move it up the list. Until it has stars, its entry gives
   the day and the crossings left.
 - A "#" with nothing after it isn't taken for a link, and gets no notice. A second damaged link
@@ -257,6 +260,10 @@ These are only tested:
 - **The stars show the score by their shape.** A script reads each score from the screen's pixels,
   in the usual theme and in Chromium's two emulated high-contrast ones. It reads the daylight's
   measures, the entries' words and the guide's rings in the same way.
+- **Large text covers no "Twist", cross or choice of squares.** Scripts try a full map and a full
+  board at six sizes of text in 15 windows, with a mouse and a touch screen, and beside a clue and a
+  notice. With the largest text in a window under 400 pixels high, a notice can still cover one
+  until it's dismissed.
 - **No key plays in a text box, a popup or a dialog.** A test tries every key in each of them.
 - That each control reaches its rule, and that what it did is there after a reload, in every village
   and each size of parish, and after a walk of a year. That a parish's number always deals the same
@@ -269,7 +276,8 @@ These are only tested:
   that the form above is the one that's used. That the link shows when copying is refused was only
   tried by hand.
 - That a clue's crossing is marked and in sight, and that "Check my map" stays in the window. If a
-  long name or a notice leaves too little room, the clue covers some joins until you scroll.
+  long name, a notice or large text leaves too little room, the clue covers some joins until you
+  scroll.
 - That a save which can't be read gets its notice, and that a fresh start leaves nothing selected.
 - That an accepted map has the world's surface and as many posts, and that each surface has its
   textbook title.

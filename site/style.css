@@ -15,9 +15,14 @@
 }
 
 /* A notice may stay for a whole game, so the paper and the dialogs end above it. */
-:root:has(.toast) { --notice-room: 72px; scroll-padding-bottom: var(--notice-room) }
-:root:has(.toast ~ .toast) { --notice-room: 144px }
+:root:has(.toast) { --notice-room: 4.5rem; scroll-padding-bottom: var(--notice-room) }
+:root:has(.toast ~ .toast) { --notice-room: 9rem }
 :root:has(.toast) dialog { bottom: var(--notice-room); max-height: calc(100dvh - 24px - var(--notice-room)) }
+
+/* With large text on a phone, its margins would leave room for a word to a line, and it would fill the window. */
+@media (max-width: 14em) {
+  .toast { gap: 0; padding: 4px 0 4px 10px }
+}
 
 body { background: var(--night) }
 

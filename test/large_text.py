@@ -104,11 +104,20 @@ def test_a_full_board_can_be_used_at_every_size(browser, at):
         expect_usable_at_every_size(page)
 
 
-with open_browser() as browser:
-    test_a_cross_rubs_out_its_join(browser)
-    test_four_squares_can_be_chosen(browser)
+def test_the_next_cross_does_not_move_under_a_double_click(browser):
+    with browser.open_page(size=(1280, 800)) as page:
+        page.set_font_size(32)
+        page.draw("R right-F left, R top-F top, R left-F right")
+        place = "() => document.querySelector('[aria-label=\"Rub out join 2\"]').offsetTop"
+        before = page.run(place)
+        page.click("Rub out join 1")
+        assert page.run(place) == before
 
-    # A damaged link leaves a notice along the foot of the window.
-    for at in ["/", "/#damaged"]:
-        test_a_full_map_can_be_used_at_every_size_even_with_a_clue(browser, at)
-        test_a_full_board_can_be_used_at_every_size(browser, at)
+
+if __name__ == "__main__":
+    with open_browser() as browser:
+        test_a_cross_rubs_out_its_join(browser)
+        test_four_squares_can_be_chosen(browser)
+        test_the_next_cross_does_not_move_under_a_double_click(browser)
+        test_a_full_map_can_be_used_at_every_size_even_with_a_clue(browser, "/")
+        test_a_full_board_can_be_used_at_every_size(browser, "/")

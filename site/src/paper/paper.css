@@ -21,10 +21,11 @@ footer label { font-size: 0.9rem; font-weight: 400 }
 .verdict { width: 100% }
 #objection { padding: 8px 12px; border-left: 3px solid #b3362a; font: 0.95rem/1.25 var(--serif); background: #b3362a14 }
 
-/* The drawing leaves room for a clue. If a notice or a long title takes that, the footer stays in the window. */
-@media (min-width: 821px) and (min-height: 720px) {
+/* The drawing leaves room for a clue. If a notice or a long title takes that, the footer stays in the window.
+   In a small window with large text it doesn't, since it would cover all the joins. */
+@media (min-width: 821px) and (min-height: 45em), (min-width: 1280px) and (min-height: 800px) {
   footer:has(#objection) { position: sticky; bottom: var(--notice-room); margin: auto -20px -18px; padding: 0 20px 18px; border-radius: 0 0 4px 4px; background: #f1e7d1 }
-  .paper:has(#objection) :global(.joins button) { scroll-margin-bottom: 170px }
+  .paper:has(#objection) :global(.joins button) { scroll-margin-bottom: 15rem }
 }
 
 .primer { margin-top: auto; padding-top: 12px; border-top: 1px solid #8d7c6260; font: 1.05rem/1.35 var(--serif) }
