@@ -26,7 +26,7 @@ tried in Chromium.
     stet run --watch    # serves it at http://127.0.0.1:8080
     stet prove          # proves the claims
     stet test           # runs the tests, which need Node 22.15 or later, and Chromium
-    stet test --scripts # also runs the scripts in test/, which need Python 3.10 or later
+    stet test --scripts # also runs the scripts in test/, which need Python 3.10 and a recent Chromium
     stet release        # writes the site to site/dist
 
 ## What the owner has settled
@@ -81,12 +81,20 @@ And these are the rules where the brief is silent:
 - **Opening a link does what "Walk in it" does,** and a parish arrives as one of your worlds. A
   damaged link changes nothing, and gets a notice that stays until it's dismissed. Either way, what
   follows "#" then leaves the address.
-- **At 1280 by 800, a clue never pushes "Check my map" out of the window.**
+- **A step isn't taken until it reaches the hedge.** Whatever is still waiting its turn is dropped,
+  at no cost, if you go elsewhere or reload, or another tab saves.
+- **Clues go only by crossings from one sign to another,** so a lane with footprints may need
+  walking again.
+- **At 1280 by 800, a clue never pushes "Check my map" out of the window.** In a smaller window, you
+  may have to scroll to a clue or to "Check my map".
 - **A crossing treads two lanes,** the one that you leave by and the one that you come in by, and
   nothing else treads any. A lane looks the same whichever way you walked it, and however often.
 - **Footprints belong to the ground.** They turn and mirror with their field, cover no sign or
   building, and show in the distant fields once the fog has lifted. An arrow whose lane shows them
   is described as "Walked already".
+- **In fog, a meadow with no sign shows no footprints, and its arrows have no description,** since
+  they would tell one unsigned meadow from another. They're kept, and all show once you plant a sign
+  there or the fog lifts. Once it has lifted, the arrows are see-through.
 - **Footprints last until you start that place afresh.** Each place has its own, a link carries
   none, and an older save shows those of its walk so far.
 - **No key walks, plants or sleeps while the focus is in the link's box or its popup.** Once that's
@@ -110,12 +118,10 @@ And these are the rules where the brief is silent:
 
 The owner hasn't been asked about these:
 
-- **In fog, a meadow with no sign shows no footprints, and its arrows have no description.** The
-  owner asked for footprints on every trodden lane, but there they would tell one unsigned meadow
-  from another, which must never happen. They're kept, and all show once you plant a sign there or
-  the fog lifts, even those of earlier visits.
-- Once the fog has lifted, the arrows are see-through. On a phone, each would hide a whole lane of
-  the next field.
+- Worlds share a name only if it's the very same text. "Loop" and "loop" aren't numbered, and nor
+  are two names that differ only by a character that doesn't show.
+- If another tab renumbers your worlds while "Remove" is asking, the question keeps its words, and
+  a yes forgets the world that you pressed "Remove" on.
 
 ## The form of a link
 
@@ -232,8 +238,7 @@ These are proved, for every world of up to four fields.
 They're about the game's rules. Of the page itself, they cover only the three things said above:
 asking before work is cleared, and what's never painted on an unwalked lane or in a foggy meadow.
 They don't cover the rest of what's drawn or worded, saving and loading, or that a click or a key
-reaches the right rule in the right place. A step that's still waiting its turn is dropped if you go
-elsewhere or another tab saves.
+reaches the right rule in the right place.
 
 Apart from naming a surface, they say nothing of a call that panics or never ends. That a count and
 a number of sides settle a surface is the textbook's theorem, and is taken on trust.
