@@ -1,7 +1,7 @@
 #!/usr/bin/env python3
 """After the browser's graphics are reset, a field in fog comes back."""
 from support.chromium import wait_until
-from support.graphics import open_page_with_gpu, reset_graphics
+from support.graphics import open_page_with_gpu, reset_graphics, restart_gpu
 
 meadow = ["grass", "an upright F", "footprints on the left"]
 village = ["grass", "an upside-down R", "footprints on the left"]
@@ -48,7 +48,7 @@ def test_the_fog_is_down_in_every_frame_of_every_reset(is_animated):
     with open_page_with_gpu(is_animated=is_animated) as page:
         plant_in_the_meadow(page)
 
-        # The canvas's corner is in another field, whose grass has far less red than fog has.
+        # The canvas's corner is in another field. Grass has at most 147 of red, and the dullest fog 165.
         page.run("""() => {
             window.corners = new Set()
             const pen = new OffscreenCanvas(1, 1).getContext('2d', {willReadFrequently: true})
@@ -56,15 +56,15 @@ def test_the_fog_is_down_in_every_frame_of_every_reset(is_animated):
                 pen.reset()
                 pen.drawImage(document.querySelector('#scenery'), 0, 0)
                 const [red, , , alpha] = pen.getImageData(0, 0, 1, 1).data
-                corners.add(alpha == 0 ? 'blank' : red > 180 ? 'fog' : 'land')
+                corners.add(alpha == 0 ? 'blank' : red > 158 ? 'fog' : 'land')
                 requestAnimationFrame(look)
             })
         }""")
 
         # Each time, the player walks on while the graphics are away. From the third time on,
-        # Chromium does without its GPU.
+        # Chromium does without its GPU, and a canvas that's read back like this may not be lost.
         for way, view in [("up", village), ("down", meadow)] * 2:
-            reset_graphics(page, meanwhile=[f"Walk {way}"])
+            restart_gpu(page, meanwhile=[f"Walk {way}"])
             expect_in_fog(page, view)
         assert set(page.run("() => [...corners]")) - {"blank"} == {"fog"}
 

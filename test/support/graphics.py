@@ -17,12 +17,24 @@ def open_page_with_gpu(is_animated=False):
             yield page
 
 
-def reset_graphics(page, meanwhile=()):
+def restart_gpu(page, meanwhile=()):
+    """Clicks the buttons in `meanwhile` while the GPU is away, and returns once there's a new one."""
+
+    def gpus():
+        processes = page.browser.call("SystemInfo.getProcessInfo")["processInfo"]
+        return {process["id"] for process in processes if process["type"] == "GPU"}
+
+    old = gpus()
+    page.browser.call("Browser.crashGpuProcess")
+    page.click(*meanwhile)
+    wait_until(lambda: gpus() - old, "the GPU process didn't restart")
+
+
+def reset_graphics(page):
     """Returns once the browser has given the fields' canvas back."""
     page.run("""() => {
         window.isBack = false
         document.querySelector('#scenery').addEventListener('contextrestored', () => isBack = true)
     }""")
-    page.browser.call("Browser.crashGpuProcess")
-    page.click(*meanwhile)
+    restart_gpu(page)
     wait_until(lambda: page.run("() => isBack"), "the browser didn't reset its graphics")
