@@ -75,12 +75,16 @@ def test_four_squares_can_be_chosen(browser):
 
 def expect_usable_at_every_size(page):
     faults = {}
-    for is_touched, font_size in itertools.product([False, True], font_sizes):
+    for window in windows:
+        # Chromium can deadlock if it's resized again and again with frames still on their way.
+        page.settle()
+        page.resize(*window)
+        page.settle()
+
         # A touch screen gets larger buttons.
-        page.call("Emulation.setTouchEmulationEnabled", enabled=is_touched)
-        page.set_font_size(font_size)
-        for window in windows:
-            page.resize(*window)
+        for is_touched, font_size in itertools.product([False, True], font_sizes):
+            page.call("Emulation.setTouchEmulationEnabled", enabled=is_touched)
+            page.set_font_size(font_size)
             if buttons := unusable(page):
                 faults[is_touched, font_size, window] = buttons[0]
     assert faults == {}, f"{len(faults)} settings: {faults}"
