@@ -115,13 +115,11 @@ And these are the rules where the brief is silent:
 - The board is saved by itself, as "board". If that can't be read, the board says so and starts
   again, and the game is kept. A world in the game's save that wouldn't pass as a link makes that
   save unreadable.
-
-The owner hasn't been asked about these:
-
 - Worlds share a name only if it's the very same text. "Loop" and "loop" aren't numbered, and nor
   are two names that differ only by a character that doesn't show.
 - If another tab renumbers your worlds while "Remove" is asking, the question keeps its words, and
   a yes forgets the world that you pressed "Remove" on.
+- With the largest text in a very short window, a notice may cover a button until it's dismissed.
 
 ## The form of a link
 
@@ -267,8 +265,7 @@ These are only tested:
   measures, the entries' words and the guide's rings in the same way.
 - **Large text covers no "Twist", cross or choice of squares.** Scripts try a full map and a full
   board at six sizes of text in 15 windows, with a mouse and a touch screen, and beside a clue and a
-  notice. With the largest text in a window under 400 pixels high, a notice can still cover one
-  until it's dismissed.
+  notice.
 - **No key plays in a text box, a popup or a dialog.** A test tries every key in each of them.
 - That each control reaches its rule, and that what it did is there after a reload, in every village
   and each size of parish, and after a walk of a year. That a parish's number always deals the same
