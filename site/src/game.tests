@@ -1,9 +1,9 @@
 import json
 import random
 import test_tabs { BrowserTab, css, wait }
-import ./helpers { draw, go_to, make, open_page, own_worlds, text_of, walk }
+import ./helpers { draw, go_to, make, open_page, own_worlds, saved_in, store_game, text_of, walk }
 import ./rules/link { code_of }
-import ./rules/plan { Name }
+import ./rules/samples { dealt, journey_in, plan_of }
 import ./rules/villages { Village, laid_out }
 import ./words { edge_name, sighting, way }
 
@@ -117,14 +117,8 @@ test "starting afresh in a tab that's behind doesn't clear the village that anot
 
 // The player is in a meadow of a village of two fields, with a wrong map that's ready to check.
 fn partway_through(village: Village) -> Journey {
-  var begun = Journey()
-  begun.travel(:village(village))
-  begun.update(:village(village), (it, its_world) => {
-    it.do(its_world, :cross(:left))
-    for join in laid_out(2, "0t~0b 0r-0l 1t-1b 1r-1l").chart.joins() { it.join(its_world, join) }
-  })
-
-  begun
+  joins = laid_out(2, "0t~0b 0r-0l 1t-1b 1r-1l").chart.joins()
+  journey_in(:village(village), deeds: [:cross(:left)], joins: joins)
 }
 
 test "no control in a tab that's behind changes the village that another tab went on to" {
@@ -135,9 +129,9 @@ test "no control in a tab that's behind changes the village that another tab wen
     "Walk up", "Plant sign F", "R top, F top", "Twist join 1", "Rub out join 1", "Check my map",
     "Spell out each crossing", "Start afresh, Clear it all",
   ].filter(clicks => {
-    tab.store(:local, "journey", json.encode(partway_through(:hitherby)))
+    store_game(tab, partway_through(:hitherby))
     expect text_of(tab, ".paper h2") == "A map of Hitherby"
-    tab.store(:local, "journey", json.encode(elsewhere), is_heard: false)
+    store_game(tab, elsewhere, is_heard: false)
     for control in clicks.split_text(", ") { tab.click(control) }
     expect text_of(tab, ".paper h2") == "A map of Nether Askew"
     saved_in(tab) != elsewhere
@@ -146,37 +140,32 @@ test "no control in a tab that's behind changes the village that another tab wen
   expect changed_by == []
 }
 
-fn dealt(seed: Int) -> Plan {
-  name = Name.of("World {seed}") else panic("it's short")
-  Plan.of(name, villages.uncharted(4, seed).chart) else panic("a parish is in one piece")
-}
-
 test "making, opening or removing a world in a tab that's behind keeps all of the other tab's work" {
   set_time_limit(2m)
-  tab = open_page(at: "/#{code_of(dealt(1))}")
+  (first, second, third) = (dealt("World 1", 4, 1), dealt("World 2", 4, 2), dealt("World 3", 4, 3))
+  tab = open_page(at: "/#{code_of(first)}")
   var elsewhere = partway_through(:askew)
-  worked_in = [Place.uncharted(2, 7), :made(dealt(1)), :made(dealt(2))]
+  worked_in = [Place.uncharted(2, 7), :made(first), :made(second)]
   for begun in worked_in {
     elsewhere.travel(begun)
     elsewhere.update(begun, (it, its_world) => it.do(its_world, :cross(:top)))
   }
 
-  tab.store(:local, "journey", json.encode(elsewhere), is_heard: false)
+  store_game(tab, elsewhere, is_heard: false)
   var expected = copy elsewhere
   match each("make", "open", "remove") {
     "make" => {
       make(tab, "Loop", 1, "R top-R bottom, R right~R left")
-      made = Plan.of("Loop", laid_out(1, "0t-0b 0r~0l").chart) else panic("it's in one piece")
-      expected.travel(:made(made))
+      expected.travel(:made(plan_of("Loop", 1, "0t-0b 0r~0l")))
     }
     "open" => {
-      tab.visit("/#{code_of(dealt(3))}")
+      tab.visit("/#{code_of(third)}")
       wait(1s)
-      expected.travel(:made(dealt(3)))
+      expected.travel(:made(third))
     }
     else => {
       for control in ["Villages", "Remove World 1", "Remove it"] { tab.click(control) }
-      expected.remove(dealt(1))
+      expected.remove(first)
     }
   }
 
@@ -185,8 +174,8 @@ test "making, opening or removing a world in a tab that's behind keeps all of th
 
 test "a step in a world that another tab has removed goes nowhere, and doesn't bring it back" {
   set_time_limit(2m)
-  tab = open_page(at: "/#{code_of(dealt(1))}")
-  tab.store(:local, "journey", json.encode(partway_through(:hitherby)), is_heard: false)
+  tab = open_page(at: "/#{code_of(dealt("World 1", 4, 1))}")
+  store_game(tab, partway_through(:hitherby), is_heard: false)
   walk(tab, "up")
   expect saved_in(tab) == partway_through(:hitherby) and own_worlds(tab) == ""
 }
@@ -194,10 +183,10 @@ test "a step in a world that another tab has removed goes nowhere, and doesn't b
 test "three hundred worlds are all listed, newest first, and the oldest can be walked in" {
   set_time_limit(5m)
   var collected = Journey()
-  for seed in 1..=300 { collected.travel(:made(dealt(seed))) }
+  for seed in 1..=300 { collected.travel(:made(dealt("World {seed}", 4, seed))) }
   tab = open_page()
-  tab.store(:local, "journey", json.encode(collected))
-  tab.visit("/#{code_of(dealt(301))}")
+  store_game(tab, collected)
+  tab.visit("/#{code_of(dealt("World 301", 4, 301))}")
   tab.reload()
   tab.click("Villages")
   expect tab.texts(css(".worlds strong")) == List.filled_by(301, i => "World {301 - i}")
@@ -269,10 +258,6 @@ test "a walk and a join in a parish of two fields are there after a reload" {
 
 const destinations: List<Text> =
   Village.all.map(village => Text(village.title)) + ["2 fields", "3 fields", "4 fields"]
-
-fn saved_in(tab: BrowserTab) -> Journey {
-  json.decode<Journey>(tab.stored(:local, "journey") else "")
-}
 
 fn written(join: Join) -> Text {
   "{edge_name(join.from)}{if join.is_twisted { "~" } else { "-" }}{edge_name(join.to)}"

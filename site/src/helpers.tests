@@ -1,4 +1,7 @@
+// Drives the page for any test. Helpers that build plain values are in rules/samples.tests.
+import json
 import test_tabs { BrowserTab, TestColor, css, open_blank_tab, wait }
+import ./rules/journey { Journey }
 
 // A small window, a low frame rate and a still picture keep the tests quick.
 pub fn open_page(is_animated: Bool = false, at: Str = "/", browser: Str = "tab") -> BrowserTab {
@@ -9,6 +12,15 @@ pub fn open_page(is_animated: Bool = false, at: Str = "/", browser: Str = "tab")
   tab.visit(at)
   wait(1s)
   tab
+}
+
+// Puts a game in the tab, as another tab's save would. A tab that doesn't hear of it is behind.
+pub fn store_game(tab: BrowserTab, journey: Journey, is_heard: Bool = true) {
+  tab.store(:local, "journey", json.encode(journey), is_heard: is_heard)
+}
+
+pub fn saved_in(tab: BrowserTab) -> Journey {
+  json.decode<Journey>(tab.stored(:local, "journey") else "")
 }
 
 // Takes some steps, such as "up left", on a page that isn't animated.

@@ -1,9 +1,9 @@
-import json
 import random
 import test_tabs { BoundingBox, BrowserTab, css }
-import ../helpers { draw, go_to, open_page }
+import ../helpers { draw, go_to, open_page, store_game }
 import ../rules/chart { FieldCount }
-import ../rules/journey { Journey, Place }
+import ../rules/journey { Place }
+import ../rules/samples { journey_in }
 
 with test_tabs
 
@@ -30,14 +30,7 @@ test "five twists on a crowded map all show whole" {
 
 // Has the page show these joins, in this order, and expects a whole mark on each that's twisted.
 fn expect_marks(tab: BrowserTab, place: Place, joins: [Join], is_checked: Bool) {
-  var journey = Journey()
-  journey.travel(place)
-  journey.update(place, (progress, world) => {
-    for join in joins { progress.join(world, join) }
-    if is_checked { progress.check(world) }
-  })
-
-  tab.store(:local, "journey", json.encode(journey))
+  store_game(tab, journey_in(place, joins: joins, is_checked: is_checked))
   expect tab.is_visible(css("#discovery")) == is_checked
   if not is_checked {
     // This selects an edge, and pulls a loose thread across the paper.

@@ -1,7 +1,7 @@
 import ./chart { Join }
 import ./outing { Deed }
 import ./plan { Name }
-import ./villages { laid_out }
+import ./samples { dealt, plan_of }
 
 test "a new parish replaces one that has been given up, and leaves the villages alone" {
   var journey = Journey {}
@@ -44,8 +44,7 @@ test "so is what's done in one of the player's own worlds" (
   deeds: List<Deed>,
   joins: List<Join>,
 ) {
-  plan = Plan.of("Mine", villages.uncharted(count, seed).chart) else panic("it's in one piece")
-  expect_kept(:made(plan), deeds, joins)
+  expect_kept(:made(dealt("Mine", count, seed)), deeds, joins)
 }
 
 fn expect_kept(place: Place, deeds: [Deed], joins: [Join]) {
@@ -67,20 +66,16 @@ fn expect_kept(place: Place, deeds: [Deed], joins: [Join]) {
   expect journey.place == place and journey.progress_in(place) == progress
 }
 
-fn plan_of(name: Name, layout: Str) -> Plan {
-  Plan.of(name, laid_out(1, layout).chart) else panic("it's in one piece")
-}
-
 fn walk_in(edit journey: Journey, place: Place) {
   journey.travel(place)
   journey.update(place, (progress, world) => progress.do(world, :cross(:top)))
 }
 
 test "the same name and joins are one entry, and anything else is another" {
-  (first, turned) = (plan_of("Loop", "0t-0b 0r~0l"), plan_of("Loop", "0t~0b 0r-0l"))
-  renamed = plan_of("loop", "0t-0b 0r~0l")
+  (first, turned) = (plan_of("Loop", 1, "0t-0b 0r~0l"), plan_of("Loop", 1, "0t~0b 0r-0l"))
+  renamed = plan_of("loop", 1, "0t-0b 0r~0l")
   var journey = Journey()
-  for plan in [first, turned, renamed, plan_of("Loop", "0l~0r 0b-0t")] {
+  for plan in [first, turned, renamed, plan_of("Loop", 1, "0l~0r 0b-0t")] {
     walk_in(edit journey, :made(plan))
   }
 
@@ -90,7 +85,7 @@ test "the same name and joins are one entry, and anything else is another" {
 
 test "a world that's named after another place neither shares its walk nor takes it away" {
   name = each<Name>("Hitherby", "hitherby", "Uncharted parish no. 7", "uncharted-2-7")
-  plan = plan_of(name, "0t-0b 0r-0l")
+  plan = plan_of(name, 1, "0t-0b 0r-0l")
   var journey = Journey()
   walk_in(edit journey, :uncharted(2, 7))
   walk_in(edit journey, :village(:hitherby))
@@ -103,7 +98,7 @@ test "a world that's named after another place neither shares its walk nor takes
 
 test "a save whose world has been damaged can't be read" {
   var journey = Journey()
-  journey.travel(:made(plan_of("Loop", "0t-0b 0r~0l")))
+  journey.travel(:made(plan_of("Loop", 1, "0t-0b 0r~0l")))
   text = json.encode(journey)
   expect json.try_decode<Journey>(text) == journey
   expect json.try_decode<Journey>(text.replace("w5afc", "w5afd")) is none

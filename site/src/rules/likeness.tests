@@ -1,6 +1,6 @@
 import random
 import ./chart { FieldCount }
-import ./helpers { redrawn }
+import ./samples { redrawn }
 import ./surface { post_count, surface_of }
 import ./villages { laid_out, uncharted }
 

@@ -1,13 +1,5 @@
 import random
-import ./villages { laid_out, uncharted }
-
-fn plan_of(name: Name, field_count: FieldCount, layout: Str) -> Plan {
-  Plan.of(name, laid_out(field_count, layout).chart) else panic("it's in one piece")
-}
-
-fn dealt(name: Name, field_count: FieldCount, seed: Int) -> Plan {
-  Plan.of(name, uncharted(field_count, seed).chart) else panic("a parish is in one piece")
-}
+import ./samples { dealt, plan_of }
 
 // These were worked out from README.md, by another program. People have such links, so they can't
 // change.

@@ -1,7 +1,7 @@
 import random
 import ./chart { FieldCount }
 import ./facing { Side }
-import ./helpers { redrawn }
+import ./samples { redrawn }
 import ./surface { Surface, surface_of }
 import ./villages { Village, laid_out, uncharted }
 

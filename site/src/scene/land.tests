@@ -1,36 +1,31 @@
 // These read the canvas back in Wits End, where each of four fields can be met in all eight
 // facings.
-import json
 import test_tabs { BrowserTab, TestColor, css, wait }
 import ../helpers {
-  color_in_field, colors_in_field, footprints, go_to, is_slate, open_page, text_of, walk,
+  color_in_field, colors_in_field, footprints, go_to, is_slate, open_page, store_game, text_of,
+  walk,
 }
-import ../rules/chart { Field }
-import ./vector { toward }
+import ../rules/chart { Field, Join }
 import ../rules/facing { Side }
-import ../rules/journey { Journey, Place }
+import ../rules/journey { Place }
 import ../rules/outing { Deed, letters }
+import ../rules/samples { journey_in }
 import ../rules/villages { Village }
 import ../rules/world { Pose }
 import ../words
+import ./vector { toward }
 
 with test_tabs
 
 const wits_end = Village.wits_end.world()
 
-// Puts a game in the tab, as another tab's save would.
+// Shows Wits End after these deeds.
 fn load(tab: BrowserTab, deeds: [Deed], is_solved: Bool = false) {
-  var journey = Journey()
-  journey.travel(:village(:wits_end))
-  journey.update(:village(:wits_end), (progress, world) => {
-    for deed in deeds { progress.do(world, deed) }
-    if is_solved {
-      for join in world.chart.joins() { progress.join(world, join) }
-      progress.check(world)
-    }
-  })
-
-  tab.store(:local, "journey", json.encode(journey))
+  joins: List<Join> = if is_solved { wits_end.chart.joins() } else { [] }
+  store_game(
+    tab,
+    journey_in(:village(:wits_end), deeds: deeds, joins: joins, is_checked: is_solved),
+  )
   wait(500ms)
 }
 
@@ -243,9 +238,8 @@ test "in fog, a stride any way between meadows with no sign gives nothing away e
 }
 
 fn film_walk(tab: BrowserTab, place: Place, deeds: [Deed]) -> List<List<TestColor>> {
-  var journey = Journey(), frames = List<List<TestColor>>()
-  journey.travel(place)
-  tab.store(:local, "journey", json.encode(journey))
+  var frames = List<List<TestColor>>()
+  store_game(tab, journey_in(place))
   tab.reload()
   wait(1s)
   for deed in deeds {
