@@ -1,6 +1,7 @@
-import test_tabs { BrowserTab, css, open_blank_tab, wait }
+import test_tabs { BrowserTab, css, wait }
 import ./helpers {
-  color_in_field, colors_in_field, draw, go_to, is_slate, open_page, text_of, corners_of_r, walk,
+  clear_share, click_all, color_in_field, colors_in_field, corners_of_r, draw, go_to,
+  hitherby_joins, is_slate, map_hitherby, open_page, text_of, walk,
 }
 
 with test_tabs
@@ -44,21 +45,20 @@ test "a sign is upright when it's planted, and upside down from the other lane" 
 test "once the fog has lifted no sign can be planted, and the sheep stay where they are" {
   set_time_limit(2m)
   tab = open_page()
-  draw(tab, "R right-F left, R top-F top, R left-F right, R bottom-F bottom")
-  tab.click("Check my map")
+  map_hitherby(tab)
   walk(tab, "up")
 
   // The meadow is upside down from here, so its sheep are in all but the bottom left corner.
   corners = [(-105.0, -100.0), (100.0, -105.0), (-105.0, 100.0), (110.0, 100.0)]
-  flock = colors_in_field(tab, corners, share: 0.32)
+  flock = colors_in_field(tab, corners, share: clear_share)
   expect flock.map(color => color.b > 200) == [true, true, false, true]
   expect not tab.is_visible("Plant sign F")
   tab.press("p")
   wait(500ms)
   expect text_of(tab, "#sighting") == "A meadow with no sign."
-  expect colors_in_field(tab, corners, share: 0.32) == flock
+  expect colors_in_field(tab, corners, share: clear_share) == flock
 
-  for control in ["Start afresh", "Clear it all", "Walk up"] { tab.click(control) }
+  click_all(tab, "Start afresh, Clear it all, Walk up")
   expect tab.is_visible("Plant sign F")
 }
 
@@ -120,11 +120,12 @@ test "the next field is hidden until the map is right, and then it's there, mirr
 
   // The church's slate roof is at -80, -92 in the village, and is flipped over in the next one.
   roofs = [(-80.0, -92.0), (320.0, 92.0), (320.0, -92.0), (-80.0, -492.0)]
-  expect roofs.map(((x, y)) => is_slate(color_in_field(tab, x, y, share: 0.32)))
+  expect roofs.map(((x, y)) => is_slate(color_in_field(tab, x, y, share: clear_share)))
     == [true, true, false, true]
 
   // So is the walker, whose coat is then where their head would be.
-  expect [0.0, 400.0].map(x => color_in_field(tab, x, -13.0, share: 0.32).g < 120) == [false, true]
+  expect [0.0, 400.0].map(x => color_in_field(tab, x, -13.0, share: clear_share).g < 120)
+    == [false, true]
   go_to(tab, "Hitherby")
   wait(500ms)
   expect corners_of_r(tab) == [(87, -133)]
@@ -135,7 +136,7 @@ test "the page fits a phone, and going on to the next village scrolls back up to
   tab = open_page()
   tab.resize(360, 640)
   walk(tab, "up up up up up up up")
-  draw(tab, "R top-F top, R right-F left, R bottom-F bottom, R left-F right")
+  draw(tab, hitherby_joins)
   expect not tab.overflows_horizontally(css("html"))
   tab.click("Check my map")
   expect not tab.overflows_horizontally(css("html"))
@@ -146,20 +147,9 @@ test "the page fits a phone, and going on to the next village scrolls back up to
 
 const notice = "Your saved game couldn't be read, so a new one has begun."
 
-fn open_with_save(text: Str, width: Int = 960, height: Int = 600) -> BrowserTab {
-  tab = open_blank_tab()
-  tab.resize(width, height)
-  tab.set_frame_rate(4)
-  tab.set_reduced_motion(true)
-  tab.store(:local, "journey", text)
-  tab.visit("/")
-  wait(1s)
-  tab
-}
-
 test "a save that can't be read gets a notice, which stays until it's dismissed" {
   set_time_limit(2m)
-  tab = open_with_save("not json")
+  tab = open_page(save: "not json")
   expect text_of(tab, ".paper h2") == "A map of Hitherby" and tab.is_visible(notice)
   walk(tab, "up")
   wait(1m)
@@ -184,7 +174,7 @@ const unreadable_saves: List<Text> = [
 test "whatever is wrong with a save, a screen reader is told once, and the text is kept" {
   set_time_limit(2m)
   text = each(unreadable_saves)
-  tab = open_with_save(text)
+  tab = open_page(save: text)
   walk(tab, "up")
   expect tab.count(css("[role=alert] *", text: notice)) == 1
   expect text_of(tab, "#daylight, .paper h2") == "Day 1 · 8 crossings left | A map of Hitherby"
@@ -205,7 +195,7 @@ test "there's no notice on a first visit, or for a save that can be read, even a
 
 test "a tab that's open keeps its game if the save is spoiled, and so has no notice" {
   set_time_limit(2m)
-  tab = open_with_save(`{"place": {"village": "thrice"}}`)
+  tab = open_page(save: `{"place": {"village": "thrice"}}`)
   tab.store(:local, "journey", "not json", is_heard: each(true, false))
   walk(tab, "up")
   expect not tab.is_visible(notice)
@@ -216,11 +206,11 @@ test "a tab that's open keeps its game if the save is spoiled, and so has no not
 test "in any window the notice is in sight, and the whole game can be played beside it" {
   set_time_limit(2m)
   (width, height) = each((320, 568), (390, 844), (844, 390), (1280, 800))
-  tab = open_with_save("not json", width: width, height: height)
+  tab = open_page(size: (width, height), save: "not json")
   expect_in_sight(tab, width, height)
   walk(tab, "up down left right right")
   tab.click("Plant sign F")
-  draw(tab, "R right-F left, R top-F top, R left-F right, R bottom-F bottom")
+  draw(tab, hitherby_joins)
   tab.scroll_by(css(".joins"), 0.0, 2000.0)
   wait(1s)
   expect not tab.bounding_box(css(".paper footer")).overlaps(tab.bounding_box(css(".toast")))

@@ -1,5 +1,8 @@
-import test_tabs { BrowserTab, css, wait }
-import ./helpers { corners_of_r, draw, go_to, make, open_page, own_worlds, text_of, walk }
+import test_tabs { css, wait }
+import ./helpers {
+  click_all, corners_of_r, doughnut, draw, go_to, loop_link, make, open_link, open_page, own_worlds,
+  send, text_of, title_of, turned_loop_link, walk,
+}
 import ./rules/villages { Village }
 
 with test_tabs
@@ -36,7 +39,7 @@ test "an uncharted parish can be left and come back to" {
   set_time_limit(2m)
   tab = open_page()
   go_to(tab, "3 fields")
-  title = text_of(tab, ".paper h2").replace("A map of ", "")
+  title = title_of(tab)
   walk(tab, "up")
   go_to(tab, "Hitherby")
   go_to(tab, title)
@@ -53,13 +56,8 @@ test "starting afresh asks first, and the arrow keys rest while it does" {
   tab.press("up")
   tab.click("Cancel")
   expect text_of(tab, "#daylight, #tally") == "Day 1 · 8 crossings left | 1 of 4 joins"
-  tab.click("Start afresh")
-  tab.click("Clear it all")
+  click_all(tab, "Start afresh, Clear it all")
   expect text_of(tab, "#daylight, #tally") == "Day 1 · 9 crossings left | 0 of 4 joins"
-}
-
-fn click_all(tab: BrowserTab, controls: Str) {
-  for control in controls.split_text(", ") { tab.click(control) }
 }
 
 test "whatever was under way, a fresh start leaves the page as it was on the first visit" {
@@ -123,7 +121,7 @@ test "going on from Wits End doesn't throw away a half-mapped parish without ask
   set_time_limit(2m)
   tab = open_page()
   go_to(tab, "3 fields")
-  title = text_of(tab, ".paper h2").replace("A map of ", "")
+  title = title_of(tab)
   walk(tab, "up")
   draw(tab, "R top-F top")
   go_to(tab, "Wits End")
@@ -145,7 +143,7 @@ test "a new parish only replaces one that has been begun if the player gives tha
   tab = open_page()
   go_to(tab, "2 fields")
   go_to(tab, "3 fields")
-  title = text_of(tab, ".paper h2").replace("A map of ", "")
+  title = title_of(tab)
   walk(tab, "up")
   go_to(tab, "4 fields")
   expect text_of(tab, "dialog.confirm").starts_with("Give up {title}?")
@@ -156,8 +154,6 @@ test "a new parish only replaces one that has been begun if the player gives tha
   expect text_of(tab, "#daylight, #tally") == "Day 1 · 15 crossings left | 0 of 8 joins"
   expect tab.count(css("dialog[open]")) == 0
 }
-
-const doughnut = "R top-R bottom, R right-R left"
 
 test "removing a world asks first, and forgets its stars, but only moves you if you were in it" {
   set_time_limit(2m)
@@ -209,28 +205,12 @@ test "two tabs share the board and the worlds, and a question removes only the w
   expect text_of(first, "#daylight, .paper h2") == "Day 1 · 8 crossings left | A map of Hitherby"
 }
 
-// Both of these are named "Loop", and both are Klein bottles.
-const loop_a = "/#w5afc9232cc2066c933-46461cd2"
-const loop_b = "/#w5afd9333cd2066c933-a53e7844"
-
-fn open_link(tab: BrowserTab, link: Str) {
-  tab.visit(link)
-  wait(1s)
-}
-
-fn is_in(tab: BrowserTab, link: Str) -> Bool {
-  tab.click("Send this world")
-  sent = tab.value("Link")
-  tab.press("escape")
-  sent.ends_with(link)
-}
-
 test "two worlds of one name are numbered, until one is removed" {
   set_time_limit(2m)
-  tab = open_page(at: loop_a)
+  tab = open_page(at: loop_link)
   draw(tab, "R top-R bottom, R right~R left")
   tab.click("Check my map")
-  open_link(tab, loop_b)
+  open_link(tab, turned_loop_link)
   draw(tab, "R top~R bottom, R right-R left")
   tab.click("Check my map")
   expect own_worlds(tab) == "Loop (2) | It's a Klein bottle. | Loop (1) | It's a Klein bottle."
@@ -238,13 +218,13 @@ test "two worlds of one name are numbered, until one is removed" {
   go_to(tab, "Remove Loop (1)")
   expect text_of(tab, "dialog.confirm").starts_with("Remove Loop (1)?")
   click_all(tab, "Remove it, Close")
-  expect own_worlds(tab) == "Loop | It's a Klein bottle." and is_in(tab, loop_b)
+  expect own_worlds(tab) == "Loop | It's a Klein bottle." and send(tab) == turned_loop_link
 }
 
 test "a number is skipped if it would give another world's name" {
   set_time_limit(2m)
-  tab = open_page(at: loop_a)
-  for link in ["/#w5afc9332cd2066c933c0552b9e-d9c27714", loop_b] { open_link(tab, link) }
+  tab = open_page(at: loop_link)
+  for link in ["/#w5afc9332cd2066c933c0552b9e-d9c27714", turned_loop_link] { open_link(tab, link) }
   for _ in 0..2 {
     tab.reload()
     tab.click("Villages")
@@ -252,12 +232,12 @@ test "a number is skipped if it would give another world's name" {
   }
 
   tab.click("Loop (2)")
-  expect is_in(tab, loop_a)
+  expect send(tab) == loop_link
 }
 
 test "a question removes the world that it was asked about, though another tab renumbers them" {
   set_time_limit(2m)
-  (first, second) = (open_page(at: loop_a), open_page(at: loop_b))
+  (first, second) = (open_page(at: loop_link), open_page(at: turned_loop_link))
   make(first, "Loop", 1, doughnut)
   walk(first, "up")
   go_to(first, "Remove Loop (2)")

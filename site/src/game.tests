@@ -1,7 +1,10 @@
 import json
 import random
-import test_tabs { BrowserTab, css, wait }
-import ./helpers { draw, go_to, make, open_page, own_worlds, saved_in, store_game, text_of, walk }
+import test_tabs { BrowserTab, css }
+import ./helpers {
+  click_all, draw, go_to, make, open_link, open_page, own_worlds, saved_in, store_game, text_of,
+  walk,
+}
 import ./rules/link { code_of }
 import ./rules/samples { dealt, journey_in, plan_of }
 import ./rules/villages { Village, laid_out }
@@ -132,7 +135,7 @@ test "no control in a tab that's behind changes the village that another tab wen
     store_game(tab, partway_through(:hitherby))
     expect text_of(tab, ".paper h2") == "A map of Hitherby"
     store_game(tab, elsewhere, is_heard: false)
-    for control in clicks.split_text(", ") { tab.click(control) }
+    click_all(tab, clicks)
     expect text_of(tab, ".paper h2") == "A map of Nether Askew"
     saved_in(tab) != elsewhere
   })
@@ -159,12 +162,11 @@ test "making, opening or removing a world in a tab that's behind keeps all of th
       expected.travel(:made(plan_of("Loop", 1, "0t-0b 0r~0l")))
     }
     "open" => {
-      tab.visit("/#{code_of(third)}")
-      wait(1s)
+      open_link(tab, "/#{code_of(third)}")
       expected.travel(:made(third))
     }
     else => {
-      for control in ["Villages", "Remove World 1", "Remove it"] { tab.click(control) }
+      click_all(tab, "Villages, Remove World 1, Remove it")
       expected.remove(first)
     }
   }
@@ -315,8 +317,7 @@ test "every control takes effect in every village and size of parish, and lasts"
   expect expected.score?.days == 2
   expect_kept(tab, expected)
 
-  tab.click("Start afresh")
-  tab.click("Clear it all")
+  click_all(tab, "Start afresh, Clear it all")
   expected.start_afresh()
   expect_kept(tab, expected)
 }

@@ -1,5 +1,5 @@
 import test_tabs { BrowserTab, css }
-import ./helpers { draw, go_to, open_page, text_of, walk }
+import ./helpers { draw, go_to, hitherby_joins, open_page, text_of, walk }
 
 with test_tabs
 
@@ -8,7 +8,7 @@ fn well_trodden() -> BrowserTab {
   tab = open_page()
   walk(tab, "up up up up up up up up up")
   tab.press("z")
-  draw(tab, "R top-F top, R right-F left, R bottom-F bottom, R left-F right")
+  draw(tab, hitherby_joins)
   tab
 }
 

@@ -1,24 +1,12 @@
-import test_tabs { BrowserTab, css, wait }
-import ./helpers { draw, footprints, go_to, make, open_page, own_worlds, text_of, walk }
+import test_tabs { css, wait }
+import ./helpers {
+  click_all, doughnut, draw, footprints, go_to, loop_link, make, open_link, open_page, own_worlds,
+  send, text_of, title_of, walk,
+}
 
 with test_tabs
 
 const notice = "That link is damaged, so nothing was opened."
-const doughnut = "R top-R bottom, R right-R left"
-
-// This is "Loop", with R top-R bottom, R right~R left.
-const loop_link = "/#w5afc9232cc2066c933-46461cd2"
-
-// Returns the link from its path on.
-fn send(tab: BrowserTab) -> Text {
-  tab.click("Send this world")
-  wait(1s)
-  shown = tab.value("Link")
-  expect tab.copied() == shown and text_of(tab, "#copied").starts_with("The link is copied.")
-  expect shown.starts_with("http")
-  tab.press("escape")
-  "/#{shown.cut_text("/#").1 else panic("a link is the page's address and a code")}"
-}
 
 test "a friend walks in the world that was sent, in fog, and maps it" {
   set_time_limit(3m)
@@ -89,8 +77,7 @@ test "a damaged link changes nothing, and a whole one can be pasted into an open
   }
 
   for _ in 0..2 {
-    tab.visit(loop_link)
-    wait(1s)
+    open_link(tab, loop_link)
     expect text_of(tab, ".paper h2") == "A map of Loop" and tab.address() == "/"
     go_to(tab, "Hitherby")
   }
@@ -104,15 +91,14 @@ test "a parish arrives as one of your worlds, and leaves your own parish alone" 
   set_time_limit(3m)
   tab = open_page()
   go_to(tab, "3 fields")
-  title = text_of(tab, ".paper h2").replace("A map of ", "")
+  title = title_of(tab)
   walk(tab, "up")
   sent = send(tab)
 
   friend = open_page(browser: "friend")
   go_to(friend, "2 fields")
   walk(friend, "up")
-  friend.visit(sent)
-  wait(1s)
+  open_link(friend, sent)
   expect friend.count(css("dialog[open]")) == 0
   expect own_worlds(friend) == "{title} | Day 1 · 12 crossings left"
   walk(friend, "up")
@@ -149,15 +135,14 @@ test "any name travels as plain text, and a world that's removed comes back afre
   go_to(tab, "Remove {name}")
   tab.click("Cancel")
   expect text_of(tab, "#daylight") == "Day 1 · 5 crossings left"
-  for control in ["Remove {name}", "Remove it", "Close"] { tab.click(control) }
+  click_all(tab, "Remove {name}, Remove it, Close")
   for _ in 0..2 {
     expect text_of(tab, "#daylight, .paper h2, #tally")
       == "Day 1 · 8 crossings left | A map of Hitherby | 0 of 4 joins"
     tab.reload()
   }
 
-  tab.visit(sent)
-  wait(1s)
+  open_link(tab, sent)
   expect text_of(tab, "#daylight, .paper h2") == "Day 1 · 6 crossings left | A map of {name}"
 }
 
@@ -166,9 +151,8 @@ test "a pasted link closes whatever was open, and a question about the last plac
   tab = open_page()
   walk(tab, "right")
   for controls in ["Villages", "How to play", "Villages, Make a world", "Start afresh"] {
-    for control in controls.split_text(", ") { tab.click(control) }
-    tab.visit(loop_link)
-    wait(1s)
+    click_all(tab, controls)
+    open_link(tab, loop_link)
     expect text_of(tab, ".paper h2") == "A map of Loop" and tab.count(css("dialog[open]")) == 0
     go_to(tab, "Hitherby")
     expect text_of(tab, "#daylight") == "Day 1 · 8 crossings left"
@@ -178,8 +162,7 @@ test "a pasted link closes whatever was open, and a question about the last plac
 test "a link keeps the page's query, and Back doesn't open it again" {
   set_time_limit(2m)
   tab = open_page(at: "/?class=4b")
-  tab.visit("/?class=4b{loop_link[1..]}")
-  wait(1s)
+  open_link(tab, "/?class=4b{loop_link[1..]}")
   expect tab.address() == "/?class=4b"
   tab.click("Send this world")
   expect tab.value("Link").ends_with("/?class=4b{loop_link[1..]}")
@@ -210,10 +193,7 @@ test "a link opens whatever is in the query" {
 test "the notice outlasts a good link, and doesn't pile up" {
   set_time_limit(2m)
   tab = open_page(at: "/#hello")
-  for address in ["/#hello", "/#again", loop_link] {
-    tab.visit(address)
-    wait(1s)
-  }
+  for address in ["/#hello", "/#again", loop_link] { open_link(tab, address) }
 
   expect text_of(tab, ".paper h2") == "A map of Loop" and tab.count(css(".toast")) == 1
 }

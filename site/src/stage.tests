@@ -1,5 +1,7 @@
 import test_tabs { BoundingBox, BrowserTab, css, wait }
-import ./helpers { draw, footprints, go_to, open_page, text_of, walk }
+import ./helpers {
+  clear_share, click_all, foggy_share, footprints, go_to, map_hitherby, open_page, text_of, walk,
+}
 
 with test_tabs
 
@@ -17,7 +19,7 @@ test "the arrow for walking up can be tapped on a phone that's held sideways" {
 
 // Where a sign's board is in each of the eight facings, when the fog is down.
 fn boards_in(stage: BoundingBox) -> List<BoundingBox> {
-  zoom = min(stage.width, stage.height) * 0.76 / 400.0
+  zoom = min(stage.width, stage.height) * foggy_share / 400.0
   [(100.0, 112.0), (112.0, 100.0)]
     .flat_map(((x, y)) => [(x, y), (-x, y), (x, -y), (-x, -y)])
     .map(((x, y)) => BoundingBox {
@@ -48,7 +50,7 @@ test "in a window of any size, nothing on the picture covers an arrow or a sign"
 }
 
 // The ways that footprints lead. Just those arrows have to be described as walked.
-fn trodden(tab: BrowserTab, share: F64 = 0.76) -> Text {
+fn trodden(tab: BrowserTab, share: F64 = foggy_share) -> Text {
   described = ["up", "right", "down", "left"].filter(way => {
     description = tab.attribute("Walk {way}", "aria-description") else return false
     expect description == "Walked already" and tab.name_of("Walk {way}") == "Walk {way}"
@@ -129,16 +131,9 @@ test "footprints show at night on a phone, and last until you start that place a
   go_to(tab, "Much Contrary")
   walk(tab, "up")
   expect trodden(tab) == "up right down left"
-  tab.click("Start afresh")
-  tab.click("Clear it all")
+  click_all(tab, "Start afresh, Clear it all")
   wait(500ms)
   expect trodden(tab) == ""
-}
-
-fn map_hitherby(tab: BrowserTab) {
-  draw(tab, "R right-F left, R top-F top, R left-F right, R bottom-F bottom")
-  tab.click("Check my map")
-  wait(500ms)
 }
 
 test "once the fog has lifted, footprints show in the distant fields, with or without a sign" {
@@ -148,10 +143,10 @@ test "once the fog has lifted, footprints show in the distant fields, with or wi
   walk(tab, "right")
   if each(true, false) { plant(tab) }
   map_hitherby(tab)
-  expect trodden(tab, share: 0.32) == "left"
+  expect trodden(tab, share: clear_share) == "left"
   expect [
     (0.0, 0.0), (-400.0, 0.0), (400.0, 0.0), (0.0, -400.0), (0.0, 400.0), (-400.0, 400.0),
-  ].map(middle => footprints(tab, middle: middle, share: 0.32))
+  ].map(middle => footprints(tab, middle: middle, share: clear_share))
     == ["left", "right", "right", "left", "left", "right"]
 }
 

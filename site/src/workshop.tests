@@ -1,5 +1,5 @@
 import test_tabs { BrowserTab, css, wait }
-import ./helpers { draw, go_to, make, open_page, own_worlds, text_of, walk }
+import ./helpers { click_all, draw, go_to, make, open_page, own_worlds, text_of, walk }
 
 with test_tabs
 
@@ -52,7 +52,7 @@ test "nothing that's done on the board touches the game" {
   tab.press("left")
   tab.press("p")
   expect tab.value("Name") == "Pozzy's Mazpe"
-  for control in ["Rub out join 1", "1 square", "Close"] { tab.click(control) }
+  click_all(tab, "Rub out join 1, 1 square, Close")
   expect tab.stored(:local, "journey") == before
   expect text_of(tab, "#daylight, .ends") == "Day 1 · 8 crossings left | R left F left"
 }
@@ -63,7 +63,7 @@ test "Escape lets go of an edge before it closes the board, and so does losing i
   tab.click("R top")
   tab.press("escape")
   expect tab.count(css(".edge[aria-pressed=true]")) == 0 and tab.is_visible(css("#outlook"))
-  for control in ["F top", "1 square", "R top"] { tab.click(control) }
+  click_all(tab, "F top, 1 square, R top")
   expect tab.name_of(css(".edge[aria-pressed=true]")) == "R top"
   tab.press("escape")
   tab.press("escape")
@@ -201,7 +201,7 @@ test "a world's surface is listed once it has stars, and it leads on to the boar
   expect own_worlds(tab) == "Loop | It's a Klein bottle."
   tab.click("Make a world")
   expect text_of(tab, "#outlook") == "This would be a Klein bottle."
-  for control in ["Walk in it", "Start afresh", "Clear it all"] { tab.click(control) }
+  click_all(tab, "Walk in it, Start afresh, Clear it all")
   expect text_of(tab, "#tally") == "0 of 2 joins"
     and own_worlds(tab) == "Loop | It's a Klein bottle."
 }

@@ -1,5 +1,5 @@
 import random
-import test_tabs { BoundingBox, BrowserTab, css }
+import test_tabs { BrowserTab, css }
 import ../helpers { draw, go_to, open_page, store_game }
 import ../rules/chart { FieldCount }
 import ../rules/journey { Place }

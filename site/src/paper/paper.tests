@@ -1,5 +1,5 @@
 import test_tabs { css }
-import ../helpers { draw, go_to, open_page, text_of }
+import ../helpers { click_all, draw, go_to, open_page, text_of }
 import ../scene/art
 
 with test_tabs
@@ -43,9 +43,7 @@ test "a second click or Escape lets go of an edge" {
 test "starting afresh lets go of an edge" {
   set_time_limit(2m)
   tab = open_page()
-  for control in ["Walk right", "R top", "Start afresh", "Clear it all", "F left"] {
-    tab.click(control)
-  }
+  click_all(tab, "Walk right, R top, Start afresh, Clear it all, F left")
 
   expect text_of(tab, "#tally") == "0 of 4 joins"
   expect tab.name_of(css(".edge[aria-pressed=true]")) == "F left"

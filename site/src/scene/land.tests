@@ -2,8 +2,8 @@
 // facings.
 import test_tabs { BrowserTab, TestColor, css, wait }
 import ../helpers {
-  color_in_field, colors_in_field, footprints, go_to, is_slate, open_page, store_game, text_of,
-  walk,
+  clear_share, click_all, color_in_field, colors_in_field, foggy_share, footprints, go_to, is_slate,
+  open_page, store_game, text_of, walk,
 }
 import ../rules/chart { Field, Join }
 import ../rules/facing { Side }
@@ -84,7 +84,7 @@ fn is_painted(
   tab: BrowserTab,
   caption: Str,
   middle: Vector = Vector {},
-  share: F64 = 0.76,
+  share: F64 = foggy_share,
 ) -> Bool {
   (letter, look) = letter_and_look(caption)
   (inked, bare) = pattern_of(letter)
@@ -132,13 +132,13 @@ test "once the fog has lifted, the next field's sign lies as it will when you ge
     })
 
     load(tab, deeds, is_solved: true)
-    expect is_painted(tab, text_of(tab, "#sighting"), share: 0.32)
+    expect is_painted(tab, text_of(tab, "#sighting"), share: clear_share)
     for direction in Side.all {
       expect is_painted(
         tab,
         captions[Int(direction)],
         middle: toward(direction) * 400.0,
-        share: 0.32,
+        share: clear_share,
       )
     }
   }
@@ -352,8 +352,7 @@ test "a lane looks the same whichever way it was walked, and however often" {
   lane = List.filled_by(120, i => (4.0 * F64(i % 3) + 6.0, -40.0 - 4.0 * F64(i / 3)))
   looks = ["up right right right right", "down left left left left", "up down up right left"].map(
     ways => {
-      tab.click("Start afresh")
-      tab.click("Clear it all")
+      click_all(tab, "Start afresh, Clear it all")
       walk(tab, ways)
       expect footprints(tab) == "up right down left"
       colors_in_field(tab, lane)
@@ -368,7 +367,7 @@ test "once the fog has lifted, each meadow has something of its own" {
   tab = open_page()
   colors = List.filled_by(3, meadow => {
     load(tab, crossing(wits_end.routes()[Pose { field: Field(meadow + 1) }]), is_solved: true)
-    color_in_field(tab, -110.0, -105.0, share: 0.32)
+    color_in_field(tab, -110.0, -105.0, share: clear_share)
   })
 
   // These are a sheep, a haystack and an apple tree.
@@ -385,7 +384,7 @@ test "the fog is down until the map is right, and is back at once after a fresh 
   tab.resize(1500, 1100)
   load(tab, [], is_solved: true)
   wait(4s)
-  expect is_painted(tab, upright_r, share: 0.32)
+  expect is_painted(tab, upright_r, share: clear_share)
   load(tab, [])
   expect is_painted(tab, upright_r)
 }
