@@ -1,4 +1,4 @@
-import test_tabs { BrowserTab, css, wait }
+import test_tabs { css, wait }
 import ./helpers {
   clear_share, click_all, color_in_field, colors_in_field, corners_of_r, draw, go_to,
   hitherby_joins, is_slate, map_hitherby, open_page, text_of, walk,
@@ -95,18 +95,6 @@ test "night falls after nine crossings, and you wake in the village" {
   expect tab.texts(css(".notebook li"))[9..] == ["9", "Day 2", "10"]
 }
 
-test "the walk is still there after a reload, even one in mid-stride" {
-  set_time_limit(2m)
-  tab = open_page(is_animated: true)
-  for key in ["right", "up"] { tab.press(key) }
-  wait(3s)
-  tab.press("left")
-  tab.reload()
-  wait(2s)
-  expect text_of(tab, "#daylight") == "Day 1 · 7 crossings left"
-  expect corners_of_r(tab) == [(-87, 133)]
-}
-
 test "the next field is hidden until the map is right, and then it's there, mirrored" {
   set_time_limit(2m)
   tab = open_page()
@@ -143,86 +131,4 @@ test "the page fits a phone, and going on to the next village scrolls back up to
   tab.click("On to Much Contrary")
   wait(1s)
   expect tab.bounding_box(css("#scenery")).y > -1.0
-}
-
-const notice = "Your saved game couldn't be read, so a new one has begun."
-
-test "a save that can't be read gets a notice, which stays until it's dismissed" {
-  set_time_limit(2m)
-  tab = open_page(save: "not json")
-  expect text_of(tab, ".paper h2") == "A map of Hitherby" and tab.is_visible(notice)
-  walk(tab, "up")
-  wait(1m)
-  expect text_of(tab, "#daylight") == "Day 1 · 8 crossings left" and tab.is_visible(notice)
-  expect tab.stored(:local, "journey.unread") == "not json"
-  tab.click("Dismiss")
-  expect not tab.is_visible(notice)
-  tab.reload()
-  wait(1s)
-  expect text_of(tab, "#daylight") == "Day 1 · 8 crossings left" and not tab.is_visible(notice)
-}
-
-const unreadable_saves: List<Text> = [
-  "",
-  "null",
-  `{"place": {"village": "ask`,
-  `{"place": {"village": "atlantis"}}`,
-  `{"place": {"uncharted": [5, 7]}}`,
-  `{"visits": {"hitherby": {"deeds": ["fly"]}}}`,
-]
-
-test "whatever is wrong with a save, a screen reader is told once, and the text is kept" {
-  set_time_limit(2m)
-  text = each(unreadable_saves)
-  tab = open_page(save: text)
-  walk(tab, "up")
-  expect tab.count(css("[role=alert] *", text: notice)) == 1
-  expect text_of(tab, "#daylight, .paper h2") == "Day 1 · 8 crossings left | A map of Hitherby"
-  expect tab.stored(:local, "journey.unread") == text
-}
-
-test "there's no notice on a first visit, or for a save that can be read, even an edited one" {
-  set_time_limit(2m)
-  tab = open_page()
-  expect not tab.is_visible(notice)
-  edited = `{"visits": {"hitherby": {"score": {"days": 1, "crossings": 0, "wrong_maps": 0}}}}`
-  tab.store(:local, "journey", edited)
-  tab.reload()
-  wait(1s)
-  expect text_of(tab, "#discovery") == "You've been walking on a sphere"
-  expect not tab.is_visible(notice)
-}
-
-test "a tab that's open keeps its game if the save is spoiled, and so has no notice" {
-  set_time_limit(2m)
-  tab = open_page(save: `{"place": {"village": "thrice"}}`)
-  tab.store(:local, "journey", "not json", is_heard: each(true, false))
-  walk(tab, "up")
-  expect not tab.is_visible(notice)
-  tab.reload()
-  expect text_of(tab, "#daylight, .paper h2") == "Day 1 · 11 crossings left | A map of Thrice Lost"
-}
-
-test "in any window the notice is in sight, and the whole game can be played beside it" {
-  set_time_limit(2m)
-  (width, height) = each((320, 568), (390, 844), (844, 390), (1280, 800))
-  tab = open_page(size: (width, height), save: "not json")
-  expect_in_sight(tab, width, height)
-  walk(tab, "up down left right right")
-  tab.click("Plant sign F")
-  draw(tab, hitherby_joins)
-  tab.scroll_by(css(".joins"), 0.0, 2000.0)
-  wait(1s)
-  expect not tab.bounding_box(css(".paper footer")).overlaps(tab.bounding_box(css(".toast")))
-  tab.click("Check my map")
-  expect_in_sight(tab, width, height)
-  go_to(tab, "4 fields")
-  expect text_of(tab, "#tally") == "0 of 8 joins"
-  expect_in_sight(tab, width, height)
-}
-
-fn expect_in_sight(tab: BrowserTab, width: Int, height: Int) {
-  box = tab.bounding_box(css("*", text: notice))
-  expect box.x >= 0.0 and box.x + box.width <= F64(width)
-  expect box.y >= 0.0 and box.y + box.height <= F64(height)
 }

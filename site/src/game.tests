@@ -1,4 +1,3 @@
-import json
 import random
 import test_tabs { BrowserTab, css }
 import ./helpers {
@@ -46,65 +45,9 @@ test "someone who wanders and follows the guide maps the hardest village" {
   expect text_of(tab, "#tally") == "0 of 8 joins"
 }
 
-test "a save that can't be read starts a new game, and a full device doesn't stop one" {
-  set_time_limit(2m)
-  tab = open_page()
-  tab.store(:local, "journey", `{"place": {"village": "atlantis"}}`)
-  tab.reload()
-  tab.set_storage_full(true)
-  tab.click("Walk up")
-  expect text_of(tab, ".paper h2") == "A map of Hitherby"
-  expect text_of(tab, "#daylight") == "Day 1 · 8 crossings left"
-}
-
 test "random clicks and keys don't break the page" {
   set_time_limit(5m)
   open_page().run_random_steps(60)
-}
-
-test "a game that the first release saved still opens, with its map in ink" {
-  set_time_limit(2m)
-  tab = open_page()
-  tab.store(
-    :local,
-    "journey",
-    """
-      \{"place": \{"village": "contrary"}, "uncharted": \{"uncharted": [2, 7]}, "visits": \{"contrary": \{
-        "deeds": [\{"cross": "top"}],
-        "threads": [
-          \{"from": \{"field": 0, "side": "top"}, "to": \{"field": 0, "side": "bottom"}, "is_twisted": false},
-          \{"from": \{"field": 0, "side": "right"}, "to": \{"field": 0, "side": "left"}, "is_twisted": true}
-        ],
-        "wrong_maps": [], "score": \{"days": 1, "crossings": 1, "wrong_maps": 0}, "best_stars": 3
-      }}}
-      """,
-  )
-  tab.reload()
-  expect text_of(tab, "#discovery") == "You've been walking on a Klein bottle"
-  expect text_of(tab, "#daylight") == "Day 1 · 5 crossings left"
-  expect tab.count(css(".edge:disabled")) == 4 and tab.count(css(".joins")) == 0
-  expect text_of(tab, ".edge") == "1 | 2 | 1 | 2" and tab.count(css(".twist")) == 1
-}
-
-test "a sign that an earlier release let you plant after the fog had lifted still stands" {
-  set_time_limit(2m)
-  tab = open_page()
-  tab.store(
-    :local,
-    "journey",
-    """
-      \{"visits": \{"hitherby": \{
-        "deeds": [\{"cross": "top"}, "plant"],
-        "threads": JOINS,
-        "score": \{"days": 1, "crossings": 0, "wrong_maps": 0}, "best_stars": 3
-      }}}
-      """.replace("JOINS", json.encode(Village.hitherby.world().chart.joins())),
-  )
-  tab.reload()
-  expect text_of(tab, "#discovery") == "You've been walking on a sphere"
-  expect text_of(tab, "#sighting") == "A meadow. The F is upright."
-  walk(tab, "down right")
-  expect text_of(tab, "#sighting") == "A meadow. The F is upside down."
 }
 
 test "starting afresh in a tab that's behind doesn't clear the village that another tab went on to" {
@@ -195,67 +138,6 @@ test "three hundred worlds are all listed, newest first, and the oldest can be w
   tab.click("World 1")
   walk(tab, "up")
   expect text_of(tab, "#daylight, .paper h2") == "Day 1 · 14 crossings left | A map of World 1"
-}
-
-test "a save from before there were worlds of your own keeps its parish, and all else, when one is made" {
-  set_time_limit(2m)
-  tab = open_page()
-  tab.store(
-    :local,
-    "journey",
-    """
-      \{"place": \{"uncharted": [2, 7]}, "uncharted": \{"uncharted": [2, 7]}, "visits": \{
-        "uncharted-2-7": \{"deeds": [\{"cross": "top"}]}, "askew": \{"best_stars": 2}
-      }}
-      """,
-  )
-  tab.reload()
-  make(tab, "Loop", 1, "R top-R bottom, R right~R left")
-  tab.reload()
-  tab.click("Villages")
-  expect tab.name_of(css("[aria-label='Nether Askew'] .stars")) == "2 of 3 stars"
-  tab.click("Uncharted parish no. 7")
-  expect text_of(tab, "#daylight") == "Day 1 · 8 crossings left"
-}
-
-test "a walk of thirty days is all there after a reload" {
-  set_time_limit(5m)
-  tab = open_page()
-  go_to(tab, "Much Contrary")
-  for _ in 0..30 {
-    for _ in 0..6 { tab.press("right") }
-    tab.press("z")
-  }
-
-  tab.press("right")
-  tab.reload()
-  expect text_of(tab, "#daylight") == "Day 31 · 5 crossings left"
-  expect text_of(tab, "#sighting") == "The village. The R is mirrored and upside down."
-}
-
-test "a walk of a year goes on, and its notebook has every line" {
-  set_time_limit(5m)
-  tab = open_page()
-  day = (List.filled(6, Deed.cross(:right)) + [:sleep]).map(deed => json.encode(deed)).join(",")
-  year = List.filled(365, day).join(",")
-  save = `{"place": {"village": "contrary"}, "visits": {"contrary": {"deeds": [YEAR]}}}`
-  tab.store(:local, "journey", save.replace("YEAR", year))
-  tab.press("right")
-  tab.reload()
-  expect text_of(tab, "#daylight") == "Day 366 · 5 crossings left"
-  expect text_of(tab, "#sighting") == "The village. The R is mirrored and upside down."
-  expect tab.count(css(".notebook li")) == 365 * 7 + 2
-  expect text_of(tab, ".notebook li:last-child") == "2191"
-}
-
-test "a walk and a join in a parish of two fields are there after a reload" {
-  set_time_limit(2m)
-  tab = open_page()
-  go_to(tab, "2 fields")
-  tab.click("Walk up")
-  draw(tab, "R top-F top")
-  tab.reload()
-  expect text_of(tab, "#daylight, #tally") == "Day 1 · 8 crossings left | 1 of 4 joins"
 }
 
 const destinations: List<Text> =

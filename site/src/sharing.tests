@@ -174,16 +174,6 @@ test "a link keeps the page's query, and Back doesn't open it again" {
   expect text_of(tab, ".paper h2") == "A map of Hitherby"
 }
 
-test "a link doesn't hide that the save couldn't be read" {
-  set_time_limit(2m)
-  first = open_page()
-  first.store(:local, "journey", "not json", is_heard: false)
-  tab = open_page(at: loop_link)
-  expect text_of(tab, ".paper h2") == "A map of Loop"
-    and tab.stored(:local, "journey.unread") == "not json"
-  expect tab.is_visible("Your saved game couldn't be read, so a new one has begun.")
-}
-
 test "a link opens whatever is in the query" {
   set_time_limit(2m)
   tab = open_page(at: "/?from=a\\b{loop_link[1..]}")

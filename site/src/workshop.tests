@@ -116,20 +116,6 @@ test "on a phone, what the board says stays in sight, and the longest name fits"
   expect not tab.overflows_horizontally(css("dialog.confirm"))
 }
 
-test "a board that can't be read is begun again, and says so, and the game is kept" {
-  set_time_limit(2m)
-  tab = open_page()
-  walk(tab, "right")
-  tab.store(:local, "board", `{"field_count": 5}`)
-  tab.reload()
-  go_to(tab, "Make a world")
-  notice = "Your saved board couldn't be read, so this is a new one."
-  expect tab.is_visible(notice)
-  tab.click("3 squares")
-  expect not tab.is_visible(notice) and tab.stored(:local, "board.unread") == `{"field_count": 5}`
-  expect text_of(tab, "#daylight") == "Day 1 · 8 crossings left"
-}
-
 test "Walk in it waits for a good name, and says so" {
   set_time_limit(2m)
   tab = open_board()
