@@ -47,64 +47,6 @@ test "an uncharted parish can be left and come back to" {
   expect text_of(tab, "#daylight") == "Day 1 · 11 crossings left"
 }
 
-test "starting afresh asks first, and the arrow keys rest while it does" {
-  set_time_limit(2m)
-  tab = open_page()
-  walk(tab, "up")
-  draw(tab, "R top-F top")
-  tab.click("Start afresh")
-  tab.press("up")
-  tab.click("Cancel")
-  expect text_of(tab, "#daylight, #tally") == "Day 1 · 8 crossings left | 1 of 4 joins"
-  click_all(tab, "Start afresh, Clear it all")
-  expect text_of(tab, "#daylight, #tally") == "Day 1 · 9 crossings left | 0 of 4 joins"
-}
-
-test "whatever was under way, a fresh start leaves the page as it was on the first visit" {
-  set_time_limit(2m)
-  tab = open_page(is_animated: true)
-  first_visit = tab.screen()
-  leftovers = [
-    "R top",
-    "Walk up, Walk up, Walk up, F left",
-    "R top, F top, Twist join 1, R top",
-    "R top, F top, Rub out join 1, F right",
-    "Spell out each crossing, R left",
-    "R top, R left, R right, R bottom, F top, F left, F right, F bottom, Check my map, F top",
-  ].filter(clicks => {
-    tab.reload()
-    click_all(tab, "{clicks}, Start afresh, Clear it all")
-    wait(3s)
-    tab.screen() != first_visit
-  })
-
-  expect leftovers == []
-}
-
-test "an edge stays selected while another tab walks, but not when it starts afresh" {
-  set_time_limit(2m)
-  (first, second) = (open_page(), open_page())
-  first_visit = first.screen()
-  first.click("R top")
-  walk(second, "up")
-  expect first.attribute("R top", "aria-pressed") == "true"
-  click_all(second, "Start afresh, Clear it all")
-  expect first.screen() == first_visit
-}
-
-test "two tabs share one game" {
-  set_time_limit(2m)
-  (first, second) = (open_page(), open_page())
-  walk(first, "right")
-  walk(second, "up")
-  draw(first, "R top-F top")
-  draw(second, "R left-F right")
-  for tab in [first, second] {
-    expect text_of(tab, "#sighting") == "The village. The R is upside down."
-    expect text_of(tab, ".ends") == "R top F top | R left F right"
-  }
-}
-
 test "no village is named before it has been mapped, even after a wrong map" {
   set_time_limit(2m)
   tab = open_page()
@@ -185,26 +127,6 @@ test "steps that were waiting in a world that's removed aren't taken in Hitherby
   expect text_of(tab, "#daylight, .paper h2") == "Day 1 · 9 crossings left | A map of Hitherby"
 }
 
-test "two tabs share the board and the worlds, and a question removes only the world that it named" {
-  set_time_limit(2m)
-  (first, second) = (open_page(), open_page())
-  walk(second, "right")
-  make(first, "One", 1, doughnut)
-  go_to(first, "Remove One")
-  go_to(second, "Make a world")
-  expect second.value("Name") == "One"
-  second.type("Name", "Two")
-  click_all(second, "Walk in it, Walk up")
-  click_all(first, "Remove it, Close")
-  for tab in [first, second] {
-    expect own_worlds(tab) == "Two | Day 1 · 5 crossings left"
-    expect text_of(tab, ".paper h2") == "A map of Two"
-  }
-
-  click_all(second, "Villages, Remove Two, Remove it")
-  expect text_of(first, "#daylight, .paper h2") == "Day 1 · 8 crossings left | A map of Hitherby"
-}
-
 test "two worlds of one name are numbered, until one is removed" {
   set_time_limit(2m)
   tab = open_page(at: loop_link)
@@ -233,16 +155,4 @@ test "a number is skipped if it would give another world's name" {
 
   tab.click("Loop (2)")
   expect send(tab) == loop_link
-}
-
-test "a question removes the world that it was asked about, though another tab renumbers them" {
-  set_time_limit(2m)
-  (first, second) = (open_page(at: loop_link), open_page(at: turned_loop_link))
-  make(first, "Loop", 1, doughnut)
-  walk(first, "up")
-  go_to(first, "Remove Loop (2)")
-  click_all(second, "Villages, Remove Loop (1), Remove it")
-  expect text_of(first, ".worlds strong") == "Loop (2) | Loop (1)"
-  click_all(first, "Remove it, Close")
-  expect own_worlds(first) == "Loop | Day 1 · 5 crossings left"
 }

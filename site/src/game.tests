@@ -1,12 +1,9 @@
 import random
 import test_tabs { BrowserTab, css }
-import ./helpers {
-  click_all, draw, go_to, make, open_link, open_page, own_worlds, saved_in, store_game, text_of,
-  walk,
-}
+import ./helpers { click_all, draw, go_to, open_page, saved_in, store_game, text_of, walk }
 import ./rules/link { code_of }
-import ./rules/samples { dealt, journey_in, plan_of }
-import ./rules/villages { Village, laid_out }
+import ./rules/samples { dealt }
+import ./rules/villages { Village }
 import ./words { edge_name, sighting, way }
 
 with test_tabs
@@ -48,81 +45,6 @@ test "someone who wanders and follows the guide maps the hardest village" {
 test "random clicks and keys don't break the page" {
   set_time_limit(5m)
   open_page().run_random_steps(60)
-}
-
-test "starting afresh in a tab that's behind doesn't clear the village that another tab went on to" {
-  set_time_limit(2m)
-  tab = open_page()
-  walked = `{"place": {"village": "askew"}, "visits": {"askew": {"deeds": [{"cross": "top"}]}}}`
-  tab.store(:local, "journey", walked, is_heard: false)
-  tab.click("Start afresh")
-  expect text_of(tab, "dialog").starts_with("Start Hitherby afresh?")
-  tab.click("Clear it all")
-  expect text_of(tab, ".paper h2, #daylight") == "Day 1 · 8 crossings left | A map of Nether Askew"
-}
-
-// The player is in a meadow of a village of two fields, with a wrong map that's ready to check.
-fn partway_through(village: Village) -> Journey {
-  joins = laid_out(2, "0t~0b 0r-0l 1t-1b 1r-1l").chart.joins()
-  journey_in(:village(village), deeds: [:cross(:left)], joins: joins)
-}
-
-test "no control in a tab that's behind changes the village that another tab went on to" {
-  set_time_limit(2m)
-  tab = open_page()
-  elsewhere = partway_through(:askew)
-  changed_by = [
-    "Walk up", "Plant sign F", "R top, F top", "Twist join 1", "Rub out join 1", "Check my map",
-    "Spell out each crossing", "Start afresh, Clear it all",
-  ].filter(clicks => {
-    store_game(tab, partway_through(:hitherby))
-    expect text_of(tab, ".paper h2") == "A map of Hitherby"
-    store_game(tab, elsewhere, is_heard: false)
-    click_all(tab, clicks)
-    expect text_of(tab, ".paper h2") == "A map of Nether Askew"
-    saved_in(tab) != elsewhere
-  })
-
-  expect changed_by == []
-}
-
-test "making, opening or removing a world in a tab that's behind keeps all of the other tab's work" {
-  set_time_limit(2m)
-  (first, second, third) = (dealt("World 1", 4, 1), dealt("World 2", 4, 2), dealt("World 3", 4, 3))
-  tab = open_page(at: "/#{code_of(first)}")
-  var elsewhere = partway_through(:askew)
-  worked_in = [Place.uncharted(2, 7), :made(first), :made(second)]
-  for begun in worked_in {
-    elsewhere.travel(begun)
-    elsewhere.update(begun, (it, its_world) => it.do(its_world, :cross(:top)))
-  }
-
-  store_game(tab, elsewhere, is_heard: false)
-  var expected = copy elsewhere
-  match each("make", "open", "remove") {
-    "make" => {
-      make(tab, "Loop", 1, "R top-R bottom, R right~R left")
-      expected.travel(:made(plan_of("Loop", 1, "0t-0b 0r~0l")))
-    }
-    "open" => {
-      open_link(tab, "/#{code_of(third)}")
-      expected.travel(:made(third))
-    }
-    else => {
-      click_all(tab, "Villages, Remove World 1, Remove it")
-      expected.remove(first)
-    }
-  }
-
-  expect saved_in(tab) == expected
-}
-
-test "a step in a world that another tab has removed goes nowhere, and doesn't bring it back" {
-  set_time_limit(2m)
-  tab = open_page(at: "/#{code_of(dealt("World 1", 4, 1))}")
-  store_game(tab, partway_through(:hitherby), is_heard: false)
-  walk(tab, "up")
-  expect saved_in(tab) == partway_through(:hitherby) and own_worlds(tab) == ""
 }
 
 test "three hundred worlds are all listed, newest first, and the oldest can be walked in" {

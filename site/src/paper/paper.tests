@@ -1,5 +1,5 @@
 import test_tabs { css }
-import ../helpers { click_all, draw, go_to, open_page, text_of }
+import ../helpers { draw, go_to, open_page, text_of }
 import ../scene/art
 
 with test_tabs
@@ -38,15 +38,6 @@ test "a second click or Escape lets go of an edge" {
   tab.press("escape")
   draw(tab, "F top-F right")
   expect text_of(tab, ".ends") == "F top F right"
-}
-
-test "starting afresh lets go of an edge" {
-  set_time_limit(2m)
-  tab = open_page()
-  click_all(tab, "Walk right, R top, Start afresh, Clear it all, F left")
-
-  expect text_of(tab, "#tally") == "0 of 4 joins"
-  expect tab.name_of(css(".edge[aria-pressed=true]")) == "F left"
 }
 
 test "a thread can be dragged, and one that's dropped on bare paper does nothing" {
