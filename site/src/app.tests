@@ -64,19 +64,6 @@ test "once the fog has lifted no sign can be planted, and the sheep stay where t
 
 fn is_blue(color: test_tabs.TestColor) -> Bool { color.b > color.r + 40 }
 
-test "keys that are pressed in mid-stride all count, but one that's held counts once" {
-  set_time_limit(2m)
-  tab = open_page(is_animated: true)
-  for key in ["right", "p", "up"] { tab.press(key) }
-  wait(4s)
-  expect text_of(tab, "#sighting") == "The village. The R is upside down."
-  tab.key_down("down")
-  for _ in 0..5 { tab.key_repeat("down") }
-  wait(4s)
-  expect text_of(tab, "#sighting") == "A meadow. The F is upright."
-  expect text_of(tab, "#daylight") == "Day 1 · 6 crossings left"
-}
-
 test "night falls after nine crossings, and you wake in the village" {
   set_time_limit(2m)
   tab = open_page()

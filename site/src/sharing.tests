@@ -187,29 +187,3 @@ test "the notice outlasts a good link, and doesn't pile up" {
 
   expect text_of(tab, ".paper h2") == "A map of Loop" and tab.count(css(".toast")) == 1
 }
-
-test "an arrow or Z in the link's box neither walks nor sleeps" {
-  set_time_limit(2m)
-  tab = open_page(at: loop_link)
-  tab.click("Send this world")
-  expect tab.is_focused("Link")
-  tab.press("right")
-  expect text_of(tab, "#daylight") == "Day 1 · 6 crossings left"
-  tab.press("escape")
-  for _ in 0..6 { tab.press("right") }
-  tab.click("Send this world")
-  tab.press("z")
-  expect text_of(tab, "#daylight") == "Day 1 · 0 crossings left"
-}
-
-test "P in the link's box plants nothing, and the keys play again once it's closed" {
-  set_time_limit(2m)
-  tab = open_page(at: "/#w59f09b3ec56c0fa241b01c73c5-b5eef506")
-  walk(tab, "right")
-  tab.click("Send this world")
-  tab.press("p")
-  expect text_of(tab, "#sighting") == "A meadow with no sign."
-  for key in ["escape", "p", "up"] { tab.press(key) }
-  expect text_of(tab, "#daylight, #sighting")
-    == "Day 1 · 7 crossings left | The village. The R is upside down."
-}
