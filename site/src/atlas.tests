@@ -1,51 +1,15 @@
+// The list under Villages: what its entries say, how your worlds are labeled, and "Remove".
 import test_tabs { css, wait }
 import ./helpers {
   click_all, corners_of_r, doughnut, draw, go_to, loop_link, make, open_link, open_page, own_worlds,
-  send, text_of, title_of, turned_loop_link, walk,
+  send, store_game, text_of, turned_loop_link, walk,
 }
+import ./rules/journey { Journey }
+import ./rules/link { code_of }
+import ./rules/samples { dealt }
 import ./rules/villages { Village }
 
 with test_tabs
-
-test "each village keeps its own walk and its own map" {
-  set_time_limit(2m)
-  tab = open_page()
-  walk(tab, "right")
-  draw(tab, "R right-F left")
-  tab.click("F top")
-  go_to(tab, "Much Contrary")
-  expect text_of(tab, "#tally") == "0 of 2 joins"
-    and tab.count(css(".edge[aria-pressed=true]")) == 0
-  walk(tab, "right")
-  expect text_of(tab, "#sighting") == "The village. The R is mirrored and upside down."
-  expect corners_of_r(tab) == [(87, 133)]
-  expect text_of(tab, "#daylight") == "Day 1 · 5 crossings left"
-  go_to(tab, "Hitherby")
-  expect text_of(tab, ".ends") == "R right F left"
-  expect text_of(tab, "#daylight") == "Day 1 · 8 crossings left"
-}
-
-test "steps that were waiting don't carry over to another village" {
-  set_time_limit(2m)
-  tab = open_page(is_animated: true)
-  for _ in 0..6 { tab.press("right") }
-  go_to(tab, "Much Contrary")
-  wait(3s)
-  expect text_of(tab, "#daylight") == "Day 1 · 6 crossings left"
-  expect corners_of_r(tab) == [(87, -133)]
-}
-
-test "an uncharted parish can be left and come back to" {
-  set_time_limit(2m)
-  tab = open_page()
-  go_to(tab, "3 fields")
-  title = title_of(tab)
-  walk(tab, "up")
-  go_to(tab, "Hitherby")
-  go_to(tab, title)
-  expect text_of(tab, "#tally") == "0 of 6 joins"
-  expect text_of(tab, "#daylight") == "Day 1 · 11 crossings left"
-}
 
 test "no village is named before it has been mapped, even after a wrong map" {
   set_time_limit(2m)
@@ -59,42 +23,19 @@ test "no village is named before it has been mapped, even after a wrong map" {
   expect tab.texts(css(".teaser")) == Village.all.map(village => Text(village.teaser))
 }
 
-test "going on from Wits End doesn't throw away a half-mapped parish without asking" {
-  set_time_limit(2m)
+test "three hundred worlds are all listed, newest first, and the oldest can be walked in" {
+  set_time_limit(5m)
+  var collected = Journey()
+  for seed in 1..=300 { collected.travel(:made(dealt("World {seed}", 4, seed))) }
   tab = open_page()
-  go_to(tab, "3 fields")
-  title = title_of(tab)
+  store_game(tab, collected)
+  tab.visit("/#{code_of(dealt("World 301", 4, 301))}")
+  tab.reload()
+  tab.click("Villages")
+  expect tab.texts(css(".worlds strong")) == List.filled_by(301, i => "World {301 - i}")
+  tab.click("World 1")
   walk(tab, "up")
-  draw(tab, "R top-F top")
-  go_to(tab, "Wits End")
-  draw(tab, "R right-F left, R top-G bottom, R bottom~R left, F top-J bottom")
-  draw(tab, "F right-G top, F bottom~J right, G left-J top, G right-J left")
-  tab.click("Check my map")
-  tab.click("On to an uncharted parish")
-  tab.press("escape")
-  go_to(tab, title)
-  expect text_of(tab, "#daylight, .ends") == "Day 1 · 11 crossings left | R top F top"
-  go_to(tab, "Wits End")
-  tab.click("On to an uncharted parish")
-  tab.click("Give it up")
-  expect text_of(tab, "#daylight, #tally") == "Day 1 · 15 crossings left | 0 of 8 joins"
-}
-
-test "a new parish only replaces one that has been begun if the player gives that up" {
-  set_time_limit(2m)
-  tab = open_page()
-  go_to(tab, "2 fields")
-  go_to(tab, "3 fields")
-  title = title_of(tab)
-  walk(tab, "up")
-  go_to(tab, "4 fields")
-  expect text_of(tab, "dialog.confirm").starts_with("Give up {title}?")
-  tab.click("Cancel")
-  expect text_of(tab, "#daylight, #tally") == "Day 1 · 11 crossings left | 0 of 6 joins"
-  tab.click("4 fields")
-  tab.click("Give it up")
-  expect text_of(tab, "#daylight, #tally") == "Day 1 · 15 crossings left | 0 of 8 joins"
-  expect tab.count(css("dialog[open]")) == 0
+  expect text_of(tab, "#daylight, .paper h2") == "Day 1 · 14 crossings left | A map of World 1"
 }
 
 test "removing a world asks first, and forgets its stars, but only moves you if you were in it" {

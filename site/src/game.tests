@@ -1,8 +1,6 @@
 import random
 import test_tabs { BrowserTab, css }
-import ./helpers { click_all, draw, go_to, open_page, saved_in, store_game, text_of, walk }
-import ./rules/link { code_of }
-import ./rules/samples { dealt }
+import ./helpers { click_all, draw, go_to, open_page, saved_in, text_of }
 import ./rules/villages { Village }
 import ./words { edge_name, sighting, way }
 
@@ -45,21 +43,6 @@ test "someone who wanders and follows the guide maps the hardest village" {
 test "random clicks and keys don't break the page" {
   set_time_limit(5m)
   open_page().run_random_steps(60)
-}
-
-test "three hundred worlds are all listed, newest first, and the oldest can be walked in" {
-  set_time_limit(5m)
-  var collected = Journey()
-  for seed in 1..=300 { collected.travel(:made(dealt("World {seed}", 4, seed))) }
-  tab = open_page()
-  store_game(tab, collected)
-  tab.visit("/#{code_of(dealt("World 301", 4, 301))}")
-  tab.reload()
-  tab.click("Villages")
-  expect tab.texts(css(".worlds strong")) == List.filled_by(301, i => "World {301 - i}")
-  tab.click("World 1")
-  walk(tab, "up")
-  expect text_of(tab, "#daylight, .paper h2") == "Day 1 · 14 crossings left | A map of World 1"
 }
 
 const destinations: List<Text> =

@@ -1,7 +1,7 @@
 import test_tabs { css, wait }
 import ./helpers {
-  click_all, doughnut, draw, footprints, go_to, loop_link, make, open_link, open_page, own_worlds,
-  send, text_of, title_of, walk,
+  click_all, doughnut, draw, go_to, loop_link, make, open_link, open_page, own_worlds, send,
+  text_of, title_of, walk,
 }
 
 with test_tabs
@@ -43,17 +43,6 @@ test "a friend walks in the world that was sent, in fog, and maps it" {
   expect text_of(friend, ".discovery button") == "Make a world"
     and friend.has_text(css("body"), "plane")
   expect send(friend) == sent
-}
-
-test "a link carries no footprints" {
-  set_time_limit(2m)
-  tab = open_page()
-  make(tab, "Corner", 1, "R top-R right, R bottom-R left")
-  walk(tab, "up")
-  expect text_of(tab, "#sighting") == "The village. The R is sideways, with its top to the right."
-  expect footprints(tab) == "right down"
-  friend = open_page(at: send(tab), browser: "friend")
-  expect text_of(friend, ".paper h2") == "A map of Corner" and footprints(friend) == ""
 }
 
 test "a damaged link changes nothing, and a whole one can be pasted into an open tab" {

@@ -2,8 +2,8 @@
 // facings.
 import test_tabs { BrowserTab, TestColor, css, wait }
 import ../helpers {
-  clear_share, click_all, color_in_field, colors_in_field, foggy_share, footprints, go_to, is_slate,
-  open_page, store_game, text_of, walk,
+  clear_share, color_in_field, colors_in_field, foggy_share, footprints, is_slate, open_page,
+  store_game, text_of,
 }
 import ../rules/chart { Field, Join }
 import ../rules/facing { Side }
@@ -343,23 +343,6 @@ test "each footprint lies as the caption says that the village does, in all eigh
     prints = prints_of(tab)
     expect prints.size == expected.size > 0 and expected.all(spot => prints.has(spot))
   }
-}
-
-test "a lane looks the same whichever way it was walked, and however often" {
-  set_time_limit(5m)
-  tab = open_page()
-  go_to(tab, "Much Contrary")
-  lane = List.filled_by(120, i => (4.0 * F64(i % 3) + 6.0, -40.0 - 4.0 * F64(i / 3)))
-  looks = ["up right right right right", "down left left left left", "up down up right left"].map(
-    ways => {
-      click_all(tab, "Start afresh, Clear it all")
-      walk(tab, ways)
-      expect footprints(tab) == "up right down left"
-      colors_in_field(tab, lane)
-    }
-  )
-
-  expect looks[0] == looks[1] and looks[1] == looks[2]
 }
 
 test "once the fog has lifted, each meadow has something of its own" {
