@@ -1,109 +1,46 @@
-import test_tabs { css, wait }
-import ./helpers {
-  clear_share, click_all, color_in_field, colors_in_field, corners_of_r, draw, go_to,
-  hitherby_joins, is_slate, map_hitherby, open_page, text_of, walk,
-}
+// Whole games, which go through many of the rules at once.
+import random
+import test_tabs { BrowserTab, css, wait }
+import ./helpers { click_all, draw, go_to, hitherby_joins, open_page, saved_in, text_of, walk }
+import ./rules/chart { Join }
+import ./rules/facing { Side }
+import ./rules/villages { Village }
+import ./words { edge_name, sighting, way }
 
 with test_tabs
 
-test "you come back to the village upside down, and retracing your steps rights it" {
-  set_time_limit(2m)
-  tab = open_page()
-  expect corners_of_r(tab) == [(87, -133)]
-  walk(tab, "right")
-  expect corners_of_r(tab) == []
-  walk(tab, "up")
-  expect corners_of_r(tab) == [(-87, 133)]
-  walk(tab, "down left")
-  expect corners_of_r(tab) == [(87, -133)]
+// Does whatever the advice says about the last crossing, and knows nothing else about the world.
+fn follow_advice(tab: BrowserTab) {
+  if text_of(tab, "#advice").starts_with("All meadows") { tab.press("p") }
+  if text_of(tab, "#advice").words().list()
+      is ["You", "left", from, _, _, exit, _, _, _, _, to, _, _, entry, ..] {
+    draw(tab, "{from} {exit}-{to} {entry.replace(".", "")}")
+    if text_of(tab, "#advice").contains("press Twist") {
+      tab.click("Twist join {text_of(tab, ".edge[aria-label='{from} {exit}']")}")
+    }
+  }
 }
 
-test "a sideways village is drawn the way that the caption says" {
-  set_time_limit(2m)
+test "someone who wanders and follows the guide maps the hardest village" {
+  set_time_limit(10m)
   tab = open_page()
-  go_to(tab, "Nether Askew")
-  walk(tab, "up")
-  expect text_of(tab, "#sighting").ends_with("mirrored and sideways, with its top to the left.")
-  expect corners_of_r(tab) == [(-133, 87)]
-}
+  go_to(tab, "Wits End")
+  tab.click("Spell out each crossing")
+  var rng = random.new(3), steps = 0
+  while tab.is_disabled("Check my map") {
+    expect steps < 80
+    if tab.is_disabled("Walk up") { tab.press("z") }
+    tab.click("Walk {way(Side.all[rng.below(4)])}")
+    steps += 1
+    follow_advice(tab)
+  }
 
-test "a sign is upright when it's planted, and upside down from the other lane" {
-  set_time_limit(2m)
-  tab = open_page()
-  walk(tab, "up")
-  expect text_of(tab, "#sighting") == "A meadow with no sign."
-  tab.click("Plant sign F")
-  wait(1s)
-  expect text_of(tab, "#sighting") == "A meadow. The F is upright."
-  expect is_blue(color_in_field(tab, 89.0, -133.0)) and not tab.is_visible("Plant sign F")
-  walk(tab, "down right")
-  expect text_of(tab, "#sighting") == "A meadow. The F is upside down."
-  expect is_blue(color_in_field(tab, -89.0, 133.0))
-    and not is_blue(color_in_field(tab, 89.0, -133.0))
-}
-
-test "once the fog has lifted no sign can be planted, and the sheep stay where they are" {
-  set_time_limit(2m)
-  tab = open_page()
-  map_hitherby(tab)
-  walk(tab, "up")
-
-  // The meadow is upside down from here, so its sheep are in all but the bottom left corner.
-  corners = [(-105.0, -100.0), (100.0, -105.0), (-105.0, 100.0), (110.0, 100.0)]
-  flock = colors_in_field(tab, corners, share: clear_share)
-  expect flock.map(color => color.b > 200) == [true, true, false, true]
-  expect not tab.is_visible("Plant sign F")
-  tab.press("p")
-  wait(500ms)
-  expect text_of(tab, "#sighting") == "A meadow with no sign."
-  expect colors_in_field(tab, corners, share: clear_share) == flock
-
-  click_all(tab, "Start afresh, Clear it all, Walk up")
-  expect tab.is_visible("Plant sign F")
-}
-
-fn is_blue(color: test_tabs.TestColor) -> Bool { color.b > color.r + 40 }
-
-test "night falls after nine crossings, and you wake in the village" {
-  set_time_limit(2m)
-  tab = open_page()
-  morning = color_in_field(tab, -250.0, 100.0)
-  for _ in 0..11 { tab.press("left") }
-  wait(1s)
-  expect text_of(tab, "#daylight") == "Day 1 · 0 crossings left" and tab.is_disabled("Walk up")
-  expect tab.count(css(".measures .spent")) == 9
-  expect text_of(tab, "#sighting") == "A meadow with no sign."
-  expect color_in_field(tab, -250.0, 100.0).r < morning.r / 2
-  tab.click("Sleep till morning")
-  expect text_of(tab, "#daylight") == "Day 2 · 9 crossings left"
-  expect text_of(tab, "#advice").starts_with("Take any lane out of the village")
-  expect text_of(tab, "#sighting") == "The village. The R is upright."
-  walk(tab, "up")
-  expect tab.texts(css(".notebook li"))[9..] == ["9", "Day 2", "10"]
-}
-
-test "the next field is hidden until the map is right, and then it's there, mirrored" {
-  set_time_limit(2m)
-  tab = open_page()
-  go_to(tab, "Much Contrary")
-  wait(500ms)
-  (wall, grass) = (color_in_field(tab, 270.0, 80.0), color_in_field(tab, 270.0, -80.0))
-  expect (wall.g - grass.g).abs() < 25 and (wall.b - grass.b).abs() < 25
-  draw(tab, "R top-R bottom, R right~R left")
   tab.click("Check my map")
-  wait(500ms)
-
-  // The church's slate roof is at -80, -92 in the village, and is flipped over in the next one.
-  roofs = [(-80.0, -92.0), (320.0, 92.0), (320.0, -92.0), (-80.0, -492.0)]
-  expect roofs.map(((x, y)) => is_slate(color_in_field(tab, x, y, share: clear_share)))
-    == [true, true, false, true]
-
-  // So is the walker, whose coat is then where their head would be.
-  expect [0.0, 400.0].map(x => color_in_field(tab, x, -13.0, share: clear_share).g < 120)
-    == [false, true]
-  go_to(tab, "Hitherby")
-  wait(500ms)
-  expect corners_of_r(tab) == [(87, -133)]
+  expect text_of(tab, "#discovery") == "You've been walking on a Klein bottle with a handle"
+  expect text_of(tab, ".reasons strong") == "2 posts − 8 joins + 4 fields = −2"
+  expect text_of(tab, "#feat").contains(" {steps} crossings ")
+  tab.click("On to an uncharted parish")
+  expect text_of(tab, "#tally") == "0 of 8 joins"
 }
 
 test "the page fits a phone, and going on to the next village scrolls back up to it" {
@@ -118,4 +55,73 @@ test "the page fits a phone, and going on to the next village scrolls back up to
   tab.click("On to Much Contrary")
   wait(1s)
   expect tab.bounding_box(css("#scenery")).y > -1.0
+}
+
+test "random clicks and keys don't break the page" {
+  set_time_limit(5m)
+  open_page().run_random_steps(60)
+}
+
+const destinations: List<Text> =
+  Village.all.map(village => Text(village.title)) + ["2 fields", "3 fields", "4 fields"]
+
+fn written(join: Join) -> Text {
+  "{edge_name(join.from)}{if join.is_twisted { "~" } else { "-" }}{edge_name(join.to)}"
+}
+
+// The page has to show this progress, and show just the same after a reload.
+fn expect_kept(tab: BrowserTab, expected: Progress) {
+  (shown, kept) = (tab.screen(), saved_in(tab))
+  expect kept.progress_in(kept.place) == expected
+  walked = expected.outing(kept.place.world())
+  expect text_of(tab, "#daylight").starts_with("Day {walked.day} · {walked.daylight} crossing")
+  expect text_of(tab, "#sighting") == sighting(walked.seen())
+  expect text_of(tab, "#tally").starts_with("{expected.threads.count(it => it is not none)} of ")
+  expect tab.is_visible(css("#discovery")) == (expected.score is not none)
+  tab.reload()
+  expect tab.screen() == shown
+}
+
+test "every control takes effect in every village and size of parish, and lasts" {
+  set_time_limit(10m)
+  tab = open_page()
+  go_to(tab, each(destinations))
+  here = saved_in(tab).place
+  truth = here.world()
+  var expected = Progress(), rng = random.new(1)
+  while not expected.outing(truth).is_dark() {
+    direction = Side.all[rng.below(4)]
+    tab.press(way(direction))
+    expected.do(truth, :cross(direction))
+    if expected.outing(truth).can(:plant) {
+      tab.press("p")
+      expected.do(truth, :plant)
+    }
+  }
+
+  expect expected.deeds.has(:plant) == (truth.field_count() > 1)
+  tab.press("z")
+  expected.do(truth, :sleep)
+  tab.click("Spell out each crossing")
+  expected.wants_guide = not here.is_guided()
+  for join in truth.chart.joins() {
+    draw(tab, written(join))
+    expected.join(truth, join)
+  }
+
+  first = truth.chart.joins()[0]
+  tab.click("Rub out join 1")
+  expected.erase(truth, first.from)
+  expect_kept(tab, expected)
+
+  draw(tab, written(first))
+  expected.join(truth, first)
+  tab.click("Check my map")
+  expected.check(truth)
+  expect expected.score?.days == 2
+  expect_kept(tab, expected)
+
+  click_all(tab, "Start afresh, Clear it all")
+  expected.start_afresh()
+  expect_kept(tab, expected)
 }

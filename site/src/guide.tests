@@ -1,3 +1,4 @@
+// The advice under the picture, with the guide on and off.
 import random
 import test_tabs { css }
 import ./helpers { draw, go_to, open_page, text_of, walk }

@@ -1,3 +1,4 @@
+// The notebook, the crossing that a clue marks in it, and the room that a clue takes.
 import test_tabs { BrowserTab, css, wait }
 import ./helpers { draw, go_to, make, open_page, text_of, walk }
 

@@ -1,3 +1,4 @@
+// Sending a link, and opening one that's whole or damaged. Its form is in rules/link.tests.
 import test_tabs { css, wait }
 import ./helpers {
   click_all, doughnut, draw, go_to, loop_link, make, open_link, open_page, own_worlds, send,

@@ -1,3 +1,4 @@
+// The board: what it says of its joins, and walking in the world that they make.
 import test_tabs { BrowserTab, css, wait }
 import ./helpers { click_all, draw, go_to, make, open_page, own_worlds, text_of, walk }
 

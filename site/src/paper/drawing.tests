@@ -1,3 +1,4 @@
+// The twists' marks, as the page paints them. Where they go is in twists.tests.
 import random
 import test_tabs { BrowserTab, css }
 import ../helpers { draw, go_to, open_page, store_game }

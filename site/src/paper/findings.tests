@@ -1,3 +1,4 @@
+// What "Check my map" says of a right map, and of a wrong one.
 import test_tabs { css }
 import ../helpers { draw, go_to, open_page, text_of, walk }
 

@@ -1,3 +1,4 @@
+// Drawing on the map: joining, twisting and rubbing out.
 import test_tabs { css }
 import ../helpers { draw, go_to, open_page, text_of }
 import ../scene/art
