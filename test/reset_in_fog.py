@@ -3,6 +3,9 @@
 from support.chromium import wait_until
 from support.graphics import open_page_with_gpu, reset_graphics, restart_gpu
 
+# How much of the canvas's shorter side a field should take up.
+foggy_share = 0.76
+
 meadow = ["grass", "an upright F", "footprints on the left"]
 village = ["grass", "an upside-down R", "footprints on the left"]
 
@@ -10,7 +13,7 @@ village = ["grass", "an upside-down R", "footprints on the left"]
 def seen_in_fog(page):
     """What can be made out of the walker's field, which is 400 across."""
     rows = page.picture("#scenery")
-    zoom = min(len(rows), len(rows[0])) * 0.76 / 400
+    zoom = min(len(rows), len(rows[0])) * foggy_share / 400
 
     def at(x, y):
         return rows[round(len(rows) / 2 + y * zoom)][round(len(rows[0]) / 2 + x * zoom)]

@@ -31,6 +31,28 @@ def test_the_fields_and_the_klein_bottle_come_back_with_reduced_motion():
             expect_again(page, canvas, picture)
 
 
+def has_a_hole(page):
+    """Whether the pale paper shows through the middle of the model."""
+    rows = page.picture("#model")
+    return min(rows[len(rows) // 2][len(rows[0]) // 2]) > 200
+
+
+def test_a_model_comes_back_as_it_was_turned():
+    with open_page_with_gpu() as page:
+        page.click("Villages", "Long Rounding")
+        page.draw("R right-F left, R left-F right, R top-F bottom, R bottom-F top")
+        page.click("Check my map")
+        assert has_a_hole(page)
+        page.run("() => document.querySelector('#model').focus()")
+        for _ in range(5):
+            page.press("ArrowRight")
+        assert not has_a_hole(page)
+        edge_on = page.picture("#model")
+        reset_graphics(page)
+        expect_again(page, "#model", edge_on)
+        assert page.texts("#daylight") == ["Day 1 · 9 crossings left"]
+
+
 def test_every_canvas_comes_back_every_time(is_animated):
     with open_page_with_gpu(is_animated=is_animated) as page:
         map_much_contrary(page)
@@ -57,4 +79,5 @@ def test_every_canvas_comes_back_every_time(is_animated):
 
 if __name__ == "__main__":
     test_the_fields_and_the_klein_bottle_come_back_with_reduced_motion()
+    test_a_model_comes_back_as_it_was_turned()
     test_every_canvas_comes_back_every_time(is_animated=False)

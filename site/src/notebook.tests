@@ -1,6 +1,6 @@
 // The notebook, the crossing that a clue marks in it, and the room that a clue takes.
 import test_tabs { BrowserTab, css, wait }
-import ./helpers { draw, go_to, make, open_page, text_of, walk }
+import ./helpers { click_all, draw, go_to, make, open_page, text_of, walk }
 
 with test_tabs
 
@@ -111,4 +111,25 @@ test "the mark is on the crossing and not on the morning after, and only if a cl
   walk(tab, "right")
   tab.press("z")
   expect text_of(tab, "#objection").contains("crossing 6,") and text_of(tab, marked) == "6"
+}
+
+test "after two nights, the clue, its mark and the score all count the same crossings" {
+  set_time_limit(2m)
+  tab = open_page()
+  go_to(tab, "Much Contrary")
+  for _ in 0..2 {
+    walk(tab, "up up up up up up")
+    tab.click("Sleep till morning")
+  }
+
+  walk(tab, "right")
+  expect text_of(tab, "#daylight") == "Day 3 · 5 crossings left"
+  draw(tab, "R top-R bottom, R right-R left")
+  tab.click("Check my map")
+  expect text_of(tab, "#objection")
+    .contains("Look again at crossing 13, which shows that the twist is wrong at R right.")
+  expect text_of(tab, marked) == "13"
+  click_all(tab, "Twist join 2, Check my map")
+  expect tab.name_of(css("#feat .stars")) == "1 of 3 stars"
+  expect text_of(tab, "#feat").ends_with(" 13 crossings over 3 days, after 1 wrong map")
 }

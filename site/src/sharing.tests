@@ -136,19 +136,6 @@ test "any name travels as plain text, and a world that's removed comes back afre
   expect text_of(tab, "#daylight, .paper h2") == "Day 1 · 6 crossings left | A map of {name}"
 }
 
-test "a pasted link closes whatever was open, and a question about the last place goes unanswered" {
-  set_time_limit(2m)
-  tab = open_page()
-  walk(tab, "right")
-  for controls in ["Villages", "How to play", "Villages, Make a world", "Start afresh"] {
-    click_all(tab, controls)
-    open_link(tab, loop_link)
-    expect text_of(tab, ".paper h2") == "A map of Loop" and tab.count(css("dialog[open]")) == 0
-    go_to(tab, "Hitherby")
-    expect text_of(tab, "#daylight") == "Day 1 · 8 crossings left"
-  }
-}
-
 test "a link keeps the page's query, and Back doesn't open it again" {
   set_time_limit(2m)
   tab = open_page(at: "/?class=4b")

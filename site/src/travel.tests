@@ -81,3 +81,15 @@ test "going on from Wits End doesn't throw away a half-mapped parish without ask
   tab.click("Give it up")
   expect text_of(tab, "#daylight, #tally") == "Day 1 · 15 crossings left | 0 of 8 joins"
 }
+
+test "going on from a mapped parish asks nothing, and deals a new one of the same size" {
+  set_time_limit(2m)
+  tab = open_page(save: `{"place": {"uncharted": [2, 7]}, "uncharted": {"uncharted": [2, 7]}}`)
+  draw(tab, "R top-R left, R right-F left, R bottom-F right, F top-F bottom")
+  tab.click("Check my map")
+  expect text_of(tab, "#discovery, .reasons strong")
+    == "You've been walking on a doughnut | 2 posts − 4 joins + 2 fields = 0"
+  tab.click("On to an uncharted parish")
+  expect tab.count(css("dialog[open]")) == 0
+  expect text_of(tab, "#daylight, #tally") == "Day 1 · 9 crossings left | 0 of 4 joins"
+}

@@ -146,6 +146,12 @@ class Page:
                 self.call("Input.dispatchMouseEvent", type=kind, x=x, y=y, button="left", clickCount=1)
             self.settle()
 
+    def press(self, key):
+        """Presses a key, such as "ArrowRight", wherever the focus is."""
+        for kind in ["keyDown", "keyUp"]:
+            self.call("Input.dispatchKeyEvent", type=kind, key=key)
+        self.settle()
+
     def draw(self, joins):
         """Draws joins such as "R top-F left, R left~F top" on a bare map or board."""
         for number, join in enumerate(joins.split(", "), 1):

@@ -1,5 +1,5 @@
 // Drawing on the map: joining, twisting and rubbing out.
-import test_tabs { css }
+import test_tabs { BrowserTab, css }
 import ../helpers { draw, go_to, open_page, text_of }
 import ../scene/art
 
@@ -27,6 +27,27 @@ test "a new join takes its edges from older ones" {
   tab = open_page()
   draw(tab, "R top-R left, F top-F left, R top-F top")
   expect text_of(tab, ".ends") == "R top F top"
+}
+
+// Each row of the list of joins, in order. A twisted one ends in "~", and a gap is empty.
+fn rows_of_joins(tab: BrowserTab) -> List<Text> {
+  List.filled_by(tab.count(css(".joins li")), at => {
+    row = ".joins li:nth-child({at + 1})"
+    text_of(tab, "{row} .ends") + "~".repeat(tab.count(css("{row} [aria-pressed=true]")))
+  })
+}
+
+test "a new join takes the first free number and has no twist, on the map and the board alike" {
+  set_time_limit(2m)
+  (tab, is_board) = (open_page(), each(false, true))
+  if is_board { go_to(tab, "Make a world") }
+  draw(tab, "R top~R bottom, R right~R left, F top-F bottom, R top-F top")
+  expect rows_of_joins(tab) == ["R top F top", "R right R left~", ""]
+  draw(tab, "F left-F right, R left-R right")
+  expect rows_of_joins(tab) == ["R top F top", "R right R left", "F right F left"]
+  tab.reload()
+  if is_board { go_to(tab, "Make a world") }
+  expect rows_of_joins(tab) == ["R top F top", "R right R left", "F right F left"]
 }
 
 test "a second click or Escape lets go of an edge" {
