@@ -3,6 +3,7 @@ import router
 import widgets/dialog
 import widgets/toasts
 import ./atlas { Atlas }
+import ./dialogs
 import ./game
 import ./help { Help }
 import ./keys
@@ -12,6 +13,7 @@ import ./rules/journey { Journey }
 import ./rules/progress { Progress }
 import ./sharing { Send }
 import ./stage { Caption, Stage }
+import ./travel
 import ./workshop { Workshop }
 
 // Whichever control leads there, nobody's work is cleared until they've said so.
@@ -20,25 +22,19 @@ claim before Journey.give_up(_, _) { dialog.confirm returned true }
 claim before Journey.remove(_, _) { dialog.confirm returned true }
 
 view Page() {
-  var is_choosing = false
-  var is_helping = false
-
   task open_link {
     restart on router.fragment()
 
-    plan = sharing.take_link() else return
-    @is_choosing = false
-    @is_helping = false
-    workshop.walk_in(plan)
+    if sharing.take_link() is some(plan) { travel.walk_in(plan) }
   }
 
   <div class="app dark" on.keydown={keys.press(event)}>
     <header>
       <h1>"Where the Lanes Rejoin"</h1>
       if game.place.plan() is some(plan) { <Send key={game.place.key()} plan={plan}/> }
-      <Tool icon={icons.map} label="Villages" on.click={@is_choosing = true}/>
+      <Tool icon={icons.map} label="Villages" on.click={dialogs.open(:atlas)}/>
       <Tool icon={icons.rotate_ccw} label="Start afresh" on.click={await offer_fresh_start()}/>
-      <Tool icon={icons.circle_question_mark} label="How to play" on.click={@is_helping = true}/>
+      <Tool icon={icons.circle_question_mark} label="How to play" on.click={dialogs.open(:help)}/>
     </header>
     <main>
       <section class="outdoors" aria-label="The walk">
@@ -48,9 +44,13 @@ view Page() {
       </section>
       <Paper key={game.place.key()}/>
     </main>
-    if @is_choosing { <Atlas on.close={@is_choosing = false}/> }
-    if workshop.is_open { <Workshop/> }
-    if @is_helping { <Help on.close={@is_helping = false}/> }
+    if dialogs.shown is some(shown) {
+      match shown {
+        :atlas => <Atlas/>
+        :workshop => <Workshop/>
+        :help => <Help/>
+      }
+    }
     <dialog.ConfirmDialog/>
     // A screen reader may skip a notice that comes with the page, unless it's an alert.
     <toasts.ToastList role="alert"/>

@@ -1,5 +1,6 @@
 // The list of places to walk in.
 import widgets/dialog
+import ./dialogs
 import ./game
 import ./rules/chart { FieldCount }
 import ./rules/journey { Place }
@@ -7,37 +8,22 @@ import ./rules/labels { labels_for }
 import ./rules/plan { Plan }
 import ./rules/villages { Village }
 import ./stars { Stars }
-import ./workshop
 
 const uncharted_sizes: List<FieldCount> = [2, 3, 4]
 
-pub view Atlas(on.close) {
+pub view Atlas() {
   live labels = labels_for(game.journey.worlds.map(plan => Text(plan.name)))
 
-  <dialog.Dialog class="atlas light" aria-label="Villages" on.close={on.close()}>
-    <header>
-      <h2>"Where shall we walk?"</h2>
-      <button class="ghost small" on.click={on.close()}>"Close"</button>
-    </header>
+  <dialogs.Frame heading="Where shall we walk?" class="atlas" aria-label="Villages">
     <ul>
       for village in Village.all key village.name {
         <li>
-          <Destination
-            place={:village(village)}
-            label={village.title}
-            teaser={village.teaser}
-            on.go={on.close()}
-          />
+          <Destination place={:village(village)} label={village.title} teaser={village.teaser}/>
         </li>
       }
       if game.journey.uncharted is some(place) {
         <li>
-          <Destination
-            place={place}
-            label={place.title()}
-            teaser="Nobody knows what shape it is."
-            on.go={on.close()}
-          />
+          <Destination place={place} label={place.title()} teaser="Nobody knows what shape it is."/>
         </li>
       }
     </ul>
@@ -48,7 +34,7 @@ pub view Atlas(on.close) {
           on.click={
             if await make_way_for_a_parish() {
               game.explore(size)
-              await on.close()
+              dialogs.close()
             }
           }
         >
@@ -58,14 +44,7 @@ pub view Atlas(on.close) {
     </div>
     <div class="offer own">
       <h3 id="your-worlds" tabindex="-1">"Your worlds"</h3>
-      <button
-        on.click={
-          workshop.open()
-          on.close()
-        }
-      >
-        "Make a world"
-      </button>
+      <button on.click={dialogs.open(:workshop)}>"Make a world"</button>
     </div>
     if game.journey.worlds.is_empty() {
       <p class="none">"The worlds that you make, and those that you're sent, will be kept here."</p>
@@ -73,19 +52,14 @@ pub view Atlas(on.close) {
       <ul class="worlds" aria-labelledby="your-worlds">
         for at, plan in game.journey.worlds key Place.made(plan).key() {
           label = @labels[at]
-          <OwnWorld
-            plan={plan}
-            label={label}
-            on.go={on.close()}
-            on.remove={await offer_to_remove(plan, label)}
-          />
+          <OwnWorld plan={plan} label={label} on.remove={await offer_to_remove(plan, label)}/>
         }
       </ul>
     }
-  </dialog.Dialog>
+  </dialogs.Frame>
 }
 
-view OwnWorld(plan: Plan, label: Str, on.go, on.remove) {
+view OwnWorld(plan: Plan, label: Str, on.remove) {
   live outing = game.journey.progress_in(:made(plan)).outing(plan.world)
 
   <li>
@@ -93,7 +67,6 @@ view OwnWorld(plan: Plan, label: Str, on.go, on.remove) {
       place={:made(plan)}
       label={label}
       teaser="Day {@outing.day} · {@outing.daylight.with_noun("crossing", "crossings")} left"
-      on.go={on.go()}
     />
     <button class="ghost small" aria-label="Remove {label}" on.click={await on.remove()}>
       "Remove"
@@ -129,7 +102,7 @@ pub fn make_way_for_a_parish() -> Bool {
   is_sure
 }
 
-view Destination(place: Place, label: Str, teaser: Str, on.go) {
+view Destination(place: Place, label: Str, teaser: Str) {
   live progress = game.journey.progress_in(place)
   live world = place.world()
   live key = place.key()
@@ -141,7 +114,7 @@ view Destination(place: Place, label: Str, teaser: Str, on.go) {
     aria-current={place == game.place}
     on.click={
       game.travel(place)
-      on.go()
+      dialogs.close()
     }
   >
     <strong>{label}</strong>

@@ -1,18 +1,14 @@
 // How to play, with a worked example.
 import icons { Icon }
-import widgets/dialog
 import widgets/shortcuts
+import ./dialogs
 import ./keys
 import ./paper/sketch { FieldSketch }
 import ./rules/facing { Facing }
 import ./rules/world { Pose }
 
-pub view Help(on.close) {
-  <dialog.Dialog class="light" aria-label="How to play" on.close={on.close()}>
-    <header>
-      <h2>"How to play"</h2>
-      <button class="ghost small" on.click={on.close()}>"Close"</button>
-    </header>
+pub view Help() {
+  <dialogs.Frame heading="How to play" aria-label="How to play">
     <p>
       "This world is a few square fields, and every edge is joined to exactly one other. "
       "Plant a sign in each meadow, and name a field's edges by its letter: "
@@ -41,7 +37,7 @@ pub view Help(on.close) {
     </p>
     <shortcuts.Sheet commands={keys.commands}/>
     <p>"If you Tab to the notebook or to the model of a surface, the arrows move that instead."</p>
-  </dialog.Dialog>
+  </dialogs.Frame>
 }
 
 view Example(arrival: Facing, children: view()) {

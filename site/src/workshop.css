@@ -1,7 +1,7 @@
 /* Its height is fixed, so that the dots stay where they are as the list and the reasons grow. */
 dialog.workshop.light { width: min(900px, 100vw - 24px); height: 720px }
 dialog.workshop[open] { display: flex; flex-direction: column; gap: 10px }
-dialog.workshop > * { margin: 0 }
+dialog.workshop > :global(*) { margin: 0 }
 
 .halves { display: grid; flex: 1; grid-template-columns: repeat(2, minmax(0, 1fr)); gap: 10px 28px }
 .half { display: flex; flex-direction: column; gap: 10px }

@@ -1,14 +1,14 @@
 // The drawing board, on which a world is made.
 import storage
-import widgets/dialog
-import ./game
+import ./dialogs
 import ./model/model { Model }
 import ./paper/drawing { Drawing }
 import ./paper/findings { Reasons }
 import ./paper/joins { Joins }
 import ./rules/board { Board, Outlook }
 import ./rules/chart { FieldCount, Join }
-import ./rules/plan { Plan, longest_name }
+import ./rules/plan { longest_name }
+import ./travel
 
 const sizes: List<FieldCount> = [1, 2, 3, 4]
 
@@ -16,30 +16,12 @@ const sizes: List<FieldCount> = [1, 2, 3, 4]
 live saved = storage.slot("board", Board())
 live board = @saved.value
 
-pub var is_open = false
-
-pub fn open() { @is_open = true }
-
-pub fn close() { @is_open = false }
-
 fn join(drawn: Join) { @saved.change(it => it.join(drawn)) }
-
-pub fn walk_in(plan: Plan) {
-  game.travel(:made(plan))
-  close()
-
-  // On a phone, the fields may be above the map and out of sight.
-  Window.scroll_into_view("scenery")
-}
 
 pub view Workshop() {
   live outlook = @board.outlook()
 
-  <dialog.Dialog class="workshop light" aria-label="Make a world" on.close={close()}>
-    <header>
-      <h2>"Make a world"</h2>
-      <button class="ghost small" on.click={close()}>"Close"</button>
-    </header>
+  <dialogs.Frame heading="Make a world" class="workshop" aria-label="Make a world">
     if @saved.is_unreadable and @saved.found is none {
       <p role="alert">"Your saved board couldn't be read, so this is a new one."</p>
     }
@@ -54,7 +36,7 @@ pub view Workshop() {
         <Departure outlook={@outlook}/>
       </div>
     </div>
-  </dialog.Dialog>
+  </dialogs.Frame>
 }
 
 view Sheet(outlook: Outlook) {
@@ -88,7 +70,7 @@ view Sheet(outlook: Outlook) {
 view Departure(outlook: Outlook) {
   live plan = @board.plan()
 
-  <form on.submit={if @plan is some(ready) { walk_in(ready) }}>
+  <form on.submit={if @plan is some(ready) { travel.walk_in(ready) }}>
     <label>
       "Name"
       <input

@@ -1,13 +1,14 @@
 // What the page shows once the map has been accepted.
 import icons { Icon }
 import ../atlas
+import ../dialogs
 import ../game
 import ../model/model { Model }
 import ../rules/progress { Score }
 import ../rules/surface { Surface }
 import ../rules/world { World }
 import ../stars { Stars }
-import ../workshop
+import ../travel
 import ./explanation
 import ./paper { MapDrawing }
 
@@ -20,7 +21,7 @@ pub view Findings(score: Score) {
       <h3 id="discovery" tabindex="-1"><small>"You've been walking on "</small>{@found.title}</h3>
       <p id="feat"><Stars count={score.stars()}/>" {explanation.feat(score)}"</p>
       if game.place is :made(_) {
-        <button class="primary" on.click={workshop.open()}>"Make a world"</button>
+        <button class="primary" on.click={dialogs.open(:workshop)}>"Make a world"</button>
       } else {
         <Onward/>
       }
@@ -47,9 +48,7 @@ view Onward() {
 
   fn go_on() {
     if @next is none and not await atlas.make_way_for_a_parish() { return }
-
-    // On a phone, the fields are above the map and out of sight.
-    Window.scroll_into_view("scenery")
+    travel.show_the_fields()
     if @next is some(village) {
       game.travel(:village(village))
     } else {
