@@ -8,55 +8,65 @@ import ./rules/labels { labels_for }
 import ./rules/plan { Plan }
 import ./rules/villages { Village }
 import ./stars { Stars }
+import ./travel
 
 const uncharted_sizes: List<FieldCount> = [2, 3, 4]
 
 pub view Atlas() {
+  <dialogs.Frame heading="Where shall we walk?" class="atlas" aria-label="Villages">
+    <VillagesAndParish/>
+    <NewParish/>
+    <OwnWorlds/>
+  </dialogs.Frame>
+}
+
+view VillagesAndParish() {
+  <ul>
+    for village in Village.all key village.name {
+      <li>
+        <Destination place={:village(village)} label={village.title} teaser={village.teaser}/>
+      </li>
+    }
+    if game.journey.uncharted is some(place) {
+      <li>
+        <Destination place={place} label={place.title()} teaser="Nobody knows what shape it is."/>
+      </li>
+    }
+  </ul>
+}
+
+view NewParish() {
+  fn explore(size: FieldCount) {
+    if not await travel.make_way_for_a_parish() { return }
+    game.explore(size)
+    dialogs.close()
+  }
+
+  <div class="offer">
+    <p>"Or try a new uncharted parish, in place of your last:"</p>
+    for size in uncharted_sizes {
+      <button on.click={await explore(size)}>"{size} fields"</button>
+    }
+  </div>
+}
+
+view OwnWorlds() {
   live labels = labels_for(game.journey.worlds.map(plan => Text(plan.name)))
 
-  <dialogs.Frame heading="Where shall we walk?" class="atlas" aria-label="Villages">
-    <ul>
-      for village in Village.all key village.name {
-        <li>
-          <Destination place={:village(village)} label={village.title} teaser={village.teaser}/>
-        </li>
-      }
-      if game.journey.uncharted is some(place) {
-        <li>
-          <Destination place={place} label={place.title()} teaser="Nobody knows what shape it is."/>
-        </li>
+  <div class="offer own">
+    <h3 id="your-worlds" tabindex="-1">"Your worlds"</h3>
+    <button on.click={dialogs.open(:workshop)}>"Make a world"</button>
+  </div>
+  if game.journey.worlds.is_empty() {
+    <p class="none">"The worlds that you make, and those that you're sent, will be kept here."</p>
+  } else {
+    <ul class="worlds" aria-labelledby="your-worlds">
+      for at, plan in game.journey.worlds key Place.made(plan).key() {
+        label = @labels[at]
+        <OwnWorld plan={plan} label={label} on.remove={await offer_to_remove(plan, label)}/>
       }
     </ul>
-    <div class="offer">
-      <p>"Or try a new uncharted parish, in place of your last:"</p>
-      for size in uncharted_sizes {
-        <button
-          on.click={
-            if await make_way_for_a_parish() {
-              game.explore(size)
-              dialogs.close()
-            }
-          }
-        >
-          "{size} fields"
-        </button>
-      }
-    </div>
-    <div class="offer own">
-      <h3 id="your-worlds" tabindex="-1">"Your worlds"</h3>
-      <button on.click={dialogs.open(:workshop)}>"Make a world"</button>
-    </div>
-    if game.journey.worlds.is_empty() {
-      <p class="none">"The worlds that you make, and those that you're sent, will be kept here."</p>
-    } else {
-      <ul class="worlds" aria-labelledby="your-worlds">
-        for at, plan in game.journey.worlds key Place.made(plan).key() {
-          label = @labels[at]
-          <OwnWorld plan={plan} label={label} on.remove={await offer_to_remove(plan, label)}/>
-        }
-      </ul>
-    }
-  </dialogs.Frame>
+  }
 }
 
 view OwnWorld(plan: Plan, label: Str, on.remove) {
@@ -85,21 +95,6 @@ fn offer_to_remove(plan: Plan, label: Str) {
   if not is_sure { return }
   game.remove(plan)
   Window.focus("your-worlds")
-}
-
-// Only one parish is kept. This is false if the player would rather keep the one that they've
-// begun.
-pub fn make_way_for_a_parish() -> Bool {
-  parish = game.journey.unfinished_parish() else return true
-  is_sure = await dialog.confirm(
-    "Give up {parish.title()}?",
-    detail: "You haven't mapped it yet. A new parish takes its place, and your signs, your notebook and your map will go.",
-    accept: "Give it up",
-    is_destructive: true,
-  )
-
-  if is_sure { game.give_up(parish) }
-  is_sure
 }
 
 view Destination(place: Place, label: Str, teaser: Str) {

@@ -1,6 +1,5 @@
 // What the page shows once the map has been accepted.
 import icons { Icon }
-import ../atlas
 import ../dialogs
 import ../game
 import ../model/model { Model }
@@ -47,7 +46,7 @@ view Onward() {
   live next = game.place.next_village()
 
   fn go_on() {
-    if @next is none and not await atlas.make_way_for_a_parish() { return }
+    if @next is none and not await travel.make_way_for_a_parish() { return }
     travel.show_the_fields()
     if @next is some(village) {
       game.travel(:village(village))
