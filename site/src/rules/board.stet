@@ -4,7 +4,7 @@ import unicode
 import ./chart { Chart, Edge, FieldCount, Join, edges }
 import ./plan { Name, Plan }
 import ./surface { Surface, surface_of }
-import ./threading { threads_give_the_map }
+import ./threading
 import ./world { World }
 
 pub type Board {
@@ -27,34 +27,22 @@ pub fn Board.join(edit self, join: Join) {
   claim @name == old @name and @field_count == old @field_count
   claim @chart().is_after_joining((old self).chart(), join) and threading.show(@threads, @chart())
 
-  var drawn = @chart()
-  drawn.join(join)
-  @redraw(drawn)
+  @threads = threading.after_joining(@field_count, @threads, join)
 }
 
 pub fn Board.erase(edit self, edge: Edge) {
   claim @name == old @name and @field_count == old @field_count
   claim @chart().is_after_erasing((old self).chart(), edge) and threading.show(@threads, @chart())
 
-  var drawn = @chart()
-  drawn.erase(edge)
-  @redraw(drawn)
+  @threads = threading.after_erasing(@field_count, @threads, edge)
 }
 
 pub fn Board.resize(edit self, field_count: FieldCount) {
   claim @name == old @name and @field_count == field_count
   claim @chart().is_after_resizing((old self).chart()) and threading.show(@threads, @chart())
 
-  @redraw(@chart().resized(field_count))
-}
-
-fn Board.redraw(edit self, drawn: Chart) {
-  claim @name == old @name and @field_count == drawn.field_count and threading.show(@threads, drawn)
-  claim every edge: Edge { @chart().link(edge) == drawn.link(edge) }
-
-  @field_count = drawn.field_count
-  @threads = threading.redrawn(@threads, drawn)
-  proof threads_give_the_map(@threads, drawn)
+  @threads = threading.redrawn(@threads, @chart().resized(field_count))
+  @field_count = field_count
 }
 
 pub fn Board.outlook(self) -> Outlook { outlook_of(@chart()) }

@@ -4,7 +4,7 @@ import json { Json }
 import ./chart { Chart, Edge, Join }
 import ./likeness { different_maps, find_placing, is_drawn_as }
 import ./outing { Deed, Outing, full_daylight }
-import ./threading { threads_give_the_map }
+import ./threading
 import ./world { Pose, World }
 
 pub data Score { days: Int, crossings: Int, wrong_maps: Int }
@@ -79,10 +79,9 @@ pub fn Progress.join(edit self, world: World, join: Join) {
       and threading.show(@threads, @map(world))
   }
 
-  var map = @map(world)
-  map.join(join)
-  @redraw(map)
-  proof if @score is none { threads_give_the_map(@threads, map) }
+  if @score is none {
+    @threads = threading.after_joining(world.field_count(), @threads, join)
+  }
 }
 
 pub fn Progress.erase(edit self, world: World, edge: Edge) {
@@ -92,17 +91,9 @@ pub fn Progress.erase(edit self, world: World, edge: Edge) {
       and threading.show(@threads, @map(world))
   }
 
-  var map = @map(world)
-  map.erase(edge)
-  @redraw(map)
-  proof if @score is none { threads_give_the_map(@threads, map) }
-}
-
-fn Progress.redraw(edit self, map: Chart) {
-  claim self == Progress { ..old self, threads: @threads }
-  claim if @score is none { threading.show(@threads, map) } else { self == old self }
-
-  if @score is none { @threads = threading.redrawn(@threads, map) }
+  if @score is none {
+    @threads = threading.after_erasing(world.field_count(), @threads, edge)
+  }
 }
 
 // Checking an unfinished map, or the same wrong one again, costs nothing.
