@@ -3,8 +3,8 @@ import storage
 import ./dialogs
 import ./model/model { Model }
 import ./paper/drawing { Drawing }
-import ./paper/findings { Reasons }
 import ./paper/joins { Joins }
+import ./paper/reasons { Reasons }
 import ./rules/board { Board, Outlook }
 import ./rules/chart { FieldCount, Join }
 import ./rules/plan { longest_name }

@@ -2,7 +2,7 @@
 import ../rules/fault { Fault, find_fault }
 import ../rules/outing { Entry, letters }
 import ../rules/progress { Score }
-import ../rules/surface { Surface, mirroring_walk, post_count, surface_of }
+import ../rules/surface { Surface, surface_of }
 import ../rules/world { World }
 import ../words
 
@@ -19,34 +19,6 @@ fn clue(fault: Fault) -> Text {
     :in_pieces => "It falls into separate pieces, and every field here can be reached on foot."
     :unexplored => "The mistake is on a lane that you haven't yet walked from one sign to another."
   }
-}
-
-pub fn counting(world: World, sheet: Str) -> Text {
-  fields = world.field_count()
-  posts = post_count(world)
-  "Glue the edges, and the {4 * fields} corners meet at {posts.with_noun("post", "posts")}, lettered on {sheet}."
-}
-
-pub fn euler_sum(world: World) -> Text {
-  posts = post_count(world).with_noun("post", "posts")
-  joins = world.chart.joins().size.with_noun("join", "joins")
-  fields = world.field_count().with_noun("field", "fields")
-  "{posts} − {joins} + {fields} = {signed(surface.euler_number(world))}"
-}
-
-pub fn sidedness(world: World) -> Text {
-  steps = mirroring_walk(world)
-    else return "No walk brings you home mirrored, so the world has two sides."
-  "Start with the R upright and walk {steps.map(step => words.way(step)).join(", ")}. You come home mirrored, so the world has only one side."
-}
-
-pub fn conclusion(found: Surface) -> Text {
-  sides = if found.is_two_sided() { "two sides" } else { "one side" }
-  "The only closed surface with {sides} and a count of {signed(found.euler_number())} is {found.title}."
-}
-
-fn signed(number: Int) -> Text {
-  if number < 0 { "−{-number}" } else { "{number}" }
 }
 
 pub fn feat(score: Score) -> Text {

@@ -6,6 +6,3 @@ h3 small { display: block; margin-bottom: 2px; font-size: 1.05rem; font-style: i
 #feat :global(.stars) { display: block; font-size: 1.4rem }
 
 .portrait { margin: 0; font: 1.05rem/1.3 var(--serif) }
-.reasons { margin: 0; padding-left: 1.3em; font-size: 0.9rem; line-height: 1.35 }
-.reasons li { margin: 0 0 4px }
-.reasons strong { display: block }

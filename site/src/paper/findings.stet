@@ -4,14 +4,13 @@ import ../dialogs
 import ../game
 import ../model/model { Model }
 import ../rules/progress { Score }
-import ../rules/surface { Surface }
-import ../rules/world { World }
 import ../stars { Stars }
 import ../travel
 import ./explanation
-import ./paper { MapDrawing }
+import ./reasons { Reasons }
 
-pub view Findings(score: Score) {
+// `children` is the picture of the map.
+pub view Findings(score: Score, children: view()) {
   live found = game.place.surface()
 
   <div class="discovery">
@@ -27,19 +26,8 @@ pub view Findings(score: Score) {
     </div>
   </div>
   <p class="portrait">{explanation.portrait(@found)}</p>
-  <MapDrawing/>
+  children()
   <Reasons world={game.world} found={@found} sheet="your map"/>
-}
-
-// `sheet` is what the posts are lettered on.
-pub view Reasons(world: World, found: Surface, sheet: Str) {
-  <ol class="reasons" aria-label="How we know">
-    <li>
-      "{explanation.counting(world, sheet)} " <strong>{explanation.euler_sum(world)}</strong>
-    </li>
-    <li>{explanation.sidedness(world)}</li>
-    <li>{explanation.conclusion(found)}</li>
-  </ol>
 }
 
 view Onward() {

@@ -13,11 +13,15 @@ pub view Paper() {
       <h2>"A map of {game.place.title()}"</h2>
       <p id="tally">"{game.map.joins().size} of {2 * game.world.field_count()} joins"</p>
     </header>
-    if game.progress.score is some(score) { <Findings score={score}/> } else { <Draft/> }
+    if game.progress.score is some(score) {
+      <Findings score={score}><MapDrawing/></Findings>
+    } else {
+      <Draft/>
+    }
   </section>
 }
 
-pub view MapDrawing() {
+view MapDrawing() {
   <Drawing
     count={game.world.field_count()}
     threads={game.progress.threads}
