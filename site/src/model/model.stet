@@ -3,8 +3,8 @@
 import browser
 import ../keys
 import ../motion
+import ../painting
 import ../rules/surface { Surface }
-import ../scene/scenery { fit }
 import ../scene/vector { Vector, toward }
 import ./mesh { Patch, Point }
 
@@ -18,27 +18,21 @@ pub view Model(surface: Surface, ...canvas) {
   var turn = Vector {}
   var is_dragging = false
 
-  // This is true from a reset of the browser's graphics until the next frame.
-  var is_wiped = false
+  live easel = painting.easel()
+
+  fn angles_after(seconds: F64) -> Vector {
+    sway = if motion.is_reduced() { 0.0 } else { rocking(seconds) }
+    @turn + Vector { x: 0.3 + sway, y: 0.4 }
+  }
 
   fn animate(canvas: HTMLCanvasElement) {
-    pen = canvas.get_context("2d") else return
-    canvas.on_contextrestored(_ => @is_wiped = true)
-    patches = mesh.model_of(surface)
-    var painted: (Vector, Vector)? = none
-    began = await Window.next_frame()
-    loop {
-      now = await Window.next_frame()
-      sway = if motion.is_reduced() { 0.0 } else { rocking((now - began) / 1000.0) }
-      (angles, size) = (@turn + Vector { x: 0.3 + sway, y: 0.4 }, fit(canvas))
-      if @is_wiped {
-        @is_wiped = false
-        painted = none
-      }
-
-      if painted != (angles, size) { paint(pen, patches, angles, size) }
-      painted = (angles, size)
-    }
+    await @easel.keep_painted(
+      canvas,
+      angles_after(0.0),
+      (_, frame) => angles_after(frame.since_start),
+      _ => some(mesh.model_of(surface)),
+      (pen, patches, angles, size) => paint(pen, patches, angles, size),
+    )
   }
 
   <canvas

@@ -2,6 +2,7 @@
 import browser
 import ../game
 import ../motion
+import ../painting { Frame }
 import ../rules/outing { full_daylight }
 import ./art { field_size }
 import ./ground
@@ -13,33 +14,15 @@ import ./weather
 const foggy_share = 0.76
 const clear_share = 0.32
 
-// A reset of the browser's graphics wipes the canvas and spoils this, so both are painted again.
-var grass: CanvasPattern? = none
-
 pub view Scenery() {
+  live easel = painting.easel()
+
   <canvas
     id="scenery"
     role="img"
     aria-label="The fields"
-    on.mount={await animate(element)}
+    on.mount={await @easel.keep_painted(element, settled(), advance, grass_for, paint)}
   ></canvas>
-}
-
-fn animate(canvas: HTMLCanvasElement) {
-  pen = canvas.get_context("2d") else return
-  canvas.on_contextrestored(_ => @grass = none)
-  var scene = settled(), size = Vector {}
-  var last_frame = await Window.next_frame()
-  loop {
-    now = await Window.next_frame()
-    next = if motion.is_reduced() { settled() } else { advance(scene, (now - last_frame) / 1000.0) }
-    last_frame = now
-    if next == scene and fit(canvas) == size and @grass is not none { continue }
-    scene = next
-    size = fit(canvas)
-    if @grass is none { @grass = pen.create_pattern(ground.picture(), "repeat") }
-    if @grass is some(grass) { paint(pen, grass, scene, size) }
-  }
 }
 
 // The scene once the light and the fog have caught up with the game.
@@ -53,8 +36,9 @@ fn settled() -> Scene {
   }
 }
 
-fn advance(scene: Scene, seconds: F64) -> Scene {
-  goal = settled()
+fn advance(scene: Scene, frame: Frame) -> Scene {
+  if motion.is_reduced() { return settled() }
+  (goal, seconds) = (settled(), frame.since_last)
   Scene {
     ..goal,
     // The fog lifts slowly, but it's back at once in a world that hasn't been mapped.
@@ -66,6 +50,10 @@ fn advance(scene: Scene, seconds: F64) -> Scene {
 
 fn approach(from: F64, to: F64, step: F64) -> F64 { to.clamp(from - step, from + step) }
 
+fn grass_for(pen: CanvasRenderingContext2D) -> CanvasPattern? {
+  pen.create_pattern(ground.picture(), "repeat")
+}
+
 fn paint(pen: CanvasRenderingContext2D, grass: CanvasPattern, scene: Scene, size: Vector) {
   eased = scene.clearness.pow(2.0) * (3.0 - 2.0 * scene.clearness)
   share = foggy_share * (clear_share / foggy_share).pow(eased)
@@ -75,20 +63,4 @@ fn paint(pen: CanvasRenderingContext2D, grass: CanvasPattern, scene: Scene, size
   pen.set_transform(zoom, 0, 0, zoom, size.x / 2.0, size.y / 2.0)
   land.paint(pen, grass, scene, reach)
   weather.paint(pen, scene, reach)
-}
-
-// Gives a canvas as many pixels as it covers, and returns its size.
-pub fn fit(canvas: HTMLCanvasElement) -> Vector {
-  ratio = min(window.device_pixel_ratio, 2.0)
-  size = Vector {
-    x: (F64(canvas.client_width) * ratio).round(),
-    y: (F64(canvas.client_height) * ratio).round(),
-  }
-
-  if F64(canvas.width) != size.x or F64(canvas.height) != size.y {
-    canvas.width = size.x
-    canvas.height = size.y
-  }
-
-  size
 }
