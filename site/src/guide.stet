@@ -1,5 +1,5 @@
 // Tells the player what to do next.
-import ./rules/chart { Chart, Join, Link }
+import ./rules/chart { Chart, Join, Passage }
 import ./rules/evidence { latest_join }
 import ./rules/outing { Outing, letters }
 import ./rules/progress { Progress }
@@ -42,11 +42,15 @@ pub fn advice(outing: Outing, progress: Progress, is_guided: Bool) -> Text {
 // The join that the walker has just come through, unless the map has it already.
 pub fn unmapped_join(outing: Outing, map: Chart) -> Join? {
   join = try latest_join(outing.notebook)
-  if map.link(join.from) == Link { to: join.to, is_twisted: join.is_twisted } { none } else { join }
+  if map.passage(join.from) == Passage { to: join.to, is_twisted: join.is_twisted } {
+    none
+  } else {
+    join
+  }
 }
 
 fn spell_out(join: Join, map: Chart) -> Text {
-  if map.link(join.from)?.to == join.to {
+  if map.passage(join.from)?.to == join.to {
     return if join.is_twisted {
       "One end of that lane had a mirrored letter and the other didn't, so press Twist on its join."
     } else {

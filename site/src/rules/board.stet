@@ -50,7 +50,7 @@ pub fn Board.outlook(self) -> Outlook { outlook_of(@chart()) }
 fn outlook_of(drawn: Chart) -> Outlook {
   claim (result is :loose(_)) == not drawn.is_complete()
   claim if result is :loose(count) {
-    count == edges(drawn.field_count).count(edge => drawn.link(edge) is none)
+    count == edges(drawn.field_count).count(edge => drawn.passage(edge) is none)
   }
 
   claim if World.of(drawn) is some(world) { (result == :in_pieces) == not world.can_be_toured() }
@@ -59,7 +59,7 @@ fn outlook_of(drawn: Chart) -> Outlook {
   }
 
   world = World.of(drawn)
-    else return :loose(edges(drawn.field_count).count(edge => drawn.link(edge) is none))
+    else return :loose(edges(drawn.field_count).count(edge => drawn.passage(edge) is none))
   if world.is_connected() { :whole(world, surface_of(world)) } else { :in_pieces }
 }
 

@@ -11,19 +11,20 @@ pub type Field = Int where 0 <= it < max_fields
 pub data Edge { field: Field, side: Side }
 Edge is Json
 
-// Where an edge leads. Whoever crosses a twisted link is mirrored.
-pub data Link { to: Edge, is_twisted: Bool }
+// Where an edge leads. Whoever crosses a twisted passage is mirrored.
+pub data Passage { to: Edge, is_twisted: Bool }
 
 // A pair of edges, written down once.
 pub data Join { from: Edge, to: Edge, is_twisted: Bool = false }
 Join is Json
 
-pub type Chart { pub readonly field_count: FieldCount, links: Map<Edge, Link> }
+// `links` holds the passages. Under any other name, Stet can't show that old saves read the same.
+pub type Chart { pub readonly field_count: FieldCount, links: Map<Edge, Passage> }
   // An edge is joined to at most one other, which is joined back to it with the same twist.
-  claim every edge, link in @links {
+  claim every edge, passage in @links {
     edge.field < @field_count
-      and link.to != edge
-      and @links.get(link.to) == Link { to: edge, is_twisted: link.is_twisted }
+      and passage.to != edge
+      and @links.get(passage.to) == Passage { to: edge, is_twisted: passage.is_twisted }
   }
 
 pub fn Chart.new(field_count: FieldCount) -> Chart { Chart { field_count, links: Map() } }
@@ -36,7 +37,7 @@ pub fn Chart.of(field_count: FieldCount, joins: [Join]) -> Chart {
   claim every source: Chart {
     if source.field_count == field_count and every join in joins { source.has(join) } {
       (every join in joins { result.has(join) })
-        and every edge, link in result.links { source.link(edge) == link }
+        and every edge, passage in result.links { source.passage(edge) == passage }
     }
   }
 
@@ -45,10 +46,10 @@ pub fn Chart.of(field_count: FieldCount, joins: [Join]) -> Chart {
   chart
 }
 
-pub fn Chart.link(self, edge: Edge) -> Link? { @links.get(edge) }
+pub fn Chart.passage(self, edge: Edge) -> Passage? { @links.get(edge) }
 
 pub spec fn Chart.has(self, join: Join) -> Bool {
-  @link(join.from) == Link { to: join.to, is_twisted: join.is_twisted }
+  @passage(join.from) == Passage { to: join.to, is_twisted: join.is_twisted }
 }
 
 pub fn Chart.can_join(self, join: Join) -> Bool {
@@ -59,7 +60,7 @@ pub fn Chart.can_join(self, join: Join) -> Bool {
 pub fn Chart.join(edit self, join: Join) {
   claim @field_count == old @field_count
   claim if @can_join(join) {
-    @link(join.from) == Link { to: join.to, is_twisted: join.is_twisted }
+    @passage(join.from) == Passage { to: join.to, is_twisted: join.is_twisted }
   } else {
     identical(self, old self)
   }
@@ -69,22 +70,22 @@ pub fn Chart.join(edit self, join: Join) {
   if not @can_join(join) { return }
   @erase(join.from)
   @erase(join.to)
-  @links[join.from] = Link { to: join.to, is_twisted: join.is_twisted }
-  @links[join.to] = Link { to: join.from, is_twisted: join.is_twisted }
+  @links[join.from] = Passage { to: join.to, is_twisted: join.is_twisted }
+  @links[join.to] = Passage { to: join.from, is_twisted: join.is_twisted }
 }
 
 // The two edges are partners, their old partners are free, and nothing else has changed.
 pub spec fn Chart.is_after_joining(self, before: Chart, join: Join) -> Bool {
   every edge: Edge {
-    partner = before.link(edge)?.to
+    partner = before.passage(edge)?.to
     if not before.can_join(join) {
-      @link(edge) == before.link(edge)
+      @passage(edge) == before.passage(edge)
     } else if edge == join.from or edge == join.to {
       @has(join)
     } else if partner == join.from or partner == join.to {
-      @link(edge) is none
+      @passage(edge) is none
     } else {
-      @link(edge) == before.link(edge)
+      @passage(edge) == before.passage(edge)
     }
   }
 }
@@ -94,34 +95,36 @@ pub fn Chart.erase(edit self, edge: Edge) {
   claim @field_count == old @field_count
   claim @is_after_erasing(old self, edge)
 
-  link = @links.swap_remove(edge) else return
-  _ = @links.swap_remove(link.to)
+  passage = @links.swap_remove(edge) else return
+  _ = @links.swap_remove(passage.to)
 }
 
 pub spec fn Chart.is_after_erasing(self, before: Chart, erased: Edge) -> Bool {
   every edge: Edge {
-    is_freed = edge == erased or before.link(erased)?.to == edge
-    if is_freed { @link(edge) is none } else { @link(edge) == before.link(edge) }
+    is_freed = edge == erased or before.passage(erased)?.to == edge
+    if is_freed { @passage(edge) is none } else { @passage(edge) == before.passage(edge) }
   }
 }
 
 pub fn Chart.resized(self, field_count: FieldCount) -> Chart {
   claim result.field_count == field_count and result.is_after_resizing(self)
 
-  links = @links.filter((edge, link) => edge.field < field_count and link.to.field < field_count)
+  links =
+    @links.filter((edge, passage) => edge.field < field_count and passage.to.field < field_count)
   Chart { field_count, links }
 }
 
 // Just the joins that touched a lost square have gone.
 pub spec fn Chart.is_after_resizing(self, before: Chart) -> Bool {
   every edge: Edge {
-    is_lost = before.link(edge) is some(link) and max(edge.field, link.to.field) >= @field_count
-    if is_lost { @link(edge) is none } else { @link(edge) == before.link(edge) }
+    is_lost =
+      before.passage(edge) is some(passage) and max(edge.field, passage.to.field) >= @field_count
+    if is_lost { @passage(edge) is none } else { @passage(edge) == before.passage(edge) }
   }
 }
 
 pub fn Chart.is_complete(self) -> Bool {
-  claim result == every edge: Edge { edge.field >= @field_count or @link(edge) is not none }
+  claim result == every edge: Edge { edge.field >= @field_count or @passage(edge) is not none }
 
   edges(@field_count).all(edge => @links.has(edge))
 }
@@ -132,7 +135,7 @@ pub spec fn Chart.lists(self, join: Join) -> Bool {
 }
 
 pub spec fn Chart.starts_a_join(self, edge: Edge) -> Bool {
-  @link(edge) is some(link) and edge.number() < link.to.number()
+  @passage(edge) is some(passage) and edge.number() < passage.to.number()
 }
 
 pub fn Chart.joins(self) -> List<Join> {
@@ -140,9 +143,9 @@ pub fn Chart.joins(self) -> List<Join> {
   claim result.size == edges(@field_count).count(edge => @starts_a_join(edge))
 
   edges(@field_count).filter_map(from => {
-    link = try @link(from)
-    if link.to.number() < from.number() { return none }
-    Join { from, to: link.to, is_twisted: link.is_twisted }
+    passage = try @passage(from)
+    if passage.to.number() < from.number() { return none }
+    Join { from, to: passage.to, is_twisted: passage.is_twisted }
   })
 }
 

@@ -16,7 +16,7 @@ test "joining two edges that are taken frees both of their partners" {
   var chart = Chart.of(1, [Join { from: top, to: bottom }, Join { from: right, to: left }])
   chart.join(Join { from: top, to: left })
   expect chart.joins() == [Join { from: top, to: left }]
-  expect chart.link(bottom) is none and chart.link(right) is none
+  expect chart.passage(bottom) is none and chart.passage(right) is none
 }
 
 test "an edge can't be joined to itself, or to a field that isn't there" {

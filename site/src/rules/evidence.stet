@@ -1,5 +1,5 @@
 // Reads joins out of the notebook. A crossing only shows one if there was a sign at both ends.
-import ./chart { Edge, Field, Join, Link }
+import ./chart { Edge, Field, Join, Passage }
 import ./likeness { is_drawn_as }
 import ./outing { Entry, Outing }
 import ./world { Pose, World }
@@ -14,7 +14,7 @@ pub data Evidence { crossing: Int, join: Join }
 pub spec fn is_true(join: Join, outing: Outing) -> Bool {
   from = outing.signs.get(join.from.field) else return false
   to = outing.signs.get(join.to.field) else return false
-  outing.world.link(from.edge_at(join.from.side)) == Link {
+  outing.world.passage(from.edge_at(join.from.side)) == Passage {
     to: to.edge_at(join.to.side),
     is_twisted: join.is_twisted != (from.facing.is_mirrored != to.facing.is_mirrored),
   }

@@ -1,6 +1,6 @@
 // Says what's wrong with a map that was turned down. It uses only what the player has seen, so that
 // it never gives the answer away.
-import ./chart { Edge, Link }
+import ./chart { Edge, Passage }
 import ./evidence { evidence_in }
 import ./outing { Entry }
 import ./world { World }
@@ -25,7 +25,7 @@ pub fn find_fault(map: World, notebook: [Entry]) -> Fault {
   // A clue names a crossing that really disagrees with the map, in the way that it says.
   claim if result is :wrong_partner(crossing, edge) {
     any seen in evidence_in(notebook) {
-      seen.crossing == crossing and seen.join.from == edge and map.link(edge).to != seen.join.to
+      seen.crossing == crossing and seen.join.from == edge and map.passage(edge).to != seen.join.to
     }
   }
 
@@ -33,7 +33,7 @@ pub fn find_fault(map: World, notebook: [Entry]) -> Fault {
     any seen in evidence_in(notebook) {
       seen.crossing == crossing
         and seen.join.from == edge
-        and map.link(edge) == Link { to: seen.join.to, is_twisted: not seen.join.is_twisted }
+        and map.passage(edge) == Passage { to: seen.join.to, is_twisted: not seen.join.is_twisted }
     }
   }
 
@@ -44,7 +44,7 @@ pub fn find_fault(map: World, notebook: [Entry]) -> Fault {
 
   for evidence in evidence_in(notebook) {
     (crossing, join) = (evidence.crossing, evidence.join)
-    drawn = map.link(join.from)
+    drawn = map.passage(join.from)
     if drawn.to != join.to { return :wrong_partner(crossing, join.from) }
     if drawn.is_twisted != join.is_twisted { return :wrong_twist(crossing, join.from) }
   }

@@ -2,7 +2,7 @@
 //
 // Turning a field over counts as turning it. An empty field has no front or back, so someone who
 // first meets one through a twist has no way to tell, and will fairly draw it the other way round.
-import ./chart { Chart, Edge, FieldCount, Join, Link, edges }
+import ./chart { Chart, Edge, FieldCount, Join, Passage, edges }
 import ./facing { Side, facings }
 import ./world { Pose, World }
 
@@ -19,11 +19,11 @@ pub spec fn is_drawn_as(world: World, map: Chart, placing: [Pose]) -> Bool {
     })
     and every edge: Edge {
       if edge.field < world.field_count() {
-        link = world.link(edge)
-        (here, there) = (placing[edge.field], placing[link.to.field])
-        map.link(Edge { field: here.field, side: here.facing.shows(edge.side) }) == Link {
-          to: Edge { field: there.field, side: there.facing.shows(link.to.side) },
-          is_twisted: link.is_twisted != (here.facing.is_mirrored != there.facing.is_mirrored),
+        passage = world.passage(edge)
+        (here, there) = (placing[edge.field], placing[passage.to.field])
+        map.passage(Edge { field: here.field, side: here.facing.shows(edge.side) }) == Passage {
+          to: Edge { field: there.field, side: there.facing.shows(passage.to.side) },
+          is_twisted: passage.is_twisted != (here.facing.is_mirrored != there.facing.is_mirrored),
         }
       }
     }
@@ -71,12 +71,12 @@ fn fits_so_far(world: World, map: Chart, begun: [Pose]) -> Bool {
   }
 
   edges(world.field_count()).all(edge => {
-    link = world.link(edge)
+    passage = world.passage(edge)
     here = begun.get(edge.field) else return true
-    there = begun.get(link.to.field) else return true
+    there = begun.get(passage.to.field) else return true
     is_flipped = here.facing.is_mirrored != there.facing.is_mirrored
-    map.link(here.draws(edge.side))
-      == Link { to: there.draws(link.to.side), is_twisted: link.is_twisted != is_flipped }
+    map.passage(here.draws(edge.side))
+      == Passage { to: there.draws(passage.to.side), is_twisted: passage.is_twisted != is_flipped }
   })
 }
 

@@ -1,7 +1,7 @@
 // A plan's code is what follows "#" in its link. README.md gives the form. Links that have been
 // sent have to go on working, so a different form needs a different first letter.
 import codec
-import ./chart { Chart, Edge, FieldCount, Join, Link, edges }
+import ./chart { Chart, Edge, FieldCount, Join, Passage, edges }
 import ./plan { Name, Plan }
 import ./seal
 import ./world { World, equal_worlds_have_the_same_tours }
@@ -95,18 +95,18 @@ spec fn spell(bytes: [u8], plan: Plan) -> Bool {
   bytes.size == 1 + 4 * count + plan.name.size
     and bytes[0] == count
     and bytes[1 + 4 * count..] == plan.name
-    and spell_links(bytes[1..1 + 4 * count], plan.world)
+    and spell_passages(bytes[1..1 + 4 * count], plan.world)
 }
 
-spec fn spell_links(links: [u8], world: World) -> Bool {
-  links == edges(world.field_count()).map(edge => byte_of(world.link(edge)))
+spec fn spell_passages(passages: [u8], world: World) -> Bool {
+  passages == edges(world.field_count()).map(edge => byte_of(world.passage(edge)))
 }
 
 fn bytes_of(plan: Plan) -> List<u8> {
   claim spell(result, plan)
 
   count = plan.world.field_count()
-  concat([[u8(count)], edges(count).map(edge => byte_of(plan.world.link(edge))), plan.name])
+  concat([[u8(count)], edges(count).map(edge => byte_of(plan.world.passage(edge))), plan.name])
 }
 
 fn plan_from(bytes: [u8]) -> Plan? {
@@ -136,18 +136,18 @@ fn plan_from(bytes: [u8]) -> Plan? {
   found
 }
 
-fn chart_from(count: FieldCount, links: [u8]) -> Chart {
-  require links.size == 4 * count
+fn chart_from(count: FieldCount, passages: [u8]) -> Chart {
+  require passages.size == 4 * count
   claim every world: World {
-    if world.field_count() == count and spell_links(links, world) { result == world.chart }
+    if world.field_count() == count and spell_passages(passages, world) { result == world.chart }
   }
 
-  joins = edges(count).filter_map(edge => join_from(edge, links[edge.number()]))
+  joins = edges(count).filter_map(edge => join_from(edge, passages[edge.number()]))
   drawn = Chart.of(count, joins)
   prove every world: World {
-    if world.field_count() == count and spell_links(links, world) { drawn == world.chart }
+    if world.field_count() == count and spell_passages(passages, world) { drawn == world.chart }
   } by {
-    if world.field_count() == count and spell_links(links, world) {
+    if world.field_count() == count and spell_passages(passages, world) {
       prove every join in joins { world.chart.has(join) }
     }
   }
@@ -155,14 +155,14 @@ fn chart_from(count: FieldCount, links: [u8]) -> Chart {
   drawn
 }
 
-fn byte_of(link: Link) -> u8 {
-  u8(2 * link.to.number() + (if link.is_twisted { 1 } else { 0 }))
+fn byte_of(passage: Passage) -> u8 {
+  u8(2 * passage.to.number() + (if passage.is_twisted { 1 } else { 0 }))
 }
 
 fn join_from(from: Edge, byte: u8) -> Join? {
-  claim every link: Link {
-    if byte == byte_of(link) {
-      result == Join { from, to: link.to, is_twisted: link.is_twisted }
+  claim every passage: Passage {
+    if byte == byte_of(passage) {
+      result == Join { from, to: passage.to, is_twisted: passage.is_twisted }
     }
   }
 

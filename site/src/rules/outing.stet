@@ -236,7 +236,7 @@ pub fn Outing.do(edit self, deed: Deed) {
     exit = (old @pose).edge_at(direction)
     every lane: Edge {
       @trodden.has(lane)
-        == ((old @trodden).has(lane) or lane == exit or lane == @world.link(exit).to)
+        == ((old @trodden).has(lane) or lane == exit or lane == @world.passage(exit).to)
     }
   } else {
     @trodden == old @trodden

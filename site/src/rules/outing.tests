@@ -79,7 +79,7 @@ test "footprints are at both ends of each join that's been crossed, from any pos
   for pose, _ in world.routes() {
     for side in Side.all {
       (lane, direction) = (Edge { field: pose.field, side }, pose.facing.shows(side))
-      is_crossed = exits.has(lane) or exits.has(world.link(lane).to)
+      is_crossed = exits.has(lane) or exits.has(world.passage(lane).to)
       is_signed = outing.signs.any(sign => sign.field == pose.field)
       expect outing.shows_footprints(pose, direction, false) == is_crossed
       expect outing.shows_footprints(pose, direction, true) == (is_crossed and is_signed)

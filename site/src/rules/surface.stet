@@ -158,9 +158,9 @@ fn face_leaders(world: World) -> List<Int> {
   claim result.size == world.field_count() * 2
   claim every edge: Edge {
     if edge.field < world.field_count() {
-      link = world.link(edge)
-      result[face(edge.field, false)] == result[face(link.to.field, link.is_twisted)]
-        and result[face(edge.field, true)] == result[face(link.to.field, not link.is_twisted)]
+      passage = world.passage(edge)
+      result[face(edge.field, false)] == result[face(passage.to.field, passage.is_twisted)]
+        and result[face(edge.field, true)] == result[face(passage.to.field, not passage.is_twisted)]
     }
   }
 
@@ -195,8 +195,8 @@ spec fn agree_across_joins(world: World, labels: [Int]) -> Bool {
 }
 
 fn faces_across(world: World, edge: Edge, is_back: Bool) -> (Int, Int) {
-  link = world.link(edge)
-  (face(edge.field, is_back), face(link.to.field, is_back != link.is_twisted))
+  passage = world.passage(edge)
+  (face(edge.field, is_back), face(passage.to.field, is_back != passage.is_twisted))
 }
 
 // If the page calls a world two-sided, no walk can bring anyone home mirrored.

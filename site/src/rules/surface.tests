@@ -25,7 +25,7 @@ test "the villages show a range of surfaces" {
 
 // Every way of joining up the edges that are still loose.
 fn completions(chart: Chart) -> List<World> {
-  loose = edges(chart.field_count).filter(edge => chart.link(edge) is none)
+  loose = edges(chart.field_count).filter(edge => chart.passage(edge) is none)
   from = loose.first() else return [World.of(chart) else panic("it's complete")]
   loose[1..].flat_map(to => [false, true].flat_map(is_twisted => {
     completions(Chart.of(chart.field_count, chart.joins() + [Join { from, to, is_twisted }]))

@@ -33,7 +33,7 @@ pub fn after_erasing(field_count: FieldCount, before: [Join?], edge: Edge) -> Li
 pub fn redrawn(before: [Join?], map: Chart) -> List<Join?> {
   claim show(result, map)
   claim every edge: Edge {
-    chart_of(map.field_count, result).link(edge) == map.link(edge)
+    chart_of(map.field_count, result).passage(edge) == map.passage(edge)
   }
 
   joins = map.joins()
@@ -58,17 +58,17 @@ pub fn redrawn(before: [Join?], map: Chart) -> List<Join?> {
 proof fn threads_give_the_map(threads: [Join?], map: Chart) {
   require show(threads, map)
   claim every edge: Edge {
-    chart_of(map.field_count, threads).link(edge) == map.link(edge)
+    chart_of(map.field_count, threads).passage(edge) == map.passage(edge)
   }
 
   drawn = threads.filter_map(thread => thread)
   prove every join in drawn { chart_of(map.field_count, threads).has(join) }
   prove every edge: Edge {
-    chart_of(map.field_count, threads).link(edge) == map.link(edge)
+    chart_of(map.field_count, threads).passage(edge) == map.passage(edge)
   } by {
-    if map.link(edge) is some(link) {
-      out = Join { from: edge, to: link.to, is_twisted: link.is_twisted }
-      back = Join { from: link.to, to: edge, is_twisted: link.is_twisted }
+    if map.passage(edge) is some(passage) {
+      out = Join { from: edge, to: passage.to, is_twisted: passage.is_twisted }
+      back = Join { from: passage.to, to: edge, is_twisted: passage.is_twisted }
       prove map.lists(out) or map.lists(back)
       prove drawn.has(out) or drawn.has(back)
     }

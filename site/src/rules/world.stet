@@ -1,5 +1,5 @@
 // A world is a chart with no loose edges, so that it can be walked in for ever.
-import ./chart { Chart, Edge, Field, FieldCount, Link }
+import ./chart { Chart, Edge, Field, FieldCount, Passage }
 import ./facing { Facing, Side }
 
 // The village is field 0, and a walk begins there with the village upright.
@@ -29,29 +29,29 @@ pub fn World.of(chart: Chart) -> World? {
 
 pub fn World.field_count(self) -> FieldCount { @chart.field_count }
 
-pub fn World.link(self, edge: Edge) -> Link {
+pub fn World.passage(self, edge: Edge) -> Passage {
   require edge.field < @field_count()
 
   // Every edge joins exactly one other, which joins it back.
   claim result.to != edge and result.to.field < @field_count()
-  claim @chart.link(edge) == result
-  claim @chart.link(result.to) == Link { to: edge, is_twisted: result.is_twisted }
+  claim @chart.passage(edge) == result
+  claim @chart.passage(result.to) == Passage { to: edge, is_twisted: result.is_twisted }
 
-  @chart.link(edge) else panic("a world has no loose edges")
+  @chart.passage(edge) else panic("a world has no loose edges")
 }
 
 // The next field swings round so that the edge that the walker came in by is behind them.
 pub fn World.cross(self, from: Pose, direction: Side) -> Pose {
   require from.field < @field_count()
-  spec taken = @link(from.edge_at(direction))
+  spec taken = @passage(from.edge_at(direction))
   claim result.edge_at(direction.opposite()) == taken.to
   claim (result.facing.is_mirrored != from.facing.is_mirrored) == taken.is_twisted
 
-  link = @link(from.edge_at(direction))
-  is_mirrored = from.facing.is_mirrored != link.is_twisted
+  passage = @passage(from.edge_at(direction))
+  is_mirrored = from.facing.is_mirrored != passage.is_twisted
   Pose {
-    field: link.to.field,
-    facing: Facing.showing(link.to.side, direction.opposite(), is_mirrored),
+    field: passage.to.field,
+    facing: Facing.showing(passage.to.side, direction.opposite(), is_mirrored),
   }
 }
 

@@ -10,8 +10,8 @@ spec fn Tip.corner(self) -> Int {
 
 // The tip that touches this one, on the other side of the hedge.
 spec fn Tip.across(self, world: World) -> Tip {
-  link = world.chart.link(@edge) else return self
-  Tip { edge: link.to, is_end: @is_end == link.is_twisted }
+  passage = world.chart.passage(@edge) else return self
+  Tip { edge: passage.to, is_end: @is_end == passage.is_twisted }
 }
 
 spec fn agree_at(world: World, labels: [Int], tip: Tip) -> Bool {
@@ -80,9 +80,9 @@ proof fn walking_finds_the_touching_corners(world: World, pairs: [(Int, Int)], l
     prove every tip: Tip {
       if tip.edge.field < world.field_count() { agree_at(world, labels, tip) }
     } by {
-      link = world.link(tip.edge)
-      out = Join { from: tip.edge, to: link.to, is_twisted: link.is_twisted }
-      back = Join { from: link.to, to: tip.edge, is_twisted: link.is_twisted }
+      passage = world.passage(tip.edge)
+      out = Join { from: tip.edge, to: passage.to, is_twisted: passage.is_twisted }
+      back = Join { from: passage.to, to: tip.edge, is_twisted: passage.is_twisted }
       prove joins.has(out) or joins.has(back)
       a_join_has_two_tips(world, labels, out)
       a_join_has_two_tips(world, labels, back)
@@ -120,6 +120,6 @@ proof fn two_joins_a_field(world: World) {
   all = edges(world.field_count())
   starts = all.filter(edge => world.chart.starts_a_join(edge))
   ends = all.filter(edge => not world.chart.starts_a_join(edge))
-  pigeonhole(starts, edge => world.chart.link(edge)?.to else edge, ends)
-  pigeonhole(ends, edge => world.chart.link(edge)?.to else edge, starts)
+  pigeonhole(starts, edge => world.chart.passage(edge)?.to else edge, ends)
+  pigeonhole(ends, edge => world.chart.passage(edge)?.to else edge, starts)
 }

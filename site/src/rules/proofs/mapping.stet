@@ -30,18 +30,18 @@ proof fn the_signs_place_the_fields(outing: Outing, map: World) {
 
   prove every edge: Edge {
     if edge.field < count {
-      link = world.link(edge)
-      (here, there) = (placing[edge.field], placing[link.to.field])
-      map.chart.link(here.draws(edge.side)) == Link {
-        to: there.draws(link.to.side),
-        is_twisted: link.is_twisted != (here.facing.is_mirrored != there.facing.is_mirrored),
+      passage = world.passage(edge)
+      (here, there) = (placing[edge.field], placing[passage.to.field])
+      map.chart.passage(here.draws(edge.side)) == Passage {
+        to: there.draws(passage.to.side),
+        is_twisted: passage.is_twisted != (here.facing.is_mirrored != there.facing.is_mirrored),
       }
     }
   } by {
     if edge.field < count {
       join = join_from(map, placing[edge.field].draws(edge.side))
       prove is_true(join, outing) and signs[join.from.field].edge_at(join.from.side) == edge
-      prove placing[world.link(edge).to.field].field == join.to.field
+      prove placing[world.passage(edge).to.field].field == join.to.field
     }
   }
 
@@ -51,7 +51,7 @@ proof fn the_signs_place_the_fields(outing: Outing, map: World) {
 spec fn join_from(map: World, edge: Edge) -> Join {
   require edge.field < map.field_count()
 
-  Join { from: edge, to: map.link(edge).to, is_twisted: map.link(edge).is_twisted }
+  Join { from: edge, to: map.passage(edge).to, is_twisted: map.passage(edge).is_twisted }
 }
 
 // The square that has a field's letter, and how the field lies there.

@@ -49,7 +49,7 @@ proof fn a_turn_sews_one_join(world: World, edge: Edge, tip: Tip) {
 
   spec before = partner(world, edge.number(), tip)
   spec after = partner(world, edge.number() + 1, tip)
-  spec far = world.link(edge).to
+  spec far = world.passage(edge).to
   claim if world.chart.starts_a_join(edge) and (tip.edge == edge or tip.edge == far) {
     before == tip.other_end() and after == tip.across(world)
   } else {
@@ -70,7 +70,7 @@ proof fn a_join_adds_at_most_one(world: World, edge: Edge) {
     or (gained.abs() == 1 and not has_a_one_sided_piece(fields, before))
 
   sewn = edge.number()
-  far = world.link(edge).to
+  far = world.passage(edge).to
   a = Tip { edge, is_end: false }
   c = a.across(world).other_end()
   rest = before.filter(stitch => stitch.from.edge != edge and stitch.from.edge != far)
@@ -97,7 +97,7 @@ proof fn unpicking_frees_two_edges(world: World, edge: Edge, rest: [Stitch]) {
   require edge.field < world.field_count() and world.chart.starts_a_join(edge)
 
   spec fields = world.field_count()
-  spec far = world.link(edge).to
+  spec far = world.passage(edge).to
 
   require every stitch: Stitch {
     rest.has(stitch)

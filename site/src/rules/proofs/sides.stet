@@ -20,11 +20,11 @@ proof fn unmirrored_worlds_have_two_sides(world: World, routes: Map<Pose, List<S
     }
   } by {
     if edge.field < world.field_count() {
-      link = world.link(edge)
+      passage = world.passage(edge)
 
       // A join can be crossed either way.
       reaching_crosses(world, routes, edge, is_back)
-      reaching_crosses(world, routes, link.to, is_back != link.is_twisted)
+      reaching_crosses(world, routes, passage.to, is_back != passage.is_twisted)
     }
   }
 
