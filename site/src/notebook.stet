@@ -4,6 +4,7 @@ import icons { Icon }
 import ./game
 import ./keys
 import ./paper/sketch { FieldSketch }
+import ./rules/evidence { crossing_numbers }
 import ./rules/outing { Entry }
 import ./scene/vector { toward }
 import ./words
@@ -23,6 +24,12 @@ fn leaf_through(event: KeyEvent) {
 fn middle_of(element: Element) -> F64 {
   box = element.get_bounding_client_rect()
   box.x + box.width / 2.0
+}
+
+// Each note is handed its own number, since looking them up would redraw them all at every step.
+fn numbered(notebook: [Entry]) -> List<(Entry, Int)> {
+  numbers = crossing_numbers(notebook)
+  List.filled_by(notebook.size, line => (notebook[line], numbers[line]))
 }
 
 pub view Notebook() {
@@ -56,9 +63,8 @@ pub view Notebook() {
     on.keydown={leaf_through(event)}
   >
     <ol>
-      for i, entry in game.outing.notebook key i {
-        // Each day begins with an entry that isn't a crossing.
-        <Note entry={entry} crossing={i + 1 - entry.day}/>
+      for i, line in numbered(game.outing.notebook) key i {
+        <Note entry={line.0} crossing={line.1}/>
       }
     </ol>
   </div>

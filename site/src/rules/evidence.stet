@@ -53,6 +53,22 @@ spec fn is_shown_at(notebook: [Entry], line: Int, evidence: Evidence) -> Bool {
     and evidence.crossing == notebook[1..line + 1].count(entry => entry.direction is not none)
 }
 
+// For each line, the number of the latest crossing. A clue and the notebook both go by these, so
+// that the crossing which is marked is the one that's named.
+pub fn crossing_numbers(notebook: [Entry]) -> List<Int> {
+  claim result.size == notebook.size
+  claim every line in 1..notebook.size {
+    result[line] == notebook[1..line + 1].count(entry => entry.direction is not none)
+  }
+
+  var numbers = List.filled(notebook.size, 0)
+  for line in 1..notebook.size {
+    numbers[line] = numbers[line - 1] + (if notebook[line].direction is none { 0 } else { 1 })
+  }
+
+  numbers
+}
+
 pub fn evidence_in(notebook: [Entry]) -> List<Evidence> {
   claim every evidence in result {
     any line in 1..notebook.size { is_shown_at(notebook, line, evidence) }
@@ -64,11 +80,11 @@ pub fn evidence_in(notebook: [Entry]) -> List<Evidence> {
     }
   }
 
-  var found = List<Evidence>(), crossing = 0
+  numbers = crossing_numbers(notebook)
+  var found = List<Evidence>()
   for i in 1..notebook.size {
-    if notebook[i].direction is not none { crossing += 1 }
     if join_between(notebook[i - 1], notebook[i]) is some(join) {
-      found.push(Evidence { crossing, join })
+      found.push(Evidence { crossing: numbers[i], join })
     }
   }
 
