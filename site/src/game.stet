@@ -1,4 +1,5 @@
-// The page's state. All that lasts is in one saved value, and the rest is worked out from it.
+// The game's state. What the player has done in each place is in one saved value, and the rest is
+// worked out from it. The board is saved apart, by workshop.stet.
 import storage
 import widgets/toasts
 import ./motion

@@ -1,6 +1,6 @@
 import random
 import ./chart { FieldCount }
-import ./samples { redrawn }
+import ./samples { rearranged }
 import ./surface { post_count, surface_of }
 import ./villages { laid_out, uncharted }
 
@@ -31,14 +31,14 @@ test "an unfinished map matches nothing" {
 test "a world matches itself with its fields shuffled and turned" (count: FieldCount, seed: Int) {
   world = uncharted(count, seed)
   var rng = random.new(seed)
-  expect find_placing(world, redrawn(world, edit rng)) is not none
+  expect find_placing(world, rearranged(world, edit rng)) is not none
 }
 
 // The explanation counts the world's posts, and letters those of the map.
 test "an accepted map has the world's surface and its posts" (count: FieldCount, seed: Int) {
   world = uncharted(count, seed)
   var rng = random.new(seed)
-  map = World.of(redrawn(world, edit rng)) else panic("it has every join")
+  map = World.of(rearranged(world, edit rng)) else panic("it has every join")
   expect map.is_connected() and post_count(map) == post_count(world)
   if map.is_connected() { expect surface_of(map) == surface_of(world) }
 }

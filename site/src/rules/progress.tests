@@ -1,7 +1,7 @@
 import random
 import ./chart { FieldCount }
 import ./facing { Side }
-import ./samples { redrawn }
+import ./samples { rearranged }
 import ./surface { Surface, surface_of }
 import ./villages { Village, laid_out, uncharted }
 
@@ -126,10 +126,10 @@ test "the score counts each wrong map once, however its fields were turned and n
     guess = uncharted(count, rng.below(9999))
     if surface_of(guess) == surface_of(world) { continue }
     mistake = copy mistakes.get_or_insert(surface_of(guess), guess)
-    draw_and_check(edit progress, world, redrawn(mistake, edit rng))
+    draw_and_check(edit progress, world, rearranged(mistake, edit rng))
   }
 
-  draw_and_check(edit progress, world, redrawn(world, edit rng))
+  draw_and_check(edit progress, world, rearranged(world, edit rng))
   expect progress.score?.wrong_maps == mistakes.size
 }
 

@@ -37,7 +37,7 @@ pub fn journey_in(
 }
 
 // A map of the world, with its fields shuffled, turned and turned over at random.
-pub fn redrawn(world: World, edit rng: Rng) -> Chart {
+pub fn rearranged(world: World, edit rng: Rng) -> Chart {
   count = world.field_count()
   var placing = List.filled_by(count, field => Pose { field, facing: facings[rng.below(8)] })
   rng.shuffle(edit placing)
