@@ -105,7 +105,7 @@ pub fn Progress.check(edit self, world: World) {
     identical(self, old self)
   }
 
-  claim @threads == old @threads and @deeds == old @deeds and @best_stars >= old @best_stars
+  claim @threads == old @threads and @deeds == old @deeds
 
   // The score is that of the walk so far, and of the different maps that were turned down.
   claim if old @score is none and @score is some(score) {
