@@ -1,130 +1,178 @@
 # Where the Lanes Rejoin
 
-Walk out of a foggy village, come back turned or mirrored, and work out how the edges of its world
-are joined. When your map is right the fog lifts, and the page explains whether you've been walking
-on a sphere, a doughnut or something stranger. There are seven villages, and then random parishes of
-two to four fields.
+This is a puzzle about the shape of a world, played on a web page. You walk out of a foggy village,
+come back turned or mirrored, and work out how the edges of its few square fields are joined. When
+your map is right the fog lifts, and the page explains whether you've been walking on a sphere, a
+doughnut or something stranger. You don't need to know any mathematics.
 
-- **Walk** with the arrows on the picture or on your keyboard. Each crossing spends daylight. At
-  night you sleep (Z), and wake in the village.
-- **Plant a sign** (P) in each meadow, since they all look alike. The notebook shows how each letter
-  lay when you passed it. Tab to it, and the arrow keys scroll it.
-- **Footprints** mark the lanes that you've walked. In fog, a meadow shows them once it has a sign.
-- **Join two edges** on the map by clicking both or by dragging, and press Twist if the lane swapped
-  your left and right. "Spell out each crossing" tells you what to draw.
-- **Check your map.** If it's wrong, you get a clue from your own notebook, which turns to the
-  crossing that the clue names and marks it.
-- **Make a world,** under Villages, on a board of one to four squares. The board says what surface
-  your joins would make. Name it and walk in it, and it's kept under "Your worlds".
-- **Send this world** copies a link to one of your worlds or to a parish. Whoever opens it starts
-  there, in fog.
+There are seven villages, and then random parishes of two to four fields. You can also make a world
+of your own under "Villages", and send it to a friend as a link. Your browser keeps your progress in
+every village, in each of your worlds and in your latest parish.
 
-Your progress is kept in the browser, for every village, each of your worlds and your latest parish,
-and so is the board. The page is written in Stet, whose pages are experimental, and it has only been
-tried in Chromium.
+## Map your first village
 
-    stet run --watch    # serves it at http://127.0.0.1:8080
-    stet prove          # proves the claims
-    stet test           # runs the tests, which need Node 22.15 or later, and Chromium
-    stet test --scripts # also runs the scripts in test/, which need Python 3.10 and a recent Chromium
-    stet release        # writes the site to site/dist
+You need Stet, and Node 22.15 or later. Stet's pages are experimental, and this one has only been
+tried in Chromium. Run this in the project's folder, and open http://127.0.0.1:8080.
 
-## What the owner has settled
+    stet run --watch
 
-These must always hold:
+You start in Hitherby, with "Day 1 · 9 crossings left". Under the picture, the page says "The
+village. The R is upright." Your map has a square for each field, with a dot on each edge. An edge
+is named by its square's letter, so "R right" is the dot on the right of the square with the R.
 
-- Everything that the rules let you do takes effect, and is there when you come back, in any place
-  and after any length of walk.
-- Until your map is right, the picture never tells one unsigned meadow from another.
-- You can see every twist that you've drawn.
-- Whoever opens your link walks in exactly the world that you sent. A link that's cut short, or has
-  one character wrong, never opens a different one.
-- However a world arrives, every edge joins exactly one other, and every field can be reached.
-- Making, opening or removing a world never costs you work anywhere else, even with two tabs open.
-- Footprints never show on a lane that you haven't walked, however its field lies.
-- Footprints never change where a lane leads, or what it costs.
-- A key that you press in a text box never walks, plants or sleeps.
-- No two of your worlds have the same label, and "Remove" forgets just the one that it names.
-- The stars that you see are the stars that you've won.
+1. Press the right arrow key. The page says "A meadow with no sign."
+2. Press P to plant a sign, since all meadows look alike. It says "A meadow. The F is upright." and
+   "You left R by its right edge and came into F by its left. Join those two on your map." Click R
+   right and then F left, which are both lit up.
+3. Press the right arrow key again. You're already home, at "The village. The R is upright." It says
+   "You left F by its right edge and came into R by its left." Click F right and then R left.
+4. Press the up arrow key. Now it's "A meadow. The F is upside down." and "You left R by its top
+   edge and came into F by its top." Click R top and then F top.
+5. Press the up arrow key again. It says "You left F by its bottom edge and came into R by its
+   bottom." Click F bottom and then R bottom, and it says "Every edge has a partner."
+6. Click "Check my map". The fog lifts, and the page says "You've been walking on a sphere", because
+   "4 posts − 4 joins + 2 fields = 2". You win three stars, for "4 crossings in one day, right first
+   time".
 
-And these are the rules where the brief is silent:
+Click "On to Much Contrary" for a lane that brings you home mirrored, and press "Twist" on its join.
+You can also walk by the arrows on the picture, and join two dots by dragging. If night falls, press
+Z to sleep, and you'll wake in the village. If a map is wrong, you get a clue from your notebook,
+which shows how each letter lay as you passed it. "Spell out each crossing" turns the guide on or
+off, and "How to play" has the rest.
 
-- **Turning a field over counts as turning it.** So Hitherby, which has no twist, can be won with F
+## The rules, and how they're checked
+
+[SPEC.md](SPEC.md) is the owner's brief, and these are the rules that the owner has settled beside
+it. **Those in bold must always hold.**
+
+What's called proved holds for every world of up to four fields. The proofs are about the game's
+rules, and only cover the page itself where that's said below. So its words and pictures, saving and
+loading, and that a click or a key reaches the right rule are only tested. Apart from naming a
+surface, the proofs say nothing of a call that panics or never ends.
+
+### Walking
+
+- **Everything that the rules let you do takes effect, and is there when you come back, in any place
+  and after any length of walk.** A step isn't taken until it reaches the hedge. Whatever is still
+  waiting its turn is dropped, at no cost, if you go elsewhere or reload, or another tab saves.
+- **However a world arrives, every edge joins exactly one other, and every field can be reached.**
+- **A key that you press in a text box never walks, plants or sleeps.** Nor does one in a dialog or
+  in the link's popup, and the keys play again once that's closed.
+- No sign is planted while a place's map stands accepted. The signs in a save all stay, however late
+  they were planted.
+
+It's proved that every edge has one partner, with the same twist at both ends, and that every field
+can be reached. For that, each world is checked as it's built, dealt or read. Retracing any walk
+restores your field, bearing and handedness, and a crossing mirrors you just when its join is
+twisted. Each crossing spends one measure of daylight, and there's none in the dark. Only sleeping
+at night begins a new day, and it brings you home. A sign is planted upright, has its field to
+itself, and never moves or turns. Each crossing, planting and sleep that's allowed takes effect in
+order, in the place that you're in. The notebook tells of that real walk, and each join that's read
+from it is a true one.
+
+The keys are only tested. So is that a sign is painted as the caption and the notebook say, that the
+advice can always be followed, and that a parish's number always deals the same world.
+
+### Fog and footprints
+
+- **Until your map is right, the picture never tells one unsigned meadow from another.** So such a
+  meadow's footprints are hidden until you plant a sign there or the fog lifts.
+- **Footprints never show on a lane that you haven't walked, however its field lies.** A crossing
+  treads the lane that you leave by and the one that you come in by, and nothing else treads any. A
+  lane looks the same whichever way you walked it, and however often.
+- **Footprints never change where a lane leads, or what it costs.**
+- They turn and mirror with their field, and cover no sign or building. An arrow whose lane shows
+  them is described as "Walked already". Once the fog has lifted, they show in the distant fields,
+  and the arrows are see-through.
+- They last until you start that place afresh. Each place has its own, a link carries none, and an
+  older save shows those of its walk so far.
+
+It's proved that a lane has footprints just when you've walked it and the fog doesn't hide them, and
+that they never change a crossing. Of the picture, it's proved that none are painted for an unwalked
+lane, and that in fog an unsigned meadow gets no sheep, haystack, tree or footprint.
+
+It's only tested that they show in the right place, that the rest of the picture gives nothing away,
+and that the fog stays down and the surface unnamed until the map is right. That they keep clear of
+signs and buildings, and show through the arrows, was only looked at.
+
+### The map and its clues
+
+- **You can see every twist that you've drawn.** Where it's crowded, another thread may pass under a
+  twist's mark.
+- Turning a field over counts as turning it. So Hitherby, which has no twist, can be won with F
   turned over and a twist on every join.
-- **The guide, the clues and the lit square go by the printed letters,** since nobody can tell how a
-  wrong map was meant. That's a limit: if you've turned or renamed your fields and made a mistake,
-  a clue may blame a join that's right in your own terms. A clue that names a crossing says what it
-  goes by.
-- **No sign is planted while a place's map stands accepted.** Walking and sleeping go on, and the
-  signs in a save all stay, however late they were planted.
-- **Starting afresh leaves no edge selected.**
-- **A new parish replaces a mapped one without asking,** stars and all.
-- **A save that can be read is trusted,** even if it was edited.
-- **A save that can't be read starts a new game, with a notice** that stays until it's dismissed.
-  The old text stays in the browser, and moves to "journey.unread" at the next save, or to
-  "journey.unread.2" and so on if that's taken. A tab that already has your game open keeps it, and
-  so gives no notice.
-- **A world's name is trimmed, and has 1 to 30 Unicode code points.** "Walk in it" waits, and says
-  why, until the name is good and the world is whole and in one piece.
-- **Choosing fewer squares rubs out just the joins that touch the lost ones.** Nothing that's done
-  on the board touches any walk or map.
-- **The same name with the same joins and twists is the same world,** and you resume it. Anything
-  else is a new entry, even a turned copy, and none replaces a village, your parish or another
-  entry. The list names a world's surface only once it has stars.
-- **Worlds that share a name are numbered from 1, oldest first,** as in "Loop (2)". A number is
-  skipped if it would give another world's very name. The entry, its "Remove" and the question all
-  use that label. The numbers close up after a removal, and a name that's alone has none. The map's
-  title and the link keep the real name.
-- **A screen reader gets each entry's stars and other words,** under Villages, as its description.
-- **"Remove" asks first, and then forgets a world, stars and all.** If you were in it, you go to
-  Hitherby.
-- **Opening a link does what "Walk in it" does,** and a parish arrives as one of your worlds. A
-  damaged link changes nothing, and gets a notice that stays until it's dismissed. Either way, what
-  follows "#" then leaves the address.
-- **A step isn't taken until it reaches the hedge.** Whatever is still waiting its turn is dropped,
-  at no cost, if you go elsewhere or reload, or another tab saves.
-- **Clues go only by crossings from one sign to another,** so a lane with footprints may need
-  walking again.
-- **At 1280 by 800, a clue never pushes "Check my map" out of the window.** In a smaller window, you
-  may have to scroll to a clue or to "Check my map".
-- **A crossing treads two lanes,** the one that you leave by and the one that you come in by, and
-  nothing else treads any. A lane looks the same whichever way you walked it, and however often.
-- **Footprints belong to the ground.** They turn and mirror with their field, cover no sign or
-  building, and show in the distant fields once the fog has lifted. An arrow whose lane shows them
-  is described as "Walked already".
-- **In fog, a meadow with no sign shows no footprints, and its arrows have no description,** since
-  they would tell one unsigned meadow from another. They're kept, and all show once you plant a sign
-  there or the fog lifts. Once it has lifted, the arrows are see-through.
-- **Footprints last until you start that place afresh.** Each place has its own, a link carries
-  none, and an older save shows those of its walk so far.
-- **No key walks, plants or sleeps while the focus is in the link's box or its popup.** Once that's
-  closed, the keys play again.
-- **After the browser's graphics are reset, the fields and the model come back by themselves,** with
-  motion on or off. Fog that was down stays down in every frame.
-- **A star that you've won is solid, and the rest are hollow,** in every theme. In a high-contrast
-  theme, the daylight that's left stands out from what's spent, and the place that you're in can be
-  read under Villages.
-- **Each "Twist", cross and choice of squares shows whole, on its paper, and takes your click,**
-  with the browser's text at 16 to 32 pixels, in windows from 320 pixels wide. You may have to
-  scroll down to it.
-- Going back to one of your worlds doesn't move it up the list. Until it has stars, its entry gives
-  the day and the crossings left.
-- A "#" with nothing after it isn't taken for a link, and gets no notice. A second damaged link
-  shares the first one's notice, if that still shows.
-- After a clue has turned the notebook back, your next step turns it to its end. The mark stays.
-- The board is saved by itself, as "board". If that can't be read, the board says so and starts
-  again, and the game is kept. A world in the game's save that wouldn't pass as a link makes that
-  save unreadable.
-- Worlds share a name only if it's the very same text. "Loop" and "loop" aren't numbered, and nor
-  are two names that differ only by a character that doesn't show.
-- If another tab renumbers your worlds while "Remove" is asking, the question keeps its words, and
-  a yes forgets the world that you pressed "Remove" on.
-- With the largest text in a very short window, a notice may cover a button until it's dismissed.
+- The guide, the clues and the lit square go by the printed letters, and a clue that names a
+  crossing says so. If you've turned or renamed your fields and made a mistake, it may blame a join
+  that's right in your own terms.
+- Clues go only by crossings from one sign to another, so a lane with footprints may need walking
+  again. The notebook turns to the crossing that a clue names, and marks it. Your next step turns it
+  back to its end, and the mark stays.
+- You win a star for a true map, one for the first day, and one for being right the first time.
+  Wrong maps that differ only by turning or renaming count once. Starting afresh keeps your stars,
+  and leaves no edge selected.
 
-## The form of a link
+It's proved that the map which gets checked is the one that you drew: a join pairs two edges and
+frees their old partners, rubbing out frees one pair, and nothing else changes. A finished map is
+accepted just when it's the world with its fields renamed, turned or turned over, and any walk on it
+then ends where the real one does. One that has only joins from the notebook is always accepted. If
+a crossing between two signs disagrees with your map, the clue names one that does, and says truly
+how. The score has the days, crossings and wrong maps up to then, and the stars follow from it. An
+accepted map, its score and its signs can't change unless you start afresh, and a place that's kept
+never loses a star.
+
+The twists' marks are only tested, and so is the mark in the notebook.
+
+### The surface
+
+It's proved that the count of posts − joins + fields is right, where a post is a spot at which
+corners meet. A world is called one-sided just when some walk brings you home mirrored, and the walk
+that's offered does so. Every world that's in one piece is named as the one surface with its count
+and its number of sides. Naming can't panic, and is never tried on a map that's in pieces.
+
+That those two numbers settle a surface is the textbook's theorem, and is taken on trust. It's only
+tested that each surface has its textbook title, and that an accepted map has the world's surface
+and as many posts. The model shows the kind of surface, and its patchwork isn't your own fields.
+
+### Your worlds
+
+- **No two of your worlds have the same label, and "Remove" forgets just the one that it names.**
+  Worlds that share a name are numbered from 1, oldest first, as in "Loop (2)". A number is skipped
+  if it would give another world's name, and the numbers close up after a removal. Only the very
+  same text counts as one name, so "Loop" and "loop" aren't numbered, and nor are names that differ
+  by a character that doesn't show. The map's title and the link use the name without its number.
+- "Remove" asks first, by that label, and then forgets the world, stars and all. That's the world
+  that you pressed it on, even if another tab renumbers them meanwhile. If you were in it, you go to
+  Hitherby.
+- The board has one to four squares, and choosing fewer rubs out just the joins that touch the lost
+  ones. Nothing that's done on it touches any walk or map.
+- A name is trimmed, and has 1 to 30 Unicode code points. "Walk in it" waits, and says why, until
+  the name is good and the world is whole and in one piece.
+- The same name with the same joins and twists is the same world, which you resume, and which keeps
+  its place in the list. Anything else goes first as a new entry, even a turned copy, and replaces
+  nothing. An entry gives the day and the crossings left until it has stars, and then its surface.
+
+It's proved that joining and rubbing out work on the board as on the map, and what fewer squares rub
+out. The board finds the true number of loose edges, or that it's in pieces, or the true surface,
+and it offers a world with your name and joins just when those are good. Two worlds share their
+progress just when they're the same. A new one is listed first and replaces nothing. Only removing
+takes one off the list, and that forgets nothing else. No two labels are the same, none is the name
+of a world that's called something else, and a world goes by its bare name just when no other has it.
+
+It's only tested which number a world gets, that each entry shows its own label, and that the board
+leaves the game alone.
+
+### Links
+
+- **Whoever opens your link walks in exactly the world that you sent. A link that's cut short, or
+  has one character wrong, never opens a different one.**
+- "Send this world" copies a link to one of your worlds or to a parish. Opening it does what "Walk
+  in it" does, so a parish arrives as one of your worlds.
+- A damaged link changes nothing, and gets a notice that stays until it's dismissed. A second one
+  shares that notice, and a "#" with nothing after it gets none. Whole or damaged, what follows "#"
+  then leaves the address.
 
 A link is the page's address, "#" and a code, such as `w5afc9232cc2066c933-46461cd2`. That's "Loop",
-with R top joined to R bottom, and R right to R left with a twist.
+with R top joined to R bottom, and R right to R left with a twist. A code is made like this:
 
 1. Number the edges from 0: the top, right, bottom and left of R, and then of F, G and J.
 2. Write one byte for the number of squares. For each edge in order, write one that's twice its
@@ -136,178 +184,86 @@ with R top joined to R bottom, and R right to R left with a twist.
 Nothing else is a good link, not even the same in capitals. Later releases have to go on reading
 this form, which saves hold too, so a new one needs another first letter.
 
-## The rules, and how they're checked
+It's proved that a code opens exactly the name and the joins of the place that was sent, and has
+only ASCII letters, digits and a hyphen. One that's cut short, or has any one character replaced,
+opens nothing.
 
-These are proved, for every world of up to four fields.
+A character that's missing from the middle, or added, is only tested. So are the form above, the
+notice, and getting a code into the link and out of the address. That the link shows when copying is
+refused was only tried by hand.
 
-**Walking**
+### Keeping your work
 
-- **Every edge of a world joins exactly one other,** which joins it back with the same twist. Every
-  field can be reached, wherever you are. For that, the build checks each village, a random parish
-  is dealt again until it passes, and a world from the board, a link or a save is checked as it
-  arrives.
-- **Retracing any walk restores your field, your bearing and your handedness.** A crossing changes
-  your handedness just when its join is twisted.
-- **Each crossing spends one measure of daylight,** and there's no crossing in the dark. Sleeping at
-  night always brings you home with daylight, and nothing else begins a new day.
-- **Planting leaves the next letter upright in your field.** A sign never moves, and no field has
-  two. However you come back, each side of its letter points at the same hedge as before.
-- **Each crossing, planting and sleep that the rules allow is added to your walk,** and takes effect
-  in order, however long the walk is.
-- **The notebook tells of your real walk,** and each join that's read from it is a true join of the
-  world.
+- **Making, opening or removing a world never costs you work anywhere else, even with two tabs
+  open.** A tab that has missed another's move to a different place drops one click. A browser has
+  no lock on its storage, so of two saves from different tabs within a few milliseconds, one may be
+  lost.
+- A new parish replaces a mapped one without asking, stars and all. If you've begun the last one and
+  haven't mapped it, you're asked to give it up first.
+- A save that can be read is trusted, even if it was edited.
+- A save that can't be read starts a new game, with a notice that stays until it's dismissed. That
+  includes one with a world that wouldn't pass as a link. At the next save, the old text moves to
+  "journey.unread", or to "journey.unread.2" and so on if that's taken. A tab that already has your
+  game open keeps it, and so gives no notice.
+- The board is saved by itself, as "board". If that can't be read, the board says so and starts
+  again, and the game is kept.
+- A release from before "Your worlds" doesn't know of them. A tab of it that was left open says that
+  it can't save, and drops nothing. But if it's loaded after a newer release, as after a rollback,
+  its first save drops the list, or starts a new game if you were in one of those worlds. The old
+  text is then kept as "journey.replaced" or "journey.unread".
 
-**Footprints**
+It's proved that what you do in one place never changes another, even in a tab that's behind, and
+that going elsewhere never loses an unfinished walk or map. Of the page, it's proved that it only
+starts afresh, gives up a parish or removes a world after you've said yes.
 
-- **The trodden lanes are just those that your crossings left by or came in by.** Planting,
-  sleeping and a step that's refused tread none, and rub none out.
-- **A lane has footprints just when it's trodden, however its field lies,** except that in fog a
-  meadow with no sign has none. It's also proved that a field is never painted with footprints for
-  a lane that you haven't walked. That they all show, in the right field and on the right lane of
-  the picture, is only tested.
-- **A crossing leads to the same place and costs the same,** whatever has been trodden.
+Reloads, unreadable saves and two real tabs are only tested, and so is that a question names the
+right place. The older release was only tried by hand.
 
-**The map**
+### What you see
 
-- **The map that gets checked is the one that you drew.** A join pairs its two edges and frees their
-  old partners, rubbing out frees one pair, and nothing else changes. After either, the list of
-  joins is just that map's. An edge has at most one partner.
-- **A finished map is accepted if and only if** it's the world with its fields renamed, turned or
-  turned over. So one that has only joins from the notebook is accepted. Once its squares are
-  matched up with the fields in that way, any walk that's traced on it ends where the real one does.
-- **A clue names a crossing that disagrees with your map,** read by its printed letters, in the way
-  that it says. There's such a clue whenever a crossing from one sign to another disagrees. A
-  crossing to or from a meadow that had no sign at the time is never named.
-- **An accepted map, its score and its place's signs can't change,** unless you start afresh. The
-  score has the days, crossings and wrong maps up to then, and the stars follow from it. Wrong maps
-  that differ only by turning or renaming count once. A place's stars are never lost, but a parish
-  is forgotten when a new one replaces it, and a world of yours when you remove it.
+- **The stars that you see are the stars that you've won.** Those are solid and the rest are hollow,
+  in every theme.
+- In a high-contrast theme, the daylight that's left stands out from what's spent, and the place
+  that you're in can be read under Villages. A screen reader gets each entry's stars and other words
+  there as its description.
+- Each "Twist", cross and choice of squares shows whole, on its paper, and takes your click, with
+  the browser's text at 16 to 32 pixels, in windows from 320 pixels wide. You may have to scroll
+  down to it. With the largest text in a very short window, a notice may cover a button until it's
+  dismissed.
+- At 1280 by 800, a clue never pushes "Check my map" out of the window, though beside a long name, a
+  notice or large text it may cover some joins until you scroll. In a smaller window, you may have
+  to scroll to the clue or the button.
+- After the browser's graphics are reset, the fields and the model come back by themselves, with
+  motion on or off. Fog that was down stays down in every frame.
 
-**The board and links**
+All of that is only tested. So is that nothing covers an arrow or a sign, and that you can Tab to
+the notebook or the model and move it with the arrow keys. No real screen reader or contrast theme
+has been tried.
 
-- **Joining and rubbing out work on the board as on the map,** and choosing fewer squares rubs out
-  just the joins that touch the lost ones.
-- **The board finds the true number of loose edges, or that it's in pieces, or the true surface.**
-  It gives a world to walk in just when the trimmed name has 1 to 30 code points and the world is
-  whole and in one piece. That world has that name and the board's joins.
-- **A link's code opens exactly the name and the joins that it was made from,** which are those of
-  the parish or world that's sent. It has only ASCII letters, digits and a hyphen.
-- **A code that's cut short anywhere, or has any one character replaced by another, opens nothing.**
-  A character that's missing from the middle, or added, is only tested.
-- **Two worlds share a code and their progress** just when they have the same name, joins and
-  twists.
+## Working on the code
 
-**Your work**
+    stet prove          # proves the claims
+    stet test           # runs the tests, which need Chromium
+    stet test --scripts # also runs the scripts in test/, which need Python 3.10 and a recent Chromium
+    stet release        # writes the site to site/dist
 
-- **What you do takes effect in the place that you're in,** whichever village, parish or world
-  that is.
-- **What you do in one place never changes another,** even in a tab that has missed another's save.
-  If the other tab has gone elsewhere, that one click is dropped, which is only tested.
-- **Going elsewhere never loses an unfinished walk or map.** A new parish waits until the last is
-  mapped or given up, if you've begun it.
-- **Walking in a world of yours lists it first, unless it's listed already,** and changes no other
-  entry, nor your parish, nor any place's progress.
-- **Removing a world forgets its entry and its progress, and nothing else.** It moves you just if
-  you were in it, to Hitherby. Nothing else takes a world off the list.
-- **No two of your worlds get the same label,** and no label is the name of a world that's called
-  something else. A world goes by its bare name just when no other has it. Which number it gets,
-  and that each entry shows its own label, are only tested.
-- **The page only starts afresh, gives up a parish or removes a world after you've said yes.** That
-  the question names the right place is only tested.
+The page is all in site/src, and begins in app.stet.
 
-**The surface**
-
-- **The surface's count (its Euler number) is right.** That's posts − joins + fields, where a post
-  is a spot at which corners meet. Two corners share one just when walking through hedges brings
-  them together.
-- **A world is called one-sided if and only if some walk brings you home mirrored,** and the walk
-  that's offered does so.
-- **Every world that's in one piece is named as the one surface with its count and its number of
-  sides.** Naming can't panic, and the page never tries to name a map that's in pieces.
-
-**The fog**
-
-- **In fog, a meadow with no sign is painted with no sheep, haystack, tree or footprint,** at any
-  point of a stride. That the rest of the picture gives nothing away, and that the fog is down when
-  it should be, are only tested.
-
-**What the proofs leave out**
-
-They're about the game's rules. Of the page itself, they cover only the three things said above:
-asking before work is cleared, and what's never painted on an unwalked lane or in a foggy meadow.
-They don't cover the rest of what's drawn or worded, saving and loading, or that a click or a key
-reaches the right rule in the right place.
-
-Apart from naming a surface, they say nothing of a call that panics or never ends. That a count and
-a number of sides settle a surface is the textbook's theorem, and is taken on trust.
-
-These are only tested:
-
-- **A sign is painted as the caption and the notebook say.** Tests read the canvas back, for all
-  four letters in all eight facings.
-- **In fog, a meadow with no sign gives away neither which one it is nor how it lies.** Tests
-  compare 221 pixels, for three meadows in all eight facings. In mid-stride they compare 26 or 34,
-  in three frames of each step any way from one such meadow to another, and of a step each way to
-  and from the village or a sign.
-- **Footprints are painted on their lanes, and the arrows' descriptions agree.** Tests read the
-  canvas back in all eight facings, in distant fields, at night on a phone, and after a reload, a
-  fresh start, a link and an older save. That they keep clear of signs and buildings, and show
-  through the arrows, was only looked at.
-- **Each twist's mark shows whole, on its own thread.** The marks are painted over everything else.
-  Each has a place kept for it, and only leaves it for a free one. A test tries every two threads
-  that can share a map, and their kept places never meet. The rest is tested on random maps. Where
-  an alley is crowded, another thread may pass under a mark.
-- **The fog stays down, and the surface unnamed, until the map is right.**
-- **The pictures come back after a reset.** Scripts crash Chromium's GPU process four times in a row,
-  and look at the screen after each, and at the fog in every frame.
-- **The stars show the score by their shape.** A script reads each score from the screen's pixels,
-  in the usual theme and in Chromium's two emulated high-contrast ones. It reads the daylight's
-  measures, the entries' words and the guide's rings in the same way.
-- **Large text covers no "Twist", cross or choice of squares.** Scripts try a full map and a full
-  board at six sizes of text in 15 windows, with a mouse and a touch screen, and beside a clue and a
-  notice.
-- **No key plays in a text box, a popup or a dialog.** A test tries every key in each of them.
-- That each control reaches its rule, and that what it did is there after a reload, in every village
-  and each size of parish, and after a walk of a year. That a parish's number always deals the same
-  world.
-- That the board's controls reach their rules and leave the game alone, that the board and your
-  worlds are there after a reload, and that a tab which is behind loses none of another's work.
-- That Chromium describes each entry under Villages by all that it shows. No real screen reader has
-  been tried.
-- That a code gets into the link and out of the address, that a damaged one gets its notice, and
-  that the form above is the one that's used. That the link shows when copying is refused was only
-  tried by hand.
-- That a clue's crossing is marked and in sight, and that "Check my map" stays in the window. If a
-  long name, a notice or large text leaves too little room, the clue covers some joins until you
-  scroll.
-- That a save which can't be read gets its notice, and that a fresh start leaves nothing selected.
-- That an accepted map has the world's surface and as many posts, and that each surface has its
-  textbook title.
-- That the advice can always be followed, that the keyboard can scroll the notebook and turn the
-  model, and that nothing covers an arrow or a sign, in windows from 320 pixels wide.
-- The wording of the guide and the clues, the lines of sight, the paper map's picture and the
-  controls. The model shows the kind of surface, and its patchwork isn't your own fields.
-
-Two things are beyond these checks. A browser has no lock on its storage, so of two saves from
-different tabs within a few milliseconds, one may be lost. And a tab that's still running a release
-from before "Your worlds" doesn't know of them, and drops them if it saves.
-
-## The code
-
-The page is all in site/src.
-
-| | |
+| Where | What it holds |
 |-|-|
 | rules/ | The rules and their claims, with no vars or views. Read facing, chart and world first |
 | rules/proofs/ | The longer lemmas. naming.stet says why every connected world has a name |
-| game.stet | The state. It saves what the player has done, and the rest is rebuilt by the rules |
-| workshop.stet | The board, which draws with paper/'s views |
-| sharing.stet | Sending and opening links. Their form is in rules/link.stet |
-| scene/ | The canvas: the ground, the footprints, the buildings, the fog and the lines of sight |
-| paper/ | The map, its threads and their twists, and the explanation |
-| model/ | The model of the surface |
+| game.stet | The game's state. It saves what the player has done, and the rules rebuild the rest |
+| dialogs.stet | Which of Villages (atlas.stet), the board (workshop.stet) and the help is open |
+| travel.stet, sharing.stet | Going to another place, and sending and opening links |
+| paper/ | The map and what checking it found. The board shares its drawing, joins and reasons |
+| scene/, model/ | The fields and the model of the surface, whose canvases painting.stet keeps painted |
 
-The scripts in test/ drive Chromium themselves, for what Stet's page tests can't set up.
+A test goes beside the file that it's about, unless its rule runs through several. Then it goes in
+the first of these that fits: footprints.tests, saving.tests for reloads and for old or unreadable
+saves, two_tabs.tests, fresh_start.tests, walking.tests, or app.tests for a whole game.
+Before you write a helper, look in helpers.tests and rules/samples.tests. The scripts in test/ drive
+Chromium themselves, for large text, high contrast, a screen reader's words and a graphics reset.
 
 The page uses Stet's look, dialogs, popover, toasts, shortcuts and icons. It leaves extra/undo, since
 walking back has to cost daylight, and a join is undone by one click on its cross.

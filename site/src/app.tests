@@ -1,13 +1,49 @@
 // Whole games, which go through many of the rules at once.
 import random
 import test_tabs { BrowserTab, css, wait }
-import ./helpers { click_all, draw, go_to, hitherby_joins, open_page, saved_in, text_of, walk }
+import ./helpers {
+  click_all, draw, go_to, hitherby_joins, open_page, saved_in, text_of, title_of, walk,
+}
 import ./rules/chart { Join }
 import ./rules/facing { Side }
 import ./rules/villages { Village }
 import ./words { edge_name, sighting, way }
 
 with test_tabs
+
+fn look_after(tab: BrowserTab, key: Str) -> Text {
+  tab.press(key)
+  text_of(tab, "#sighting")
+}
+
+fn join_as_told(tab: BrowserTab, crossing: Str, join: Str) {
+  expect text_of(tab, "#advice") == "You left {crossing}. Join those two on your map."
+  expect tab.count(css(".hinted")) == 2
+  draw(tab, join)
+}
+
+test "the first village can be mapped just as README.md shows" {
+  set_time_limit(2m)
+  tab = open_page()
+  expect text_of(tab, "#daylight, #sighting, .paper h2")
+    == "Day 1 · 9 crossings left | The village. The R is upright. | A map of Hitherby"
+  expect look_after(tab, "right") == "A meadow with no sign."
+  expect look_after(tab, "p") == "A meadow. The F is upright."
+  join_as_told(tab, "R by its right edge and came into F by its left", "R right-F left")
+  expect look_after(tab, "right") == "The village. The R is upright."
+  join_as_told(tab, "F by its right edge and came into R by its left", "F right-R left")
+  expect look_after(tab, "up") == "A meadow. The F is upside down."
+  join_as_told(tab, "R by its top edge and came into F by its top", "R top-F top")
+  expect look_after(tab, "up") == "The village. The R is upright."
+  join_as_told(tab, "F by its bottom edge and came into R by its bottom", "F bottom-R bottom")
+  expect text_of(tab, "#advice") == "Every edge has a partner. Check your map when you're ready."
+  tab.click("Check my map")
+  expect text_of(tab, "#discovery") == "You've been walking on a sphere"
+  expect text_of(tab, "#feat") == "★★★ 4 crossings in one day, right first time"
+  expect text_of(tab, ".reasons strong") == "4 posts − 4 joins + 2 fields = 2"
+  tab.click("On to Much Contrary")
+  expect title_of(tab) == "Much Contrary"
+}
 
 // Does whatever the advice says about the last crossing, and knows nothing else about the world.
 fn follow_advice(tab: BrowserTab) {

@@ -1,4 +1,4 @@
-// Whatever needs a second tab: one that's in step with the first, or one that has missed its save.
+// Two tabs on one game, whether they're in step or one has missed the other's save.
 import test_tabs
 import ./helpers {
   click_all, doughnut, draw, go_to, loop_link, make, open_link, open_page, own_worlds, saved_in,
