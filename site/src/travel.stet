@@ -1,4 +1,4 @@
-// What the page does around a move to another place, whichever control or link asked for it.
+// Steps of going to another place, each of which is taken from more than one part of the page.
 import widgets/dialog
 import ./dialogs
 import ./game
